@@ -1,0 +1,83 @@
+// What a crab wants from a shell, and what it does when one falls vacant.
+import ./shell { Shape, Shell }
+
+// A crab can't live in a shell that's more sizes than this from its own, and won't inspect one.
+pub const reach = 2
+
+// This is worse than any shell within reach, which is at most two steps off on each scale.
+const unlivable = 7
+
+// Most crabs have an ideal shape, which is their secret. The shy crab wants nothing while it's
+// hiding, and afterward it wants one particular shell.
+pub type Wish = ideal(Shape) | hiding | one_shell(id: Int)
+
+// A crab's shell is a plain field, so it can't have none, or two.
+pub data Crab { wish: Wish, home: Shell }
+
+pub type Grumble = too_heavy | too_light | too_wide | too_narrow | too_roomy | too_tight | no_better
+
+pub type Reaction = stays_away | declines(Grumble) | wants
+
+pub fn is_within_reach(ideal: Shape, shape: Shape) -> Bool { ideal.size_gap(shape) <= reach }
+
+// How badly a shell would suit this crab. Zero is perfect.
+pub fn Crab.misfit(self, shell: Shell) -> Int {
+  claim 0 <= result <= unlivable
+
+  match @wish {
+    :ideal(ideal) if is_within_reach(ideal, shell.shape) => ideal.steps_to(shell.shape)
+    :ideal(_) => unlivable
+    :hiding => 0
+    :one_shell(id) => if shell.id == id { 0 } else { 1 }
+  }
+}
+
+// Whether the crab strictly prefers this shell to its home.
+pub fn Crab.prefers(self, shell: Shell) -> Bool {
+  // Nobody gives up a home for one just like it, or for one that it can't live in.
+  claim if @wish is :ideal(ideal) and result {
+    shell.shape != @home.shape and is_within_reach(ideal, shell.shape)
+  }
+
+  claim if @wish is :hiding { not result }
+  claim if @wish is :one_shell(id) { result == (shell.id == id and @home.id != id) }
+
+  @misfit(shell) < @misfit(@home)
+}
+
+// What the player sees this crab do about a vacant shell.
+pub fn Crab.reaction(self, shell: Shell) -> Reaction {
+  claim (result == :wants) == @prefers(shell)
+  claim if @wish is :ideal(ideal) {
+    (result == :stays_away) == (not is_within_reach(ideal, shell.shape))
+  }
+
+  if @prefers(shell) { return :wants }
+  :ideal(ideal) = @wish else return :stays_away
+  if not is_within_reach(ideal, shell.shape) { return :stays_away }
+  :declines(grumble(ideal, @home.shape, shell.shape))
+}
+
+// Names the first thing that's worse about the offered shell than about the crab's home.
+fn grumble(ideal: Shape, home: Shape, offered: Shape) -> Grumble {
+  // A crab never lies.
+  claim match result {
+    :too_heavy => Int(offered.weight) > Int(ideal.weight)
+    :too_light => Int(offered.weight) < Int(ideal.weight)
+    :too_wide => Int(offered.opening) > Int(ideal.opening)
+    :too_narrow => Int(offered.opening) < Int(ideal.opening)
+    :too_roomy => offered.size > ideal.size
+    :too_tight => offered.size < ideal.size
+    :no_better => ideal.steps_to(offered) <= ideal.steps_to(home)
+  }
+
+  if ideal.weight_gap(offered) > ideal.weight_gap(home) {
+    if Int(offered.weight) > Int(ideal.weight) { :too_heavy } else { :too_light }
+  } else if ideal.opening_gap(offered) > ideal.opening_gap(home) {
+    if Int(offered.opening) > Int(ideal.opening) { :too_wide } else { :too_narrow }
+  } else if ideal.size_gap(offered) > ideal.size_gap(home) {
+    if offered.size > ideal.size { :too_roomy } else { :too_tight }
+  } else {
+    :no_better
+  }
+}

@@ -1,0 +1,44 @@
+// What a shell is, and how far apart two shells are.
+
+pub const largest_size = 9
+
+pub type ShellSize = Int where 1 <= it <= largest_size
+
+// Weights and openings are scales, so the order of their cases matters.
+pub type Weight = light | medium | heavy
+pub type Opening = slit | oval | round
+
+pub data Shape { size: ShellSize, weight: Weight, opening: Opening }
+
+// Two shells may have the same shape, but never the same id.
+pub data Shell { id: Int, shape: Shape }
+
+// Every shell that the player can make.
+pub const all_shapes: List<Shape> = list_shapes()
+
+fn list_shapes() -> List<Shape> {
+  var shapes = List<Shape>()
+  for size in 1..=largest_size {
+    for weight in Weight.all {
+      for opening in Opening.all { shapes.push(Shape { size, weight, opening }) }
+    }
+  }
+
+  shapes
+}
+
+pub fn Shape.size_gap(self, other: Shape) -> Int { (Int(@size) - other.size).abs() }
+
+pub fn Shape.weight_gap(self, other: Shape) -> Int { (Int(@weight) - Int(other.weight)).abs() }
+
+pub fn Shape.opening_gap(self, other: Shape) -> Int { (Int(@opening) - Int(other.opening)).abs() }
+
+// The number of single steps, along any of the three scales, that turn one shape into the other.
+pub fn Shape.steps_to(self, other: Shape) -> Int {
+  claim result >= 0
+  claim (result == 0) == (self == other)
+
+  @size_gap(other) + @weight_gap(other) + @opening_gap(other)
+}
+
+pub fn Shape.label(self) -> Text { "{@size} {@weight.name} {@opening.name}" }
