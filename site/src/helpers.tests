@@ -1,5 +1,6 @@
 import ./crab { Crab }
-import ./shell { Opening, Shape, Shell, Weight }
+import ./pool { Pool, Resident }
+import ./shell { Shape, Shell }
 
 // Reads a shape as the page writes it, such as "5 light oval".
 pub fn shape(label: Str) -> Shape {
@@ -9,3 +10,20 @@ pub fn shape(label: Str) -> Shape {
 pub fn crab_with(ideal: Str, home: Str, id: Int = 0) -> Crab {
   Crab { wish: :ideal(shape(ideal)), home: Shell { id, shape: shape(home) } }
 }
+
+// Each resident is given as its ideal and then its home, from the highest rank down.
+pub fn pool_of(residents: [(Str, Str)]) -> Pool {
+  Pool(residents.map(((ideal, home)) => Resident { ideal: shape(ideal), home: shape(home) }))
+}
+
+// Each crab here would like the home of the crab above it, so a good shell for the first one moves
+// all three.
+pub fn ladder() -> Pool {
+  pool_of([
+    ("8 heavy round", "6 medium round"),
+    ("5 medium round", "3 light oval"),
+    ("2 light oval", "1 heavy slit"),
+  ])
+}
+
+pub fn homes(pool: Pool) -> List<Text> { pool.crabs.map(crab => crab.home.shape.label()) }

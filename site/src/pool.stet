@@ -1,0 +1,89 @@
+// The crabs between drops, and the chain of moves that one dropped shell starts.
+import ./crab { Crab }
+import ./shell { Shape, Shell }
+import ./vacancy { Vacancy, follows, live_apart }
+
+// The shy crab starts in this, which it outgrew long ago.
+const thimble = Shape { size: 1, weight: :light, opening: :round }
+
+pub data Resident { ideal: Shape, home: Shape }
+
+// The shy crab ranks lowest, so it's the last of the crabs.
+pub type Pool { pub readonly crabs: List<Crab>, pub readonly next_id: Int }
+  claim @crabs.size >= 1 and live_apart(@crabs)
+  claim every crab in @crabs { crab.home.id < @next_id }
+
+// Everything that happened to one dropped shell. Each vacancy has the crabs as they were then.
+pub type Chain { pub readonly vacancies: List<Vacancy>, pub readonly after: Pool }
+  claim @vacancies.size >= 1
+  claim every step in 1..@vacancies.size { follows(@vacancies[step], @vacancies[step - 1]) }
+  claim @vacancies[@vacancies.size - 1].taker is none
+  claim @after.crabs == @vacancies[@vacancies.size - 1].crabs
+
+pub fn Pool.new(residents: [Resident]) -> Pool {
+  var crabs = List<Crab>()
+  for id, resident in residents {
+    crabs.push(Crab { wish: :ideal(resident.ideal), home: Shell { id, shape: resident.home } })
+  }
+
+  crabs.push(Crab { wish: :hiding, home: Shell { id: residents.size, shape: thimble } })
+  Pool { crabs, next_id: residents.size + 1 }
+}
+
+pub fn Pool.shy_rank(self) -> Size { @crabs.size - 1 }
+
+// Drops a new shell, and follows the vacancies until one is left that nobody wants.
+pub fn Pool.offer(self, shape: Shape) -> Chain {
+  claim terminates
+  claim result.vacancies[0].crabs == @crabs
+  claim result.vacancies[0].shell == Shell { id: @next_id, shape }
+
+  // No crab is lost, changes its tastes or ends up worse off.
+  claim result.after.crabs.size == @crabs.size
+  claim every rank, before in @crabs {
+    result.after.crabs[rank].wish == before.wish
+      and before.misfit(result.after.crabs[rank].home) <= before.misfit(before.home)
+  }
+
+  dropped = Shell { id: @next_id, shape }
+  var vacancies = List<Vacancy>()
+  var current = Vacancy(@crabs, dropped)
+  loop {
+    decreases vacancy.total_misfit(current.crabs)
+    invariant current.shell.id <= @next_id and current.crabs.size == @crabs.size
+    invariant every rank, before in @crabs {
+      current.crabs[rank].home.id <= @next_id
+        and current.crabs[rank].wish == before.wish
+        and before.misfit(current.crabs[rank].home) <= before.misfit(before.home)
+    }
+
+    invariant every step in 1..vacancies.size { follows(vacancies[step], vacancies[step - 1]) }
+    invariant if vacancies.is_empty() {
+      current.crabs == @crabs and current.shell == dropped
+    } else {
+      vacancies[0].crabs == @crabs
+        and vacancies[0].shell == dropped
+        and follows(current, vacancies[vacancies.size - 1])
+    }
+
+    vacancies.push(current)
+    current = current.next() else break
+  }
+
+  Chain { vacancies, after: Pool { crabs: current.crabs, next_id: @next_id + 1 } }
+}
+
+pub fn Chain.dropped(self) -> Shell { @vacancies[0].shell }
+
+// The shell that nobody wanted, which the tide takes away.
+pub fn Chain.leftover(self) -> Shell { @vacancies[@vacancies.size - 1].shell }
+
+pub fn Chain.move_count(self) -> Size { @vacancies.size - 1 }
+
+// The ranks of the crabs that moved, in order. A crab may move more than once.
+pub fn Chain.movers(self) -> List<Size> { @vacancies.filter_map(each => each.taker) }
+
+// The crab that moved out of the shell that's vacant at this step. The first step has none.
+pub fn Chain.left_by(self, step: Size) -> Size? {
+  if step == 0 { none } else { @vacancies[step - 1].taker }
+}
