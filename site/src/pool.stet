@@ -1,5 +1,5 @@
 // The crabs between drops, and the chain of moves that one dropped shell starts.
-import ./crab { Crab }
+import ./crab { Crab, Wish }
 import ./shell { Shape, Shell }
 import ./vacancy { Vacancy, follows, live_apart }
 
@@ -32,18 +32,34 @@ pub fn Pool.new(residents: [Resident]) -> Pool {
 
 pub fn Pool.shy_rank(self) -> Size { @crabs.size - 1 }
 
+pub fn Pool.shy_crab(self) -> read Crab { @crabs[@shy_rank()] }
+
+// The same pool, except that one crab has changed its mind.
+pub fn Pool.with_wish(self, rank: Size, wish: Wish) -> Pool {
+  require rank < @crabs.size
+  claim result.crabs.size == @crabs.size and result.next_id == @next_id
+  claim every each, before in @crabs {
+    result.crabs[each] == (if each == rank { Crab { wish, home: before.home } } else { before })
+  }
+
+  var crabs = copy @crabs
+  crabs[rank].wish = wish
+  Pool { crabs, next_id: @next_id }
+}
+
+spec fn stayed_or_gained(before: Crab, after: Crab) -> Bool {
+  after.wish == before.wish and (after.home == before.home or before.prefers(after.home))
+}
+
 // Drops a new shell, and follows the vacancies until one is left that nobody wants.
 pub fn Pool.offer(self, shape: Shape) -> Chain {
   claim terminates
   claim result.vacancies[0].crabs == @crabs
   claim result.vacancies[0].shell == Shell { id: @next_id, shape }
 
-  // No crab is lost, changes its tastes or ends up worse off.
+  // No crab is lost, or ends up worse off.
   claim result.after.crabs.size == @crabs.size
-  claim every rank, before in @crabs {
-    result.after.crabs[rank].wish == before.wish
-      and before.misfit(result.after.crabs[rank].home) <= before.misfit(before.home)
-  }
+  claim every rank, before in @crabs { stayed_or_gained(before, result.after.crabs[rank]) }
 
   dropped = Shell { id: @next_id, shape }
   var vacancies = List<Vacancy>()
@@ -51,12 +67,8 @@ pub fn Pool.offer(self, shape: Shape) -> Chain {
   loop {
     decreases vacancy.total_misfit(current.crabs)
     invariant current.shell.id <= @next_id and current.crabs.size == @crabs.size
-    invariant every rank, before in @crabs {
-      current.crabs[rank].home.id <= @next_id
-        and current.crabs[rank].wish == before.wish
-        and before.misfit(current.crabs[rank].home) <= before.misfit(before.home)
-    }
-
+    invariant every crab in current.crabs { crab.home.id <= @next_id }
+    invariant every rank, before in @crabs { stayed_or_gained(before, current.crabs[rank]) }
     invariant every step in 1..vacancies.size { follows(vacancies[step], vacancies[step - 1]) }
     invariant if vacancies.is_empty() {
       current.crabs == @crabs and current.shell == dropped

@@ -1,0 +1,61 @@
+// The final task: the shy crab wants a shell that another crab is living in.
+import ./pool { Chain, Pool }
+import ./shell { Shape, Shell, all_shapes }
+
+pub type Quest {
+  pub readonly pool: Pool,
+  // The rank of the crab whose shell is wanted.
+  pub readonly owner: Size,
+  // A drop that works, by as long a chain as any does.
+  pub readonly answer: Shape,
+}
+  claim @owner < @pool.shy_rank()
+  claim @pool.shy_crab().wish == :one_shell(@pool.crabs[@owner].home.id)
+  // The task can always be done.
+  claim delivers(@pool.offer(@answer), @pool.crabs[@owner].home)
+
+fn delivers(chain: Chain, wanted: Shell) -> Bool { chain.after.shy_crab().home == wanted }
+
+// Of all the shells that one drop could pass down to the shy crab, this picks the one with the
+// longest chain. It returns none if no drop would free any shell.
+pub fn Quest.build(pool: Pool) -> Quest? {
+  claim if result is some(quest) { quest.is_set_in(pool) }
+
+  var best: Quest? = none
+  for owner in 0..pool.shy_rank() {
+    quest = for_shell_of(pool, owner) else continue
+    if quest.longest_chain() > (best?.longest_chain() else 0) { best = quest }
+  }
+
+  best
+}
+
+fn for_shell_of(pool: Pool, owner: Size) -> Quest? {
+  require owner < pool.shy_rank()
+
+  wanted = pool.crabs[owner].home
+  hopeful = pool.with_wish(pool.shy_rank(), :one_shell(wanted.id))
+  answers = all_shapes.filter(shape => delivers(hopeful.offer(shape), wanted))
+  answer = try answers.max_by(shape => hopeful.offer(shape).move_count())
+  Quest { pool: hopeful, owner, answer }
+}
+
+// Whether every crab has the shell that it has in `pool`, and all but the shy one the same tastes.
+pub spec fn Quest.is_set_in(self, pool: Pool) -> Bool {
+  @pool.crabs.size == pool.crabs.size
+    and @pool.shy_crab().home == pool.shy_crab().home
+    and every rank in 0..pool.shy_rank() { @pool.crabs[rank] == pool.crabs[rank] }
+}
+
+pub fn Quest.wanted(self) -> Shell { @pool.crabs[@owner].home }
+
+pub fn Quest.longest_chain(self) -> Size { @pool.offer(@answer).move_count() }
+
+pub fn Quest.is_done_by(self, chain: Chain) -> Bool { delivers(chain, @wanted()) }
+
+// Whatever is dropped, the shy crab doesn't take it, or end up in it.
+pub proof fn comes_secondhand(quest: Quest, shape: Shape) {
+  spec chain = quest.pool.offer(shape)
+  claim chain.vacancies[0].taker != quest.pool.shy_rank()
+  claim chain.after.shy_crab().home.id != chain.dropped().id
+}

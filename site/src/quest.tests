@@ -1,0 +1,45 @@
+import ./helpers { ladder, pool_of, shape }
+import ./pool { Resident }
+
+test "the shy crab asks for the shell at the end of the longest chain" {
+  quest = Quest.build(ladder()) else panic("the ladder has a chain")
+  expect quest.owner == 2 and quest.wanted().shape == shape("1 heavy slit")
+  expect quest.longest_chain() == 4
+  expect quest.pool.offer(quest.answer).movers() == [0, 1, 2, 3]
+}
+
+test "a shorter chain does the task too, and an idle drop doesn't" {
+  quest = Quest.build(ladder()) else panic("the ladder has a chain")
+  expect quest.is_done_by(quest.pool.offer(shape("2 light oval")))
+  expect not quest.is_done_by(quest.pool.offer(shape("9 light slit")))
+}
+
+test "dropping a copy of the wanted shell doesn't tempt the shy crab" {
+  quest = Quest.build(ladder()) else panic("the ladder has a chain")
+  expect quest.pool.offer(shape("1 heavy slit")).move_count() == 0
+}
+
+test "a shell that a higher crab would snatch isn't asked for" {
+  pool = pool_of([("8 heavy round", "6 medium round"), ("5 medium round", "5 medium slit")])
+  expect Quest.build(pool)?.owner == 1
+}
+
+test "there's no task in a pool where every crab is perfectly housed" {
+  expect Quest.build(pool_of([("5 light oval", "5 light oval")])) is none
+  expect Quest.build(pool_of([])) is none
+}
+
+test "there's a task whenever a drop frees a shell, and no drop beats its chain" (
+  a: Resident,
+  b: Resident,
+  c: Resident,
+  dropped: Shape,
+) {
+  pool = Pool([a, b, c])
+  chain = pool.offer(dropped)
+  if chain.leftover() == chain.dropped() { return }
+  quest = Quest.build(pool) else panic("a task was missed")
+  expect quest.longest_chain() > chain.move_count()
+  attempt = quest.pool.offer(dropped)
+  if quest.is_done_by(attempt) { expect attempt.move_count() <= quest.longest_chain() }
+}
