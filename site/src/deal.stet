@@ -1,0 +1,54 @@
+// Makes a pool from its number, so that friends can play the same one.
+import json { Json }
+import random { Rng }
+import ./crab
+import ./pool { Pool, Resident }
+import ./quest { Quest }
+import ./shell { all_shapes }
+
+// The count of crabs leaves out the shy one.
+pub table Level | title: Str | crab_count: Size | shell_count: Size {
+  shallows      | "Shallows" | 4                | 7
+  cove          | "Cove"     | 5                | 6
+  reef          | "Reef"     | 7                | 6
+}
+
+pub Level is Json
+
+pub const last_number = 9999
+
+pub type PoolNumber = Int where 1 <= it <= last_number, "Pools are numbered from 1 to 9999."
+
+// A pool comes with a task that works in it, so the game can always be finished.
+pub data Deal { pool: Pool, quest: Quest }
+
+// Chains in a random pool tend to be short, so the liveliest of this many is dealt.
+const auditions = 8
+
+// Every crab starts at least this many steps from its ideal, which leaves it room to move.
+const least_misfit = 3
+
+pub fn Deal.new(level: Level, number: PoolNumber) -> Deal {
+  var rng = random.stream(number, Int(level))
+  loop {
+    pools = List.filled_by(auditions, _ => random_pool(edit rng, level.crab_count))
+    pool = pools.max_by(liveliness) else panic("no pool was auditioned")
+    if Quest.build(pool) is some(quest) { return Deal { pool, quest } }
+  }
+}
+
+fn liveliness(pool: Pool) -> Int { all_shapes.sum(shape => Int(pool.offer(shape).move_count())) }
+
+fn random_pool(edit rng: Rng, crab_count: Size) -> Pool {
+  var residents = List<Resident>()
+  for ideal in rng.sample(all_shapes, crab_count) {
+    poor_homes = all_shapes.filter(home => {
+      crab.is_within_reach(ideal, home) and ideal.steps_to(home) >= least_misfit
+    })
+
+    home = rng.choice(poor_homes) else panic("every ideal has a poor home within reach")
+    residents.push(Resident { ideal, home })
+  }
+
+  Pool(residents)
+}
