@@ -1,4 +1,5 @@
 import ./crab { Crab }
+import ./note { Note }
 import ./pool { Pool, Resident }
 import ./shell { Shape, Shell }
 
@@ -27,3 +28,10 @@ pub fn ladder() -> Pool {
 }
 
 pub fn homes(pool: Pool) -> List<Text> { pool.crabs.map(crab => crab.home.shape.label()) }
+
+pub fn notes_of(labels: [Str]) -> List<Note> {
+  labels.map(label => {
+    Shape { size, weight, opening } = shape(label)
+    Note { size, weight, opening }
+  })
+}

@@ -1,4 +1,5 @@
 // What a shell is, and how far apart two shells are.
+import json { Json }
 
 pub const largest_size = 9
 
@@ -9,6 +10,10 @@ pub type Weight = light | medium | heavy
 pub type Opening = slit | oval | round
 
 pub data Shape { size: ShellSize, weight: Weight, opening: Opening }
+
+pub Weight is Json
+pub Opening is Json
+pub Shape is Json
 
 // Two shells may have the same shape, but never the same id.
 pub data Shell { id: Int, shape: Shape }
