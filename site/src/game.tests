@@ -1,0 +1,80 @@
+import ./deal { Level, PoolNumber }
+import ./helpers { homes, ladder, notes_of, shape }
+
+fn ladder_game(moves: [Str], shell_count: Size = 4) -> Game {
+  quest = Quest.build(ladder()) else panic("the ladder has a chain")
+  var game = Game(Deal { pool: ladder(), quest }, shell_count)
+  for move in moves {
+    game.play(if move == "call" { :call_shy_crab } else { :drop(shape(move)) })
+  }
+
+  game
+}
+
+const idle = "9 light slit"
+
+fn right_notes() -> List<Note> {
+  notes_of(["8 heavy round", "5 medium round", "2 light oval"])
+}
+
+test "the study stops when the shells run out" {
+  game = ladder_game([idle, idle, "8 heavy round"], shell_count: 2)
+  expect game.stage() == :studying and game.shells_left() == 0
+  expect homes(game.pool()) == homes(ladder())
+}
+
+test "the task is set in the pool as the study left it" {
+  game = ladder_game(["8 heavy round", "call"])
+  expect game.stage() == :rehousing and game.shells_left() == 3 and game.undone == 0
+  expect homes(game.pool()) == ["8 heavy round", "6 medium round", "3 light oval", "1 light round"]
+  expect game.quest?.wanted().shape == shape("6 medium round")
+}
+
+test "a failed try is undone, and three of them lose the game" {
+  tried = ladder_game(["8 heavy round", "call", "2 light oval"])
+  expect tried.tries[0].movers() == [2] and tried.shells_left() == 2
+  expect homes(tried.pool())[2] == "3 light oval"
+
+  lost = ladder_game(["call", idle, idle, idle, "8 heavy round"])
+  expect lost.stage() == :lost and lost.tries.size == 3
+  expect lost.score(right_notes())
+    == Score { right_notes: 3, knew_everyone: true, first_try: false, longest_chain: false }
+}
+
+test "a win leaves the shy crab in its new home, and nothing more can be played" {
+  game = ladder_game(["call", "8 heavy round", idle, "call"])
+  expect game.stage() == :won and game.tries.size == 1
+  expect homes(game.pool())[3] == "1 heavy slit"
+  expect game.score(right_notes()).stars() == 3
+}
+
+test "each star is earned by itself" {
+  wrong = notes_of(["8 heavy round", "5 medium oval", "2 light oval"])
+  expect ladder_game(["call", "2 light oval"]).score(wrong)
+    == Score { right_notes: 2, knew_everyone: false, first_try: true, longest_chain: false }
+  expect ladder_game(["call", idle, idle, "8 heavy round"]).score(wrong)
+    == Score { right_notes: 2, knew_everyone: false, first_try: false, longest_chain: true }
+}
+
+test "if everyone is perfectly housed, only as many drops are undone as have to be" {
+  game = ladder_game(["8 heavy round", "5 medium round", "2 light oval", idle, "call"])
+  expect game.undone == 2
+  expect homes(game.pool()) == ["8 heavy round", "5 medium round", "3 light oval", "1 light round"]
+}
+
+test "any game can be won, on any try" (
+  level: Level,
+  number: PoolNumber,
+  drops: List<Shape>,
+  misses: (Shape, Shape),
+) {
+  var game = Game(Deal(level, number), level.shell_count)
+  for dropped in drops { game.play(:drop(dropped)) }
+  studied = game.pool()
+  game.play(:call_shy_crab)
+  expect (game.undone == 0) == (homes(game.pool()) == homes(studied))
+
+  quest = game.quest else panic("the shy crab was called")
+  for dropped in [misses.0, misses.1, quest.answer] { game.play(:drop(dropped)) }
+  expect game.stage() == :won and game.pool().shy_crab().home == quest.wanted()
+}
