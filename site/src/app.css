@@ -1,0 +1,16 @@
+.page { max-width: 86rem; margin: auto; padding: 0.75rem 1.25rem 2rem; color: var(--ink); background: none }
+
+header { display: flex; flex-wrap: wrap; align-items: center; gap: 0.5rem 0.75rem; margin-bottom: 0.75rem }
+hgroup { display: flex; flex: 1; flex-wrap: wrap; align-items: baseline; gap: 0 1rem; margin: 0 }
+h1 { margin: 0; color: var(--paper); font-size: 1.7rem; white-space: nowrap }
+hgroup p { margin: 0; color: var(--foam) }
+
+/* The pool is as wide as it can be while the controls under it stay on the screen. */
+main {
+  display: grid;
+  grid-template-columns: minmax(0, max(41rem, (100dvh - 16.5rem) * 1.6)) minmax(24rem, 1fr);
+  align-items: start;
+  gap: 1rem;
+}
+
+.stage { overflow: hidden; border-radius: 14px; background: var(--paper); box-shadow: 0 6px 18px #0003 }

@@ -1,0 +1,15 @@
+path { stroke-linecap: round; stroke-linejoin: round }
+
+.grains { stroke: #6d6a3f; stroke-width: 2.5; opacity: 0.16 }
+.ripple { fill: none; stroke: #4d7d6a; stroke-width: 2; opacity: 0.1 }
+.glints { fill: none; stroke: white; stroke-width: 5; opacity: 0.22; animation: drift 7s ease-in-out infinite alternate }
+.shallows { fill: none; stroke: #e6fbf5; stroke-width: 16; opacity: 0.45 }
+.shore { fill: #39505c }
+.rock { fill: #526a76; stroke: #2b3e48; stroke-width: 2.5 }
+.rock-top { fill: #718a94 }
+.barnacles { stroke: #e9e2cf; stroke-width: 6 }
+.starfish { fill: #f4805a; stroke: #f4805a; stroke-width: 6 }
+.weed { fill: #2f8a62; animation: sway 4s ease-in-out infinite alternate }
+
+@keyframes drift { to { transform: translate(22px, 8px) } }
+@keyframes sway { from { transform: skewX(-7deg) } to { transform: skewX(7deg) } }
