@@ -1,0 +1,99 @@
+// Cuts a chain into the frames that the page plays, and says in words what each one shows.
+import ./cast
+import ./clue
+import ./crab { Reaction }
+import ./pool { Chain }
+import ./vacancy { Vacancy }
+
+pub table Beat | duration: Duration {
+  lands        | 900ms
+  inspected    | 2200ms
+  claimed      | 900ms
+  swapped      | 1000ms
+  washed_away  | 1300ms
+}
+
+// `step` counts the chain's vacancies.
+pub data Frame { step: Size, beat: Beat }
+
+pub fn frames(chain: Chain) -> List<Frame> {
+  var list: List<Frame> = [Frame { step: 0, beat: :lands }]
+  for step, vacancy in chain.vacancies {
+    list.push(Frame { step, beat: :inspected })
+    if vacancy.taker is none {
+      list.push(Frame { step, beat: :washed_away })
+    } else {
+      list.extend([Frame { step, beat: :claimed }, Frame { step, beat: :swapped }])
+    }
+  }
+
+  list
+}
+
+pub fn reaction_at(chain: Chain, step: Size, rank: Size) -> Reaction {
+  clue.at_step(chain, step, rank)?.reaction else :stays_away
+}
+
+pub table words_for(reaction: Reaction) -> Str {
+  :stays_away            => "Stayed away"
+  :wants                 => "I want it!"
+  :declines(:too_heavy)  => "Too heavy"
+  :declines(:too_light)  => "Too light"
+  :declines(:too_wide)   => "Opening too wide"
+  :declines(:too_narrow) => "Opening too narrow"
+  :declines(:too_roomy)  => "Too big"
+  :declines(:too_tight)  => "Too small"
+  :declines(:no_better)  => "No better"
+}
+
+pub fn name_in(chain: Chain, rank: Size) -> Str { cast.at(rank, chain.after.shy_rank()).title }
+
+pub fn caption(chain: Chain, frame: Frame) -> Text {
+  vacancy = chain.vacancies[frame.step]
+  match frame.beat {
+    :lands => "A new shell lands: {vacancy.shell.shape.label()}."
+    :inspected => inspection_caption(chain, frame.step)
+    :claimed => {
+      rivals = names_where(chain, frame.step, reaction => reaction == :wants)
+      if rivals.size == 1 { return "Only {rivals[0]} wants it." }
+      "{rivals[0]} wants it, and outranks {listed(rivals[1..])}."
+    }
+    :swapped => {
+      name = name_in(chain, taker_of(vacancy))
+      "{name} moves in, and leaves behind {chain.vacancies[frame.step + 1].shell.shape.label()}."
+    }
+    :washed_away => "Nobody wants it, so the tide takes it."
+  }
+}
+
+fn inspection_caption(chain: Chain, step: Size) -> Text {
+  subject = if chain.left_by(step) is some(rank) {
+    "{name_in(chain, rank)}’s old shell"
+  } else {
+    "the new shell"
+  }
+
+  visitors = names_where(chain, step, reaction => reaction != :stays_away)
+  match visitors.size {
+    0 => "Nobody comes to look at {subject}."
+    1 => "{visitors[0]} inspects {subject}."
+    else => "{listed(visitors)} inspect {subject}."
+  }
+}
+
+fn names_where(chain: Chain, step: Size, is_chosen: fn(Reaction) -> Bool) -> List<Text> {
+  var names = List<Text>()
+  for rank in 0..chain.after.crabs.size {
+    if is_chosen(reaction_at(chain, step, rank)) { names.push(name_in(chain, rank)) }
+  }
+
+  names
+}
+
+fn taker_of(vacancy: Vacancy) -> Size { vacancy.taker else panic("nobody took this shell") }
+
+// Gives "Otto", "Otto and Juno", or "Otto, Juno and Finn".
+pub fn listed(names: [Text]) -> Text {
+  if names.size <= 1 { return names.join("") }
+  "{names[..names.size - 1].join(", ")} and {names[names.size - 1]}"
+}
