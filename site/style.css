@@ -28,6 +28,25 @@ h1, h2, h3 { font-family: var(--font-heading) }
   box-shadow: 0 6px 18px #0003;
 }
 
+/* A radio button that's drawn as a tile. The real one is invisible, and covers the tile. */
+.choice {
+  position: relative;
+  display: flex;
+  align-items: center;
+  justify-content: center;
+  gap: 0;
+  border: 1px solid var(--paper-edge);
+  border-radius: 7px;
+  background: white;
+  font-size: 0.8rem;
+  font-weight: 500;
+}
+
+.choice input { position: absolute; inset: 0; width: 100%; height: 100%; margin: 0; opacity: 0; cursor: pointer }
+.choice:hover { border-color: var(--primary) }
+.choice:has(:checked) { border-color: var(--primary); background: var(--foam); box-shadow: 0 0 0 1px var(--primary); font-weight: 700 }
+.choice:has(:focus-visible) { outline: 2px solid var(--ink); outline-offset: 2px }
+
 @media (prefers-reduced-motion: reduce) {
   *, ::before, ::after { animation: none !important; transition: none !important }
 }

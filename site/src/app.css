@@ -12,5 +12,3 @@ main {
   align-items: start;
   gap: 1rem;
 }
-
-.stage { overflow: hidden; border-radius: 14px; background: var(--paper); box-shadow: 0 6px 18px #0003 }

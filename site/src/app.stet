@@ -1,7 +1,5 @@
 // One Empty Shell, a game of deduction among hermit crabs.
-import ./deal { Deal }
-import ./pool_view { PoolView }
-import ./staging
+import ./stage { Stage }
 
 view Page() {
   <div class="light page">
@@ -12,9 +10,7 @@ view Page() {
       </hgroup>
     </header>
     <main>
-      <section class="stage" aria-label="Pool">
-        <PoolView scene={staging.at_rest(Deal(:shallows, 1).pool.crabs)}/>
-      </section>
+      <Stage/>
     </main>
   </div>
 }

@@ -64,3 +64,9 @@ pub view CrabArt(who: Character) {
     </g>
   </g>
 }
+
+pub view ShellIcon(shape: Shape) {
+  <svg class="shell-icon" viewBox="-84 -92 144 98" aria-hidden="true">
+    <ShellArt shape={shape}/>
+  </svg>
+}

@@ -1,20 +1,24 @@
-// The picture of the pool.
+// The picture of the pool. It only says where things are, and CSS transitions move them there.
 import ./art { CrabArt, ShellArt }
 import ./scenery
-import ./staging { Actor, Scene, Spot }
+import ./shell { Shape }
+import ./staging { Actor, Prop, Scene, Spot }
+import ./storyboard
 
-pub view PoolView(scene: Scene) {
+// `preview` is the shell that's about to be dropped.
+pub view PoolView(scene: Scene, preview: Shape?) {
   <svg class="pool" viewBox="0 0 960 600" role="img" aria-label="The rock pool">
     <scenery.Seabed/>
-    for prop in scene.props() key prop.shell.id {
-      <Placed spot={prop.spot} class="prop">
-        <Facing spot={prop.spot}>
-          <ellipse class="shadow" rx={52.0 * art.shell_scale(prop.shell.shape)} ry="7"/>
-          <ShellArt shape={prop.shell.shape}/>
-        </Facing>
+    if preview is some(shape) { <Preview shape={shape}/> }
+    for prop in scene.props() key prop.shell.id { <Shell prop={prop}/> }
+    for actor in scene.actors { <Crab actor={actor}/> }
+    if scene.vacant is some(prop) {
+      <Placed spot={prop.spot}>
+        <text class="vacant-label" y="24">{prop.shell.shape.label()}</text>
       </Placed>
     }
-    for actor in scene.actors { <Crab actor={actor}/> }
+    // Speech comes last, so that nothing is drawn over it.
+    for actor in scene.actors { <Speech actor={actor}/> }
   </svg>
 }
 
@@ -26,19 +30,52 @@ view Facing(spot: Spot, children: view()) {
   <g class="facing" class.left={spot.faces_left}>children()</g>
 }
 
+view Preview(shape: Shape) {
+  <Placed spot={staging.middle} class="preview">
+    <ellipse class="landing-spot" rx="62" ry="15"/>
+    <g class="hovering"><Facing spot={staging.middle}><ShellArt shape={shape}/></Facing></g>
+    <text class="vacant-label" y="38">{shape.label()}</text>
+  </Placed>
+}
+
+view Shell(prop: Prop) {
+  <Placed spot={prop.spot} class="prop prop-{prop.state.name}">
+    if prop.state == :landing { <ellipse class="splash" rx="150" ry="46"/> }
+    <ellipse class="shadow" rx={56.0 * art.shell_scale(prop.shell.shape)} ry="7"/>
+    <g class="lift"><Facing spot={prop.spot}><ShellArt shape={prop.shell.shape}/></Facing></g>
+  </Placed>
+}
+
 view Crab(actor: Actor) {
   <Placed
     spot={actor.spot}
-    class="crab crab-{actor.who.name}"
+    class="crab crab-{actor.who.name} mood-{actor.mood.name}"
     style.--phase="{actor.rank * 1300}ms"
   >
     <Facing spot={actor.spot}>
-      <ellipse class="shadow" cx="30" rx="30" ry="5"/>
+      <ellipse class="shadow" cx="36" rx="30" ry="5"/>
       <CrabArt who={actor.who}/>
     </Facing>
     <g class="tag">
       <text class="name" y="26">"{actor.rank + 1}. {actor.who.title}"</text>
       <text class="home" y="44">{actor.home.shape.label()}</text>
+    </g>
+    if actor.mood == :cheering {
+      <path class="heart" d="M0-72C-26-90-10-108 0-94C10-108 26-90 0-72z"/>
+    }
+  </Placed>
+}
+
+view Speech(actor: Actor) {
+  reaction = actor.says else return
+  words = storyboard.words_for(reaction)
+  half_width = 14 + words.char_count() * 9 / 2
+
+  <Placed spot={Spot { ..actor.spot, y: actor.spot.y - 62 }}>
+    <g class="speech speech-{actor.who.name}" class.eager={reaction == :wants}>
+      <rect x={-half_width} y="-36" width={half_width * 2} height="29" rx="14"/>
+      <path d="M-7-8L0 1 7-8z"/>
+      <text y="-16">{words}</text>
     </g>
   </Placed>
 }

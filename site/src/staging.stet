@@ -9,11 +9,16 @@ import ./storyboard { Frame }
 pub data Spot { x: Int, y: Int, faces_left: Bool = false }
 
 // A vacant shell lies here.
-pub const middle = Spot { x: 480, y: 335 }
+pub const middle = Spot { x: 480, y: 322 }
 
-// These are fractions of the way out from the middle to a crab's perch.
-const inspecting_distance = 0.64
-const swapping_distance = 0.36
+// An ellipse around the middle, given by its two radii.
+data Ring { across: F64, down: F64 }
+
+const perches = Ring { across: 362.0, down: 208.0 }
+const inspecting_ring = Ring { across: 232.0, down: 150.0 }
+
+// How far to one side of a shell its taker stands.
+const swapping_gap = 138
 
 pub type Mood = resting | busy | cheering
 
@@ -32,11 +37,11 @@ pub data Prop { shell: Shell, spot: Spot, state: PropState }
 
 pub data Scene { actors: List<Actor>, vacant: Prop? = none }
 
-// The crabs sit around an ellipse, clockwise by rank, with the shy one at the lower right.
-pub fn around(rank: Size, crab_count: Size, distance: F64 = 1.0) -> Spot {
+// The crabs go clockwise by rank, with the shy one at the lower right.
+fn place_on(ring: Ring, rank: Size, crab_count: Size) -> Spot {
   angle = tau * (0.125 + F64(rank + 1) / F64(crab_count))
-  x = (F64(middle.x) + 355.0 * distance * angle.cos()).to_int_clamped(0, 960)
-  y = (F64(middle.y) + 205.0 * distance * angle.sin()).to_int_clamped(0, 600)
+  x = (F64(middle.x) + ring.across * angle.cos()).to_int_clamped(0, 960)
+  y = (F64(middle.y) + ring.down * angle.sin()).to_int_clamped(0, 600)
   Spot { x, y, faces_left: x > middle.x }
 }
 
@@ -45,7 +50,7 @@ pub fn at_rest(crabs: [Crab]) -> Scene {
     rank,
     who: cast.at(rank, crabs.size - 1),
     home: crabs[rank].home,
-    spot: around(rank, crabs.size),
+    spot: place_on(perches, rank, crabs.size),
   })
 
   Scene { actors }
@@ -67,16 +72,16 @@ pub fn during(chain: Chain, frame: Frame) -> Scene {
 }
 
 fn direct(edit actor: Actor, chain: Chain, frame: Frame) {
-  crab_count = chain.after.crabs.size
   reaction = storyboard.reaction_at(chain, frame.step, actor.rank)
   is_taker = chain.vacancies[frame.step].taker == actor.rank
   match frame.beat {
     :claimed | :swapped if is_taker => {
-      actor.spot = around(actor.rank, crab_count, distance: swapping_distance)
+      actor.spot.x = middle.x + (if actor.spot.faces_left { swapping_gap } else { -swapping_gap })
+      actor.spot.y = middle.y
       actor.mood = if frame.beat == :swapped { :cheering } else { :busy }
     }
     :inspected if reaction != :stays_away => {
-      actor.spot = around(actor.rank, crab_count, distance: inspecting_distance)
+      actor.spot = place_on(inspecting_ring, actor.rank, chain.after.crabs.size)
       actor.mood = :busy
       actor.says = reaction
     }

@@ -1,0 +1,32 @@
+// The steps that the page tests share.
+//
+// Most of them play the first pool, whose secrets are these:
+//
+//     1. Mabel wants 4 heavy oval,   and starts in 2 heavy slit.
+//     2. Otto  wants 4 medium round, and starts in 6 medium slit.
+//     3. Juno  wants 6 heavy round,  and starts in 5 medium slit.
+//     4. Bruno wants 3 medium slit,  and starts in 3 light round.
+import test_tabs { BrowserTab, css }
+import ./helpers { shape }
+
+pub const starting_homes: List<Text> = [
+  "2 heavy slit", "6 medium slit", "5 medium slit", "3 light round", "1 light round",
+]
+
+pub fn make(tab: BrowserTab, label: Str) {
+  wanted = shape(label)
+  tab.type("Size", "{wanted.size}")
+  tab.click(wanted.weight.name)
+  tab.click(wanted.opening.name)
+}
+
+// Drops a shell, and skips to the end of its chain.
+pub fn drop_shell(tab: BrowserTab, label: Str) {
+  make(tab, label)
+  tab.click("Drop it")
+  tab.click("Skip")
+}
+
+pub fn homes_shown(tab: BrowserTab) -> List<Text> { tab.texts(css(".crab .home")) }
+
+pub fn caption_shown(tab: BrowserTab) -> Text { tab.texts(css(".caption p")).join("") }

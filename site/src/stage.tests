@@ -1,0 +1,73 @@
+import test_tabs { css, open_tab, wait }
+import ./player { caption_shown, drop_shell, homes_shown, make, starting_homes }
+
+with test_tabs
+
+// "5 medium oval" goes to Mabel, whose shell goes to Bruno, his to Otto, and Otto's to Juno, who
+// is one step nearer to her ideal in it.
+const after_first_drop: List<Text> = [
+  "5 medium oval", "3 light round", "6 medium slit", "2 heavy slit", "1 light round",
+]
+
+test "the shell over the pool follows the controls" {
+  tab = open_tab("/")
+  make(tab, "8 heavy slit")
+  expect tab.texts(css(".preview text")) == ["8 heavy slit"]
+  expect tab.count(css(".preview .weight-heavy")) == 1
+  expect tab.attribute(css(".preview .mouth"), "rx") == "4"
+  expect tab.is_checked("heavy") and not tab.is_checked("medium")
+}
+
+test "a drop plays out: who inspects, who takes it, and who inherits" {
+  tab = open_tab("/")
+  tab.click("Drop it")
+  expect caption_shown(tab) == "A new shell lands: 5 medium oval."
+  wait(1s)
+  expect tab.texts(css(".speech")) == ["I want it!", "I want it!", "I want it!", "Too big"]
+  expect homes_shown(tab) == starting_homes
+  wait(2200ms)
+  expect caption_shown(tab) == "Mabel wants it, and outranks Otto and Juno."
+  wait(900ms)
+  expect homes_shown(tab)[0] == "5 medium oval"
+  expect tab.texts(css(".vacant-label")) == ["2 heavy slit"]
+  wait(1s)
+  expect caption_shown(tab) == "Otto and Bruno inspect Mabel’s old shell."
+  expect tab.texts(css(".speech-otto")) == ["Too heavy"]
+  wait(20s)
+  expect homes_shown(tab) == after_first_drop and not tab.is_visible("Skip")
+  expect caption_shown(tab).starts_with("That made 4 moves.")
+}
+
+test "skipping ends where watching would, and the old chain doesn't come back" {
+  tab = open_tab("/")
+  drop_shell(tab, "5 medium oval")
+  expect homes_shown(tab) == after_first_drop
+  wait(5s)
+  expect homes_shown(tab) == after_first_drop and tab.count(css(".prop")) == 5
+}
+
+test "a second press during a chain doesn't spend another shell" {
+  tab = open_tab("/")
+  expect tab.is_visible("7 shells left")
+  tab.double_click("Drop it")
+  tab.press_in("medium", "enter")
+  wait(30s)
+  expect tab.is_visible("6 shells left")
+}
+
+test "a reload in the middle of a chain keeps the drop" {
+  tab = open_tab("/")
+  tab.click("Drop it")
+  wait(2s)
+  tab.reload()
+  expect homes_shown(tab) == after_first_drop and tab.is_visible("6 shells left")
+}
+
+test "two tabs share one game, even if one is in the middle of a chain" {
+  (first, second) = (open_tab("/"), open_tab("/"))
+  first.click("Drop it")
+  drop_shell(second, "4 heavy oval")
+  wait(1s)
+  expect not first.is_visible("Skip") and first.is_visible("5 shells left")
+  expect homes_shown(first) == homes_shown(second) and homes_shown(first)[0] == "4 heavy oval"
+}

@@ -1,0 +1,65 @@
+// The game in progress, and the chain that's being played back.
+import storage
+import ./deal { Deal }
+import ./game { Game, Move }
+import ./pool { Chain }
+import ./session { Session }
+import ./shell { Shape }
+import ./storyboard { Frame }
+
+pub data Playback { chain: Chain, frame: Frame }
+
+live saved = storage.slot("one-empty-shell", Session {}, on.outside_change: skip_playback())
+
+pub var playback: Playback? = none
+
+// A drop is saved at once, but its outcome is kept off the page until it has been watched.
+pub var is_in_suspense = false
+
+pub live level = @saved.value.level
+pub live number = @saved.value.number
+
+live dealt = Deal(@level, @number)
+live moves = @saved.value.moves
+live played = replay(@moves)
+
+// The game as far as the player has seen it.
+pub live seen = if @is_in_suspense { replay(@moves[..max(@moves.size - 1, 0)]) } else { @played }
+
+pub live shells_left = @played.shells_left()
+pub live can_drop = @shells_left > 0 and @playback is none
+
+fn replay(moves_so_far: [Move]) -> Game {
+  var replayed = Game(@dealt, @level.shell_count)
+  for move in moves_so_far { replayed.play(move) }
+  replayed
+}
+
+pub fn drop_shell(shape: Shape) {
+  if not @can_drop { return }
+  @saved.change(it => it.moves.push(:drop(shape)))
+  chain = @played.chains().last() else return
+  @is_in_suspense = true
+  play_back(chain)
+}
+
+action play_back(chain: Chain) {
+  restart if running
+
+  for frame in storyboard.frames(chain) {
+    @playback = Playback { chain, frame }
+    await sleep(frame.beat.duration)
+  }
+
+  end_playback()
+}
+
+pub fn skip_playback() {
+  play_back.stop()
+  end_playback()
+}
+
+fn end_playback() {
+  @playback = none
+  @is_in_suspense = false
+}
