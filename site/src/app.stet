@@ -1,4 +1,5 @@
 // One Empty Shell, a game of deduction among hermit crabs.
+import ./notebook { Notebook }
 import ./stage { Stage }
 
 view Page() {
@@ -11,6 +12,7 @@ view Page() {
     </header>
     <main>
       <Stage/>
+      <Notebook/>
     </main>
   </div>
 }

@@ -70,3 +70,10 @@ pub view ShellIcon(shape: Shape) {
     <ShellArt shape={shape}/>
   </svg>
 }
+
+pub view Portrait(who: Character, home: Shape) {
+  <svg class="portrait" viewBox="-80 -90 152 96" aria-hidden="true">
+    <ShellArt shape={home}/>
+    <CrabArt who={who}/>
+  </svg>
+}

@@ -30,3 +30,10 @@ pub fn drop_shell(tab: BrowserTab, label: Str) {
 pub fn homes_shown(tab: BrowserTab) -> List<Text> { tab.texts(css(".crab .home")) }
 
 pub fn caption_shown(tab: BrowserTab) -> Text { tab.texts(css(".caption p")).join("") }
+
+pub fn write_note(tab: BrowserTab, name: Str, label: Str) {
+  guess = shape(label)
+  tab.click("{name}: size {guess.size}")
+  tab.click("{name}: {guess.weight.name}")
+  tab.click("{name}: {guess.opening.name}")
+}

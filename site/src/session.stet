@@ -3,7 +3,20 @@
 import json { Json }
 import ./deal { Level, PoolNumber }
 import ./game { Move }
+import ./note { Note }
 
-pub data Session { level: Level = :shallows, number: PoolNumber = 1, moves: List<Move> = [] }
+pub data Session {
+  level: Level,
+  number: PoolNumber,
+  moves: List<Move>,
+  notes: List<Note>,
+  shows_hints: Bool,
+} where notes.size == level.crab_count
 
 pub Session is Json
+
+// Only the easiest level starts with the deductions done for the player.
+pub fn Session.new(level: Level, number: PoolNumber) -> Session {
+  notes = List.filled(level.crab_count, Note {})
+  Session { level, number, moves: [], notes, shows_hints: level == :shallows }
+}

@@ -2,6 +2,7 @@
 import storage
 import ./deal { Deal }
 import ./game { Game, Move }
+import ./note { Note }
 import ./pool { Chain }
 import ./session { Session }
 import ./shell { Shape }
@@ -9,7 +10,8 @@ import ./storyboard { Frame }
 
 pub data Playback { chain: Chain, frame: Frame }
 
-live saved = storage.slot("one-empty-shell", Session {}, on.outside_change: skip_playback())
+live saved =
+  storage.slot("one-empty-shell", Session(:shallows, 1), on.outside_change: skip_playback())
 
 pub var playback: Playback? = none
 
@@ -18,6 +20,8 @@ pub var is_in_suspense = false
 
 pub live level = @saved.value.level
 pub live number = @saved.value.number
+pub live notes = @saved.value.notes
+pub live shows_hints = @saved.value.shows_hints
 
 live dealt = Deal(@level, @number)
 live moves = @saved.value.moves
@@ -34,6 +38,13 @@ fn replay(moves_so_far: [Move]) -> Game {
   for move in moves_so_far { replayed.play(move) }
   replayed
 }
+
+pub fn set_note(rank: Size, note: Note) {
+  // Another tab may just have started a pool with fewer crabs.
+  @saved.change(it => if rank < it.notes.size { it.notes[rank] = note })
+}
+
+pub fn set_hints(is_on: Bool) { @saved.change(it => it.shows_hints = is_on) }
 
 pub fn drop_shell(shape: Shape) {
   if not @can_drop { return }

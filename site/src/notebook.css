@@ -1,0 +1,47 @@
+header { display: flex; flex-wrap: wrap; align-items: center; justify-content: space-between; gap: 0.25rem 1rem; margin-bottom: 0.6rem }
+header label { color: var(--pencil); font-size: 0.85rem }
+h2 { margin: 0; font-size: 1.2rem }
+
+.cards { display: grid; grid-template-columns: repeat(auto-fill, minmax(min(21rem, 100%), 1fr)); align-items: start; gap: 0 1.5rem }
+
+.crab-card {
+  position: relative;
+  display: grid;
+  grid-template-columns: 3.4rem 1fr;
+  align-items: center;
+  gap: 0.25rem 0.4rem;
+  padding: 0.4rem 0 0.6rem;
+  border-top: 1px solid var(--paper-edge);
+}
+
+.guess, .conflict, details { grid-column: 1 / -1 }
+
+h3 { margin: 0; font-size: 1.05rem }
+h3 small { color: var(--pencil); font: 0.85rem var(--font-sans) }
+
+.guess { display: grid; grid-template-columns: 1.15fr 1fr; gap: 0.25rem 0.7rem }
+.guess > div { display: flex; gap: 3px }
+.guess .sizes { grid-column: 1 / -1 }
+.choice { flex: 1; height: 1.7rem }
+.choice:has(:checked) { color: white; background: var(--primary) }
+
+.ruled-out:not(:has(:checked)) {
+  color: #8d8574;
+  background: linear-gradient(to top right, #0000 calc(50% - 1px), #c9bda0 50%, #0000 calc(50% + 1px));
+}
+
+.choice.ruled-out:has(:checked) { border-color: var(--bad); background: var(--bad); box-shadow: none; text-decoration: line-through }
+
+.conflict { margin: 0; color: var(--bad); font-size: 0.85rem }
+
+/* The summary sits in the card's top corner, and the list opens under the guess. */
+details { display: contents }
+details::details-content { grid-column: 1 / -1 }
+summary { position: absolute; top: 0.75rem; right: 0; gap: 0.4rem; padding: 0.15rem 0; color: var(--primary-text); font-size: 0.85rem }
+
+.clues { grid-column: 1 / -1; margin: 0; padding: 0; font-size: 0.85rem; list-style: none }
+.clues li { display: flex; align-items: center; gap: 0.4rem; margin: 0; padding: 0.1rem 0.3rem; border-radius: 6px }
+.clues :global(svg) { flex: none; width: 1.9rem }
+.clues small { color: var(--pencil) }
+.clues b { margin-left: auto; font-weight: 600; text-align: right }
+.against { color: var(--bad); background: #b3362b18 }

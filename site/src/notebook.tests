@@ -1,0 +1,70 @@
+import test_tabs { BrowserTab, css, open_tab, wait }
+import ./player { drop_shell, write_note }
+
+with test_tabs
+
+fn still_possible(tab: BrowserTab, name: Str) -> Text {
+  tab.texts(css(".card-{name} .choice:not(.ruled-out)")).join(" ")
+}
+
+test "a crab's clues are listed in order, each with the home that it had then" {
+  tab = open_tab("/")
+  expect tab.count(css("summary")) == 0
+  drop_shell(tab, "5 medium oval")
+  tab.click(css(".card-otto summary"))
+  expect tab.texts(css(".card-otto h3")) == ["2. Otto in 3 light round"]
+  expect tab.texts(css(".card-otto summary")) == ["4 clues"]
+  expect tab.texts(css(".card-otto li span")) == [
+    "5 medium oval while in 6 medium slit",
+    "2 heavy slit while in 6 medium slit",
+    "3 light round while in 6 medium slit",
+    "5 medium slit while in 3 light round",
+  ]
+  expect tab.texts(css(".card-otto li b"))
+    == ["I want it!", "Too heavy", "I want it!", "Opening too narrow"]
+}
+
+test "hints cross out what the clues rule out, and can be switched off" {
+  tab = open_tab("/")
+  expect still_possible(tab, "otto") == "4 5 6 7 8 light medium heavy slit oval round"
+  drop_shell(tab, "5 medium oval")
+
+  // Otto has lived in a 6 and inspected a 2, so he's a 4. He found heavy worse than medium, but
+  // medium no worse than light. A slit was worse than round, which leaves only round.
+  expect still_possible(tab, "otto") == "4 medium round"
+  tab.click("Cross out what’s ruled out")
+  expect tab.count(css(".ruled-out")) == 0
+}
+
+test "the notebook doesn't give a chain away before it has been watched" {
+  tab = open_tab("/")
+  tab.click("Drop it")
+  wait(5s)
+  expect tab.count(css("summary")) == 0
+  expect tab.texts(css(".card-mabel h3")) == ["1. Mabel in 2 heavy slit"]
+  wait(20s)
+  expect tab.count(css("summary")) == 4
+  expect tab.texts(css(".card-mabel h3")) == ["1. Mabel in 5 medium oval"]
+}
+
+test "a note that a clue contradicts is pointed out, along with that clue" {
+  tab = open_tab("/")
+  drop_shell(tab, "5 medium oval")
+  tab.click(css(".card-otto summary"))
+  write_note(tab, "Otto", "4 light round")
+  expect tab.texts(css(".conflict")) == ["That doesn’t fit what you’ve seen of Otto."]
+  expect tab.texts(css(".against b")) == ["Opening too narrow"]
+  tab.click("Otto: medium")
+  expect tab.count(css(".conflict")) == 0 and tab.count(css(".against")) == 0
+}
+
+test "a half-written note, made during a chain, outlasts a reload" {
+  tab = open_tab("/")
+  tab.click("Drop it")
+  tab.click("Juno: size 6")
+  tab.click("Juno: round")
+  expect tab.is_visible("Skip")
+  tab.reload()
+  expect tab.is_checked("Juno: size 6") and tab.is_checked("Juno: round")
+  expect tab.count(css(".notebook .choice input:checked")) == 2
+}
