@@ -8,9 +8,9 @@ import ./shell { all_shapes }
 
 // The count of crabs leaves out the shy one.
 pub table Level | title: Str | crab_count: Size | shell_count: Size {
-  shallows      | "Shallows" | 4                | 7
-  cove          | "Cove"     | 5                | 6
-  reef          | "Reef"     | 7                | 6
+  shallows      | "Shallows" | 4                | 6
+  cove          | "Cove"     | 6                | 6
+  reef          | "Reef"     | 7                | 5
 }
 
 pub Level is Json

@@ -8,6 +8,8 @@ pub type Quest {
   pub readonly owner: Size,
   // A drop that works, by as long a chain as any does.
   pub readonly answer: Shape,
+  // How many drops work.
+  answer_count: Size,
 }
   claim @owner < @pool.shy_rank()
   claim @pool.shy_crab().wish == :one_shell(@pool.crabs[@owner].home.id)
@@ -17,18 +19,21 @@ pub type Quest {
 fn delivers(chain: Chain, wanted: Shell) -> Bool { chain.after.shy_crab().home == wanted }
 
 // Of all the shells that one drop could pass down to the shy crab, this picks the one with the
-// longest chain. It returns none if no drop would free any shell.
+// longest chain, and then the fewest answers. It returns none if no drop would free any shell.
 pub fn Quest.build(pool: Pool) -> Quest? {
   claim if result is some(quest) { quest.is_set_in(pool) }
 
   var best: Quest? = none
   for owner in 0..pool.shy_rank() {
     quest = for_shell_of(pool, owner) else continue
-    if quest.longest_chain() > (best?.longest_chain() else 0) { best = quest }
+    if best is some(rival) and rival.difficulty() >= quest.difficulty() { continue }
+    best = quest
   }
 
   best
 }
+
+fn Quest.difficulty(self) -> (Int, Int) { (@longest_chain(), -Int(@answer_count)) }
 
 fn for_shell_of(pool: Pool, owner: Size) -> Quest? {
   require owner < pool.shy_rank()
@@ -37,7 +42,7 @@ fn for_shell_of(pool: Pool, owner: Size) -> Quest? {
   hopeful = pool.with_wish(pool.shy_rank(), :one_shell(wanted.id))
   answers = all_shapes.filter(shape => delivers(hopeful.offer(shape), wanted))
   answer = try answers.max_by(shape => hopeful.offer(shape).move_count())
-  Quest { pool: hopeful, owner, answer }
+  Quest { pool: hopeful, owner, answer, answer_count: answers.size }
 }
 
 // Whether every crab has the shell that it has in `pool`, and all but the shy one the same tastes.

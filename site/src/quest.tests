@@ -24,6 +24,12 @@ test "a shell that a higher crab would snatch isn't asked for" {
   expect Quest.build(pool)?.owner == 1
 }
 
+test "between chains of one length, the one with fewer answers is asked for" {
+  pool = pool_of([("8 heavy round", "6 light slit"), ("2 light oval", "2 light slit")])
+  quest = Quest.build(pool) else panic("both crabs can be moved")
+  expect quest.owner == 1 and quest.answer == shape("2 light oval")
+}
+
 test "there's no task in a pool where every crab is perfectly housed" {
   expect Quest.build(pool_of([("5 light oval", "5 light oval")])) is none
   expect Quest.build(pool_of([])) is none

@@ -48,11 +48,11 @@ test "skipping ends where watching would, and the old chain doesn't come back" {
 
 test "a second press during a chain doesn't spend another shell" {
   tab = open_tab("/")
-  expect tab.is_visible("7 shells left")
+  expect tab.is_visible("6 shells left")
   tab.double_click("Drop it")
   tab.press_in("medium", "enter")
   wait(30s)
-  expect tab.is_visible("6 shells left")
+  expect tab.is_visible("5 shells left")
 }
 
 test "a reload in the middle of a chain keeps the drop" {
@@ -60,7 +60,7 @@ test "a reload in the middle of a chain keeps the drop" {
   tab.click("Drop it")
   wait(2s)
   tab.reload()
-  expect homes_shown(tab) == after_first_drop and tab.is_visible("6 shells left")
+  expect homes_shown(tab) == after_first_drop and tab.is_visible("5 shells left")
 }
 
 test "two tabs share one game, even if one is in the middle of a chain" {
@@ -68,6 +68,6 @@ test "two tabs share one game, even if one is in the middle of a chain" {
   first.click("Drop it")
   drop_shell(second, "4 heavy oval")
   wait(1s)
-  expect not first.is_visible("Skip") and first.is_visible("5 shells left")
+  expect not first.is_visible("Skip") and first.is_visible("4 shells left")
   expect homes_shown(first) == homes_shown(second) and homes_shown(first)[0] == "4 heavy oval"
 }
