@@ -12,3 +12,5 @@ main {
   align-items: start;
   gap: 1rem;
 }
+
+.desk { display: grid; gap: 0.75rem }

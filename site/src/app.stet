@@ -1,5 +1,7 @@
 // One Empty Shell, a game of deduction among hermit crabs.
+import widgets/dialog
 import ./notebook { Notebook }
+import ./quest_panel { QuestPanel }
 import ./stage { Stage }
 
 view Page() {
@@ -12,7 +14,11 @@ view Page() {
     </header>
     <main>
       <Stage/>
-      <Notebook/>
+      <div class="desk">
+        <QuestPanel/>
+        <Notebook/>
+      </div>
     </main>
+    <dialog.ConfirmDialog/>
   </div>
 }

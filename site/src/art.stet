@@ -72,7 +72,15 @@ pub view ShellIcon(shape: Shape) {
 }
 
 pub view Portrait(who: Character, home: Shape) {
-  <svg class="portrait" viewBox="-80 -90 152 96" aria-hidden="true">
+  // The frame is cropped to the shell, so that a crab in a small one isn't lost in it.
+  live width = 72.0 + 86.0 * shell_scale(home)
+  live height = @width * 0.62
+
+  <svg
+    class="portrait"
+    viewBox="{72.0 - @width} {5.0 - @height} {@width} {@height}"
+    aria-hidden="true"
+  >
     <ShellArt shape={home}/>
     <CrabArt who={who}/>
   </svg>

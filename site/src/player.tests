@@ -37,3 +37,20 @@ pub fn write_note(tab: BrowserTab, name: Str, label: Str) {
   tab.click("{name}: {guess.weight.name}")
   tab.click("{name}: {guess.opening.name}")
 }
+
+pub fn write_right_notes(tab: BrowserTab) {
+  write_note(tab, "Mabel", "4 heavy oval")
+  write_note(tab, "Otto", "4 medium round")
+  write_note(tab, "Juno", "6 heavy round")
+  write_note(tab, "Bruno", "3 medium slit")
+}
+
+// Studies the first pool with one shell, and calls Pip. The homes are then these, with their steps
+// from ideal: Mabel 5 medium oval (2), Otto 3 light round (2), Juno 6 medium slit (3) and Bruno
+// 2 heavy slit (2). Pip asks for Otto's.
+pub fn reach_the_task(tab: BrowserTab) {
+  drop_shell(tab, "5 medium oval")
+  write_right_notes(tab)
+  tab.click("Call Pip")
+  tab.click("End the study")
+}

@@ -17,6 +17,9 @@ text { fill: #12333a; text-anchor: middle }
 .prop-leaving { opacity: 0; transition: opacity 900ms 300ms }
 .prop-leaving .lift { animation: float-off 1300ms ease-in forwards }
 
+.glow circle { fill: #ffe27a; stroke: white; stroke-width: 3; opacity: 0.6 }
+.glow path { fill: white; stroke: #d99a00; stroke-width: 2; animation: twinkle 900ms infinite alternate }
+
 .mood-busy { --leg-motion: scuttle 160ms 4; --claw-motion: tap 380ms 650ms infinite }
 .mood-cheering { --claw-motion: tap 250ms infinite }
 .heart { fill: #ec4d67; animation: rise 1s ease-out forwards }
@@ -31,6 +34,7 @@ text { fill: #12333a; text-anchor: middle }
 @keyframes scuttle { 50% { transform: skewX(24deg) } }
 @keyframes tap { 50% { transform: rotate(-26deg) } }
 @keyframes rise { from { opacity: 0 } 35% { opacity: 1 } to { transform: translateY(-26px); opacity: 0.7 } }
+@keyframes twinkle { to { opacity: 0.35 } }
 @keyframes pop { from { transform: scale(0.3); opacity: 0 } }
 
 @keyframes land {

@@ -10,7 +10,9 @@ pub view PoolView(scene: Scene, preview: Shape?) {
   <svg class="pool" viewBox="0 0 960 600" role="img" aria-label="The rock pool">
     <scenery.Seabed/>
     if preview is some(shape) { <Preview shape={shape}/> }
-    for prop in scene.props() key prop.shell.id { <Shell prop={prop}/> }
+    for prop in scene.props() key prop.shell.id {
+      <Shell prop={prop} is_wanted={scene.wanted_id == prop.shell.id}/>
+    }
     for actor in scene.actors { <Crab actor={actor}/> }
     if scene.vacant is some(prop) {
       <Placed spot={prop.spot}>
@@ -19,6 +21,7 @@ pub view PoolView(scene: Scene, preview: Shape?) {
     }
     // Speech comes last, so that nothing is drawn over it.
     for actor in scene.actors { <Speech actor={actor}/> }
+    if scene.has_wave { <scenery.Wave/> }
   </svg>
 }
 
@@ -38,12 +41,21 @@ view Preview(shape: Shape) {
   </Placed>
 }
 
-view Shell(prop: Prop) {
+view Shell(prop: Prop, is_wanted: Bool) {
   <Placed spot={prop.spot} class="prop prop-{prop.state.name}">
+    if is_wanted { <Glow shape={prop.shell.shape}/> }
     if prop.state == :landing { <ellipse class="splash" rx="150" ry="46"/> }
     <ellipse class="shadow" rx={56.0 * art.shell_scale(prop.shell.shape)} ry="7"/>
     <g class="lift"><Facing spot={prop.spot}><ShellArt shape={prop.shell.shape}/></Facing></g>
   </Placed>
+}
+
+// This marks the shell that the shy crab wants, wherever it goes.
+view Glow(shape: Shape) {
+  <g class="glow" transform="scale({art.shell_scale(shape) + 0.15})">
+    <circle cy="-42" r="66"/>
+    <path d="M-62-96l4 11 11 4-11 4-4 11-4-11-11-4 11-4zM56-102l3 8 8 3-8 3-3 8-3-8-8-3 8-3z"/>
+  </g>
 }
 
 view Crab(actor: Actor) {
@@ -56,6 +68,7 @@ view Crab(actor: Actor) {
       <ellipse class="shadow" cx="36" rx="30" ry="5"/>
       <CrabArt who={actor.who}/>
     </Facing>
+    if actor.mood == :hiding { <scenery.Thicket/> }
     <g class="tag">
       <text class="name" y="26">"{actor.rank + 1}. {actor.who.title}"</text>
       <text class="home" y="44">{actor.home.shape.label()}</text>

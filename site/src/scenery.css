@@ -10,6 +10,8 @@ path { stroke-linecap: round; stroke-linejoin: round }
 .barnacles { stroke: #e9e2cf; stroke-width: 6 }
 .starfish { fill: #f4805a; stroke: #f4805a; stroke-width: 6 }
 .weed { fill: #2f8a62; animation: sway 4s ease-in-out infinite alternate }
+.wave { fill: #5cc3d0b8; stroke: white; stroke-width: 22; animation: sweep 1500ms ease-out forwards }
 
+@keyframes sweep { to { transform: translateX(1760px) } }
 @keyframes drift { to { transform: translate(22px, 8px) } }
 @keyframes sway { from { transform: skewX(-7deg) } to { transform: skewX(7deg) } }

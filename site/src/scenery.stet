@@ -38,7 +38,23 @@ pub view Seabed() {
   <Starfish x={914} y={566}/>
 }
 
-pub view Rock(x: Int, y: Int, scale: F64) {
+// The shy crab hides behind this.
+pub view Thicket() {
+  <g transform="scale(0.85 0.72)">
+    <Weed x={-76} y={8}/>
+    <Weed x={-14} y={10}/>
+    <Weed x={18} y={8}/>
+  </g>
+}
+
+pub view Wave() {
+  <path
+    class="wave"
+    d="M-700-20H-60q70 55 10 110t10 110 0 110 10 110-10 110 0 110H-700q50-110 0-220t0-220 0-220z"
+  />
+}
+
+view Rock(x: Int, y: Int, scale: F64) {
   <g transform="translate({x} {y}) scale({scale})">
     <path class="rock" d="M-70 0C-80-30-52-66-14-72S60-58 70-24C76-4 60 8 30 10S-62 14-70 0z"/>
     <path class="rock-top" d="M-54-34C-42-56-14-66 14-62S52-48 54-38C20-50-20-48-54-34z"/>

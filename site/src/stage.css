@@ -11,3 +11,6 @@
 }
 
 .caption p { flex: 1; margin: 0; font: 1.1rem/1.25 var(--font-heading) }
+
+.forecast { display: grid; max-width: 50%; color: var(--primary-text); line-height: 1.25; text-align: right }
+.forecast small { color: var(--pencil) }

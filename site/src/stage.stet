@@ -1,4 +1,5 @@
 // The pool, the line that says what's happening in it, and the controls.
+import ./note
 import ./pool_view { PoolView }
 import ./staging
 import ./state
@@ -18,16 +19,33 @@ live caption = if state.playback is some(now) {
 }
 
 fn prompt() -> Text {
+  match state.seen.stage() {
+    :studying => study_prompt()
+    :rehousing if state.seen.tries.is_empty() => "Pip is out! Bring her the glowing shell."
+    :rehousing => "That didn’t work. Check your notes against the new clues, and try again."
+    :won => "Pip is home."
+    :lost => "That was the last try. Pip will wait for another tide."
+  }
+}
+
+fn study_prompt() -> Text {
   latest = state.seen.experiments.last()
     else return "Every crab here is in the wrong shell. Make a new one, and drop it in."
-  moves = latest.move_count()
-  outcome = if moves == 0 {
-    "Nobody moved."
-  } else {
-    "That made {moves.with_noun("move", "moves")}."
+  outcome = match latest.move_count() {
+    0 => "Nobody moved."
+    moves => "That made {moves.with_noun("move", "moves")}."
   }
 
+  if state.shells_left == 0 { return "{outcome} Finish your notes, and then call Pip." }
   "{outcome} Note what you’ve learned, or try another shell."
+}
+
+// Who would move if the notes were right, once there's a note for every crab.
+fn forecast() -> Text? {
+  if not state.can_drop { return none }
+  chain = try note.forecast(state.seen.pool(), state.notes, workbench.draft)
+  if chain.move_count() == 0 { return "nobody moves" }
+  chain.movers().map(rank => storyboard.name_in(chain, rank)).join(" → ")
 }
 
 pub view Stage() {
@@ -35,6 +53,9 @@ pub view Stage() {
     <PoolView scene={@scene} preview={if state.can_drop { workbench.draft } else { none }}/>
     <div class="caption" tabindex="-1">
       <p role="status">{@caption}</p>
+      if forecast() is some(movers) {
+        <div class="forecast"><small>"If your notes are right"</small> <b>{movers}</b></div>
+      }
       if state.playback is not none {
         <button class="small" on.click={state.skip_playback()}>"Skip"</button>
       }

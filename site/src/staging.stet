@@ -20,14 +20,14 @@ const inspecting_ring = Ring { across: 232.0, down: 150.0 }
 // How far to one side of a shell its taker stands.
 const swapping_gap = 138
 
-pub type Mood = resting | busy | cheering
+pub type Mood = resting | hiding | busy | cheering
 
 pub data Actor {
   key rank: Size,
   who: Character,
   home: Shell,
   spot: Spot,
-  mood: Mood = :resting,
+  mood: Mood,
   says: Reaction? = none,
 }
 
@@ -35,7 +35,12 @@ pub type PropState = worn | landing | vacant | leaving
 
 pub data Prop { shell: Shell, spot: Spot, state: PropState }
 
-pub data Scene { actors: List<Actor>, vacant: Prop? = none }
+pub data Scene {
+  actors: List<Actor>,
+  vacant: Prop? = none,
+  wanted_id: Int? = none,
+  has_wave: Bool = false,
+}
 
 // The crabs go clockwise by rank, with the shy one at the lower right.
 fn place_on(ring: Ring, rank: Size, crab_count: Size) -> Spot {
@@ -51,12 +56,26 @@ pub fn at_rest(crabs: [Crab]) -> Scene {
     who: cast.at(rank, crabs.size - 1),
     home: crabs[rank].home,
     spot: place_on(perches, rank, crabs.size),
+    mood: resting_mood(crabs[rank]),
   })
 
-  Scene { actors }
+  wanted_id = if crabs.last()?.wish is some(:one_shell(id)) { some(id) } else { none }
+  Scene { actors, wanted_id }
+}
+
+fn resting_mood(crab: Crab) -> Mood {
+  match crab.wish {
+    :hiding => :hiding
+    :one_shell(id) if id == crab.home.id => :cheering
+    else => :resting
+  }
 }
 
 pub fn during(chain: Chain, frame: Frame) -> Scene {
+  if frame.beat == :undone {
+    return Scene { ..at_rest(chain.vacancies[0].crabs), has_wave: true }
+  }
+
   // Once the taker has moved in, the pool is as the next vacancy finds it.
   shown = chain.vacancies[if frame.beat == :swapped { frame.step + 1 } else { frame.step }]
   state: PropState = match frame.beat {

@@ -30,8 +30,12 @@ live played = replay(@moves)
 // The game as far as the player has seen it.
 pub live seen = if @is_in_suspense { replay(@moves[..max(@moves.size - 1, 0)]) } else { @played }
 
-pub live shells_left = @played.shells_left()
+pub live shells_left = @seen.shells_left() - (if @is_in_suspense { 1 } else { 0 })
 pub live can_drop = @shells_left > 0 and @playback is none
+
+pub live full_note_count = @notes.count(note => note.guess() is not none)
+pub live has_all_notes = @full_note_count == @notes.size
+pub live can_call = @played.stage() == :studying and @has_all_notes and @playback is none
 
 fn replay(moves_so_far: [Move]) -> Game {
   var replayed = Game(@dealt, @level.shell_count)
@@ -52,6 +56,10 @@ pub fn drop_shell(shape: Shape) {
   chain = @played.chains().last() else return
   @is_in_suspense = true
   play_back(chain)
+}
+
+pub fn call_shy_crab() {
+  if @can_call { @saved.change(it => it.moves.push(:call_shy_crab)) }
 }
 
 action play_back(chain: Chain) {

@@ -11,6 +11,7 @@ pub table Beat | duration: Duration {
   claimed      | 900ms
   swapped      | 1000ms
   washed_away  | 1300ms
+  undone       | 1800ms
 }
 
 // `step` counts the chain's vacancies.
@@ -27,7 +28,14 @@ pub fn frames(chain: Chain) -> List<Frame> {
     }
   }
 
+  if is_failed_try(chain) and chain.move_count() > 0 { list.push(Frame { step: 0, beat: :undone }) }
   list
+}
+
+// Whether the shy crab was hoping for a shell, and didn't get it.
+fn is_failed_try(chain: Chain) -> Bool {
+  shy_crab = chain.after.shy_crab()
+  shy_crab.wish is :one_shell(id) and shy_crab.home.id != id
 }
 
 pub fn reaction_at(chain: Chain, step: Size, rank: Size) -> Reaction {
@@ -63,6 +71,7 @@ pub fn caption(chain: Chain, frame: Frame) -> Text {
       "{name} moves in, and leaves behind {chain.vacancies[frame.step + 1].shell.shape.label()}."
     }
     :washed_away => "Nobody wants it, so the tide takes it."
+    :undone => "Pip didn’t get her shell. A wave puts everyone back."
   }
 }
 

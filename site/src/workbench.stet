@@ -9,6 +9,12 @@ var opening = Opening.oval
 
 pub live draft = Shape { size: @size, weight: @weight, opening: @opening }
 
+live supply = if state.seen.stage() == :studying {
+  state.shells_left.with_noun("shell", "shells")
+} else {
+  state.shells_left.with_noun("try", "tries")
+}
+
 pub view Workbench() {
   <form class="workbench" aria-label="Make a shell" on.submit={state.drop_shell(@draft)}>
     <label class="size">
@@ -40,7 +46,7 @@ pub view Workbench() {
     <div class="go">
       // With aria-disabled, the button keeps the keyboard's focus while a chain plays out.
       <button class="primary" aria-disabled={not state.can_drop}>"Drop it"</button>
-      <small class="shells-left">"{state.shells_left.with_noun("shell", "shells")} left"</small>
+      <small class="shells-left">"{@supply} left"</small>
     </div>
   </form>
 }

@@ -1,0 +1,70 @@
+// The shy crab's corner of the page, which says what the player is working toward.
+import widgets/dialog
+import ./art { Portrait, ShellIcon }
+import ./cast
+import ./quest { Quest }
+import ./state
+
+pub view QuestPanel() {
+  <section id="quest" class="paper quest" aria-label="Pip" tabindex="-1">
+    <Portrait who={:pip} home={state.seen.pool().shy_crab().home.shape}/>
+    match state.seen.quest {
+      none => <Hiding/>
+      some(quest) => <Asking quest={quest}/>
+    }
+  </section>
+}
+
+view Hiding() {
+  <div>
+    <h2>"Pip is hiding"</h2>
+    <p>
+      if state.has_all_notes {
+        "Call her out when you trust your notes. That ends the study."
+      } else {
+        "Your goal is to rehouse her. First, note what every other crab wants. "
+        <b>"{state.full_note_count} of {state.notes.size} noted."</b>
+      }
+    </p>
+  </div>
+  <button class.primary={state.can_call} disabled={not state.can_call} on.click={await call_pip()}>
+    "Call Pip"
+  </button>
+}
+
+fn call_pip() {
+  spare = state.shells_left
+  if spare > 0 {
+    detail = "You still have {spare.with_noun("shell", "shells")} to study the crabs with."
+    is_sure = await dialog.confirm("End the study now?", detail, accept: "End the study")
+    if not is_sure { return }
+  }
+
+  state.call_shy_crab()
+  Window.focus("quest")
+}
+
+view Asking(quest: Quest) {
+  live owner = cast.at(quest.owner, quest.pool.shy_rank()).title
+
+  <div>
+    <h2>"Pip wants {@owner}’s shell"</h2>
+    <p>
+      "She won’t touch any other. With one drop, get {@owner} to move out of it, and make sure "
+      "that nobody else wants it."
+    </p>
+    if state.seen.undone > 0 {
+      <p class="rewound">
+        "No drop could free a shell in the pool that you left, so a wave undid your last "
+        if state.seen.undone == 1 { "drop." } else { "{state.seen.undone} drops." }
+      </p>
+    }
+    <p class="bonus">
+      "For a star, do it in a chain of {quest.longest_chain()} moves, counting Pip’s."
+    </p>
+  </div>
+  <figure>
+    <ShellIcon shape={quest.wanted().shape}/>
+    <figcaption>{quest.wanted().shape.label()}</figcaption>
+  </figure>
+}

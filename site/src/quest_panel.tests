@@ -1,0 +1,106 @@
+import test_tabs { BrowserTab, css, open_tab, wait }
+import ./player {
+  caption_shown, drop_shell, homes_shown, make, reach_the_task, write_note, write_right_notes,
+}
+
+with test_tabs
+
+test "Pip can be called only when every crab has a full note" {
+  tab = open_tab("/")
+  write_note(tab, "Mabel", "4 heavy oval")
+  tab.click("Otto: size 4")
+  expect tab.is_visible("1 of 4 noted.") and tab.is_disabled("Call Pip")
+  write_right_notes(tab)
+  expect not tab.is_disabled("Call Pip")
+  tab.click("Drop it")
+  expect tab.is_disabled("Call Pip")
+}
+
+test "the player can think better of ending the study early" {
+  tab = open_tab("/")
+  write_right_notes(tab)
+  tab.click("Call Pip")
+  expect tab.is_visible("You still have 6 shells to study the crabs with.")
+  tab.press("escape")
+  expect tab.is_visible("Pip is hiding") and tab.is_visible("6 shells left")
+}
+
+test "when the shells run out, none can be dropped, and Pip comes without a question" {
+  tab = open_tab("/")
+  for _ in 0..6 { drop_shell(tab, "9 light slit") }
+  expect caption_shown(tab) == "Nobody moved. Finish your notes, and then call Pip."
+  tab.press_in("light", "enter")
+  expect not tab.is_visible("Skip") and tab.is_visible("0 shells left")
+  write_right_notes(tab)
+  tab.click("Call Pip")
+  expect tab.is_visible("3 tries left")
+  expect tab.is_visible("For a star, do it in a chain of 6 moves, counting Pip’s.")
+}
+
+test "Pip asks for a shell that's in the pool now, and it glows" {
+  tab = open_tab("/")
+  expect tab.count(css(".glow")) == 0 and tab.count(css(".mood-hiding")) == 1
+  reach_the_task(tab)
+  expect tab.is_visible("Pip wants Otto’s shell")
+  expect tab.texts(css("figcaption")) == ["3 light round"]
+  expect place_of(tab, ".prop:has(.glow)") == place_of(tab, ".crab-otto")
+  expect tab.count(css(".mood-hiding")) == 0 and tab.count(css(".rewound")) == 0
+}
+
+fn place_of(tab: BrowserTab, selector: Str) -> Text {
+  style = tab.attribute(css(selector), "style") else panic("it has no style")
+  style.cut_text("translate").1 else panic("it has no place")
+}
+
+test "the forecast follows the notes and the controls, and not the truth" {
+  tab = open_tab("/")
+  expect tab.count(css(".forecast")) == 0
+  write_right_notes(tab)
+  expect tab.texts(css(".forecast b")) == ["Mabel → Bruno → Otto → Juno"]
+  make(tab, "9 light slit")
+  expect tab.texts(css(".forecast b")) == ["nobody moves"]
+  write_note(tab, "Otto", "8 light slit")
+  expect tab.texts(css(".forecast b")) == ["Otto → Juno → Bruno"]
+}
+
+test "a failed try plays out, and then a wave puts everyone back" {
+  tab = open_tab("/")
+  reach_the_task(tab)
+  before = homes_shown(tab)
+  make(tab, "3 medium slit")
+  tab.click("Drop it")
+  wait(8s)
+  expect homes_shown(tab)[3] == "3 medium slit"
+  wait(1s)
+  expect caption_shown(tab) == "Pip didn’t get her shell. A wave puts everyone back."
+  wait(2s)
+  expect homes_shown(tab) == before and tab.is_visible("2 tries left")
+}
+
+test "Pip gets her shell secondhand, and the count of tries doesn't give that away early" {
+  tab = open_tab("/")
+  reach_the_task(tab)
+  make(tab, "4 medium round")
+  expect tab.texts(css(".forecast b")) == ["Otto → Pip"]
+  tab.click("Drop it")
+  expect tab.is_visible("2 tries left")
+  wait(8s)
+  expect caption_shown(tab) == "Only Pip wants it."
+  wait(10s)
+  expect homes_shown(tab)
+    == ["5 medium oval", "4 medium round", "6 medium slit", "2 heavy slit", "3 light round"]
+}
+
+test "a pool with nothing left to want is wound back, and the page says so" {
+  tab = open_tab("/")
+  for ideal in ["4 heavy oval", "4 medium round", "6 heavy round", "3 medium slit"] {
+    drop_shell(tab, ideal)
+  }
+
+  write_right_notes(tab)
+  tab.click("Call Pip")
+  tab.click("End the study")
+  expect tab.texts(css(".rewound"))
+    == ["No drop could free a shell in the pool that you left, so a wave undid your last drop."]
+  expect tab.is_visible("Pip wants Bruno’s shell")
+}
