@@ -14,7 +14,7 @@ h2 { margin: 0; font-size: 1.2rem }
   border-top: 1px solid var(--paper-edge);
 }
 
-.guess, .conflict, details { grid-column: 1 / -1 }
+.guess, .conflict, .truth, details { grid-column: 1 / -1 }
 
 h3 { margin: 0; font-size: 1.05rem }
 h3 small { color: var(--pencil); font: 0.85rem var(--font-sans) }
@@ -32,7 +32,8 @@ h3 small { color: var(--pencil); font: 0.85rem var(--font-sans) }
 
 .choice.ruled-out:has(:checked) { border-color: var(--bad); background: var(--bad); box-shadow: none; text-decoration: line-through }
 
-.conflict { margin: 0; color: var(--bad); font-size: 0.85rem }
+.conflict, .truth { margin: 0; color: var(--bad); font-size: 0.85rem }
+.truth.right { color: var(--good) }
 
 /* The summary sits in the card's top corner, and the list opens under the guess. */
 details { display: contents }

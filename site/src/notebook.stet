@@ -37,11 +37,22 @@ view Card(rank: Size, note: Note) {
     <Portrait who={@who} home={@home}/>
     <h3>"{rank + 1}. {@who.title}" <small>" in {@home.label()}"</small></h3>
     <Guess who={@who} rank={rank} note={note} suspects={@suspects}/>
-    if note.guess() is some(guess) and not clue.could_be(guess, @home, @clues) {
+    if state.seen.is_over() {
+      <Truth ideal={state.seen.ideal_of(rank)} note={note}/>
+    } else if note.guess() is some(guess) and not clue.could_be(guess, @home, @clues) {
       <p class="conflict">"That doesn’t fit what you’ve seen of {@who.title}."</p>
     }
     if not @clues.is_empty() { <Clues clues={@clues} guess={note.guess()}/> }
   </article>
+}
+
+view Truth(ideal: Shape, note: Note) {
+  live is_right = note.guess() == ideal
+
+  <p class="truth" class.right={@is_right}>
+    if @is_right { "Right: " } else { "Not quite. The answer was " }
+    <b>{ideal.label()}</b>
+  </p>
 }
 
 view Guess(who: Character, rank: Size, note: Note, suspects: [Shape]) {

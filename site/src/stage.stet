@@ -49,7 +49,7 @@ fn forecast() -> Text? {
 }
 
 pub view Stage() {
-  <section class="stage" aria-label="Pool">
+  <section id="stage" class="stage" aria-label="Pool">
     <PoolView scene={@scene} preview={if state.can_drop { workbench.draft } else { none }}/>
     <div class="caption" tabindex="-1">
       <p role="status">{@caption}</p>

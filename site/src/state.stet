@@ -62,6 +62,13 @@ pub fn call_shy_crab() {
   if @can_call { @saved.change(it => it.moves.push(:call_shy_crab)) }
 }
 
+// Shows a chain without playing it, so the game is left as it is.
+pub fn watch(chain: Chain) {
+  @is_in_suspense = false
+  play_back(chain)
+  Window.scroll_into_view("stage")
+}
+
 action play_back(chain: Chain) {
   restart if running
 

@@ -1,0 +1,20 @@
+.outcome { grid-column: span 2 }
+
+h2 { margin: 0; font-size: 1.35rem }
+h2 small { color: var(--pencil); font: 0.85rem var(--font-sans) }
+
+ul { margin: 0.3rem 0 0.5rem; padding: 0; list-style: none }
+li { display: flex; align-items: center; gap: 0.45rem; margin: 0.15rem 0; color: var(--pencil) }
+.earned { color: var(--ink) }
+
+.star { display: flex; color: #b9ab9a }
+.star :global(svg) { width: 1.35rem; height: 1.35rem }
+.earned .star { color: #b37c00; animation: shine 500ms backwards }
+.earned .star :global(svg) { fill: var(--gold) }
+.earned:nth-child(2) .star { animation-delay: 250ms }
+.earned:nth-child(3) .star { animation-delay: 500ms }
+
+@keyframes shine {
+  from { transform: scale(0) rotate(-90deg) }
+  70% { transform: scale(1.5) }
+}

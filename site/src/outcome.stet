@@ -1,0 +1,55 @@
+// How the game ended.
+import icons { Icon }
+import ./game
+import ./quest { Quest }
+import ./state
+
+live score = state.seen.score(state.notes)
+
+pub view Outcome(quest: Quest) {
+  live is_won = state.seen.stage() == :won
+
+  <div class="outcome">
+    <h2>
+      if @is_won { "Pip is home!" } else { "Pip is still waiting" }
+      <small>" {@score.stars()} of 3 stars"</small>
+    </h2>
+    <ul>
+      <Star is_earned={@score.knew_everyone}>
+        "{@score.right_notes} of {state.notes.size} notes right"
+      </Star>
+      <Star is_earned={@score.first_try}>
+        if @is_won {
+          "Rehoused on try {state.seen.tries.size} of {game.max_tries}"
+        } else {
+          "Not rehoused"
+        }
+      </Star>
+      <Star is_earned={@score.longest_chain}>{chain_verdict(quest)}</Star>
+    </ul>
+    <div class="row">
+      if not @score.longest_chain {
+        <button class="small" on.click={state.watch(quest.pool.offer(quest.answer))}>
+          "Watch the answer"
+        </button>
+      }
+    </div>
+  </div>
+}
+
+fn chain_verdict(quest: Quest) -> Text {
+  longest = quest.longest_chain()
+  winner = state.seen.tries.first_where(chain => quest.is_done_by(chain))
+    else return "Dropping {quest.answer.label()} would have done it, in {longest} moves"
+  if winner.move_count() == longest { return "{longest} moves, the longest chain there was" }
+  "{winner.move_count()} moves, but dropping {quest.answer.label()} makes {longest}"
+}
+
+view Star(is_earned: Bool, children: view()) {
+  <li class.earned={is_earned}>
+    <span class="star" role="img" aria-label={if is_earned { "Star" } else { "No star" }}>
+      <Icon name={icons.star}/>
+    </span>
+    children()
+  </li>
+}

@@ -1,0 +1,53 @@
+import test_tabs { css, open_tab, wait }
+import ./player { caption_shown, drop_shell, homes_shown, make, reach_the_task, write_right_notes }
+
+with test_tabs
+
+test "a perfect game earns three stars, once its last chain has been watched" {
+  tab = open_tab("/")
+  reach_the_task(tab)
+  make(tab, "4 medium round")
+  tab.click("Drop it")
+  expect tab.count(css(".outcome")) == 0 and tab.count(css(".truth")) == 0
+  tab.click("Skip")
+  expect tab.texts(css(".outcome h2")) == ["Pip is home! 3 of 3 stars"]
+  expect tab.texts(css(".earned"))
+    == ["4 of 4 notes right", "Rehoused on try 1 of 3", "2 moves, the longest chain there was"]
+  expect tab.is_disabled("Otto: light") and not tab.is_visible("Watch the answer")
+}
+
+test "a wrong note, a second try and a short chain each cost a star" {
+  tab = open_tab("/")
+  write_right_notes(tab)
+  tab.click("Juno: oval")
+  tab.click("Call Pip")
+  tab.click("End the study")
+  drop_shell(tab, "9 light slit")
+  drop_shell(tab, "8 heavy round")
+  expect tab.texts(css(".outcome h2")) == ["Pip is home! 0 of 3 stars"]
+  expect tab.texts(css(".outcome li")) == [
+    "3 of 4 notes right",
+    "Rehoused on try 2 of 3",
+    "3 moves, but dropping 6 light round makes 6",
+  ]
+  expect tab.texts(css(".truth")) == [
+    "Right: 4 heavy oval",
+    "Right: 4 medium round",
+    "Not quite. The answer was 6 heavy round",
+    "Right: 3 medium slit",
+  ]
+}
+
+test "after three misses, the answer can be watched, and the game stays lost" {
+  tab = open_tab("/")
+  reach_the_task(tab)
+  for _ in 0..3 { drop_shell(tab, "9 light slit") }
+  expect tab.texts(css(".outcome h2")) == ["Pip is still waiting 1 of 3 stars"]
+  expect tab.is_visible("Dropping 3 medium round would have done it, in 2 moves")
+  tab.click("Watch the answer")
+  wait(8500ms)
+  expect caption_shown(tab) == "Pip moves in, and leaves behind 1 light round."
+  wait(10s)
+  expect homes_shown(tab)[4] == "1 light round"
+  expect tab.texts(css(".outcome h2")) == ["Pip is still waiting 1 of 3 stars"]
+}
