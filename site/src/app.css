@@ -9,8 +9,9 @@ hgroup p { margin: 0; color: var(--foam) }
 main {
   display: grid;
   grid-template-columns: minmax(0, max(41rem, (100dvh - 16.5rem) * 1.6)) minmax(24rem, 1fr);
+  grid-template-rows: auto 1fr;
   align-items: start;
-  gap: 1rem;
+  gap: 0.75rem 1rem;
 }
 
-.desk { display: grid; gap: 0.75rem }
+.desk { display: grid; grid-area: 1 / 2 / span 2; gap: 0.75rem }

@@ -1,5 +1,6 @@
 // One Empty Shell, a game of deduction among hermit crabs.
 import widgets/dialog
+import ./diary { Diary }
 import ./notebook { Notebook }
 import ./quest_panel { QuestPanel }
 import ./stage { Stage }
@@ -18,6 +19,7 @@ view Page() {
         <QuestPanel/>
         <Notebook/>
       </div>
+      <Diary/>
     </main>
     <dialog.ConfirmDialog/>
   </div>

@@ -33,7 +33,7 @@ pub fn frames(chain: Chain) -> List<Frame> {
 }
 
 // Whether the shy crab was hoping for a shell, and didn't get it.
-fn is_failed_try(chain: Chain) -> Bool {
+pub fn is_failed_try(chain: Chain) -> Bool {
   shy_crab = chain.after.shy_crab()
   shy_crab.wish is :one_shell(id) and shy_crab.home.id != id
 }

@@ -1,0 +1,54 @@
+import test_tabs { css, open_tab, wait }
+import ./player { caption_shown, drop_shell, homes_shown, reach_the_task, starting_homes }
+
+with test_tabs
+
+test "the diary has each shell of a chain, and what everyone who came made of it" {
+  tab = open_tab("/")
+  expect tab.count(css(".nothing-yet")) == 1
+  drop_shell(tab, "5 medium oval")
+  expect tab.count(css(".nothing-yet")) == 0
+  expect tab.texts(css(".which b"))
+    == ["5 medium oval", "2 heavy slit", "3 light round", "6 medium slit", "5 medium slit"]
+  expect tab.texts(css(".which small"))
+    == ["from you", "from Mabel", "from Bruno", "from Otto", "from Juno"]
+  expect tab.texts(css(".link-in-chain:first-child li"))
+    == ["Mabel took it", "Otto was outranked", "Juno was outranked", "Bruno: too big"]
+  expect tab.texts(css(".link-in-chain:last-child li")) == [
+    "Mabel: opening too narrow",
+    "Otto: opening too narrow",
+    "Bruno: too big",
+    "The tide took it",
+  ]
+}
+
+test "the newest entry is first, and a failed try is marked as undone" {
+  tab = open_tab("/")
+  reach_the_task(tab)
+  drop_shell(tab, "3 medium slit")
+  drop_shell(tab, "4 medium round")
+  expect tab.texts(css(".diary h3"))
+    == ["Try 2 · 2 moves", "Try 1 · 1 move, undone by a wave", "Drop 1 · 4 moves"]
+}
+
+test "a replay shows the pool as it was, and changes nothing" {
+  tab = open_tab("/")
+  drop_shell(tab, "5 medium oval")
+  drop_shell(tab, "4 heavy oval")
+  now = homes_shown(tab)
+  tab.click("Replay Drop 1")
+  expect homes_shown(tab) == starting_homes
+  expect caption_shown(tab) == "A new shell lands: 5 medium oval."
+  wait(30s)
+  expect homes_shown(tab) == now and tab.is_visible("4 shells left")
+}
+
+test "a replay that interrupts a new chain doesn't lose it" {
+  tab = open_tab("/")
+  drop_shell(tab, "9 light slit")
+  tab.click("Drop it")
+  tab.click("Replay Drop 1")
+  wait(10s)
+  expect tab.texts(css(".diary h3")) == ["Drop 2 · 0 moves", "Drop 1 · 0 moves"]
+  expect tab.is_visible("4 shells left")
+}
