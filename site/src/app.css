@@ -3,7 +3,10 @@
 header { display: flex; flex-wrap: wrap; align-items: center; gap: 0.5rem 0.75rem; margin-bottom: 0.75rem }
 hgroup { display: flex; flex: 1; flex-wrap: wrap; align-items: baseline; gap: 0 1rem; margin: 0 }
 h1 { margin: 0; color: var(--paper); font-size: 1.7rem; white-space: nowrap }
-hgroup p { margin: 0; color: var(--foam) }
+header p { margin: 0; color: var(--foam) }
+header button { border: 1px solid #fff5; color: white; background: #fff1 }
+header button:hover { background: #fff3 }
+header button:focus-visible { outline: 2px solid var(--gold) }
 
 /* The pool is as wide as it can be while the controls under it stay on the screen. */
 main {

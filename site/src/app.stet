@@ -1,9 +1,12 @@
 // One Empty Shell, a game of deduction among hermit crabs.
 import widgets/dialog
+import widgets/toasts
 import ./diary { Diary }
+import ./new_pool { NewPoolDialog }
 import ./notebook { Notebook }
 import ./quest_panel { QuestPanel }
 import ./stage { Stage }
+import ./state
 
 view Page() {
   <div class="light page">
@@ -12,15 +15,19 @@ view Page() {
         <h1>"One Empty Shell"</h1>
         <p>"Drop a shell. Watch who moves. Work out why."</p>
       </hgroup>
+      <p class="pool-name">{state.pool_address.title()}</p>
+      <button on.click={new_pool.propose()}>"New pool"</button>
     </header>
     <main>
-      <Stage/>
+      <Stage key={state.pool_address.slug()}/>
       <div class="desk">
-        <QuestPanel/>
+        if not state.seen.is_over() { <QuestPanel/> }
         <Notebook/>
       </div>
       <Diary/>
     </main>
+    <NewPoolDialog/>
     <dialog.ConfirmDialog/>
+    <toasts.ToastList/>
   </div>
 }

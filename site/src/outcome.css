@@ -1,9 +1,19 @@
-.outcome { grid-column: span 2 }
+.outcome {
+  display: grid;
+  grid-template: "pip title next" "pip stars next" / 6.5rem 1fr auto;
+  align-items: center;
+  gap: 0 1rem;
+  padding: 0.5rem 1rem;
+  background: #fff0ee;
+}
+
+.outcome > :global(svg) { grid-area: pip }
+.next { display: grid; grid-area: next; gap: 0.3rem }
 
 h2 { margin: 0; font-size: 1.35rem }
 h2 small { color: var(--pencil); font: 0.85rem var(--font-sans) }
 
-ul { margin: 0.3rem 0 0.5rem; padding: 0; list-style: none }
+ul { margin: 0; padding: 0; list-style: none }
 li { display: flex; align-items: center; gap: 0.45rem; margin: 0.15rem 0; color: var(--pencil) }
 .earned { color: var(--ink) }
 

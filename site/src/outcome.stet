@@ -1,6 +1,8 @@
 // How the game ended.
 import icons { Icon }
+import ./art { Portrait }
 import ./game
+import ./new_pool
 import ./quest { Quest }
 import ./state
 
@@ -10,6 +12,7 @@ pub view Outcome(quest: Quest) {
   live is_won = state.seen.stage() == :won
 
   <div class="outcome">
+    <Portrait who={:pip} home={state.seen.pool().shy_crab().home.shape}/>
     <h2>
       if @is_won { "Pip is home!" } else { "Pip is still waiting" }
       <small>" {@score.stars()} of 3 stars"</small>
@@ -27,11 +30,11 @@ pub view Outcome(quest: Quest) {
       </Star>
       <Star is_earned={@score.longest_chain}>{chain_verdict(quest)}</Star>
     </ul>
-    <div class="row">
+    <div class="next">
+      <button class="primary" on.click={new_pool.propose()}>"Play another"</button>
+      <button on.click={new_pool.share(@score.stars())}>"Share"</button>
       if not @score.longest_chain {
-        <button class="small" on.click={state.watch(quest.pool.offer(quest.answer))}>
-          "Watch the answer"
-        </button>
+        <button on.click={state.watch(quest.pool.offer(quest.answer))}>"Watch the answer"</button>
       }
     </div>
   </div>

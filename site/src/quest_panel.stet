@@ -2,7 +2,6 @@
 import widgets/dialog
 import ./art { Portrait, ShellIcon }
 import ./cast
-import ./outcome { Outcome }
 import ./quest { Quest }
 import ./state
 
@@ -11,7 +10,6 @@ pub view QuestPanel() {
     <Portrait who={:pip} home={state.seen.pool().shy_crab().home.shape}/>
     match state.seen.quest {
       none => <Hiding/>
-      some(quest) if state.seen.is_over() => <Outcome quest={quest}/>
       some(quest) => <Asking quest={quest}/>
     }
   </section>

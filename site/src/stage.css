@@ -1,4 +1,4 @@
-.stage { overflow: hidden; border-radius: 14px; background: var(--paper); box-shadow: 0 6px 18px #0003 }
+.stage { overflow: hidden; outline: none; border-radius: 14px; background: var(--paper); box-shadow: 0 6px 18px #0003 }
 
 .caption {
   display: flex;
@@ -7,7 +7,6 @@
   min-height: 3rem;
   padding: 0.3rem 1rem;
   border-bottom: 1px solid var(--paper-edge);
-  outline: none;
 }
 
 .caption p { flex: 1; margin: 0; font: 1.1rem/1.25 var(--font-heading) }

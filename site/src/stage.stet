@@ -1,5 +1,6 @@
 // The pool, the line that says what's happening in it, and the controls.
 import ./note
+import ./outcome { Outcome }
 import ./pool_view { PoolView }
 import ./staging
 import ./state
@@ -23,7 +24,7 @@ fn prompt() -> Text {
     :studying => study_prompt()
     :rehousing if state.seen.tries.is_empty() => "Pip is out! Bring her the glowing shell."
     :rehousing => "That didn’t work. Check your notes against the new clues, and try again."
-    :won => "Pip is home."
+    :won => "Pip settles in. The notebook shows what everyone really wanted."
     :lost => "That was the last try. Pip will wait for another tide."
   }
 }
@@ -49,9 +50,9 @@ fn forecast() -> Text? {
 }
 
 pub view Stage() {
-  <section id="stage" class="stage" aria-label="Pool">
+  <section id="stage" class="stage" aria-label="Pool" tabindex="-1">
     <PoolView scene={@scene} preview={if state.can_drop { workbench.draft } else { none }}/>
-    <div class="caption" tabindex="-1">
+    <div class="caption">
       <p role="status">{@caption}</p>
       if forecast() is some(movers) {
         <div class="forecast"><small>"If your notes are right"</small> <b>{movers}</b></div>
@@ -60,6 +61,10 @@ pub view Stage() {
         <button class="small" on.click={state.skip_playback()}>"Skip"</button>
       }
     </div>
-    <Workbench/>
+    if state.seen.quest is some(quest) and state.seen.is_over() {
+      <Outcome quest={quest}/>
+    } else {
+      <Workbench/>
+    }
   </section>
 }

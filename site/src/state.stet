@@ -1,5 +1,6 @@
 // The game in progress, and the chain that's being played back.
 import storage
+import ./address { Address }
 import ./deal { Deal }
 import ./game { Game, Move }
 import ./note { Note }
@@ -19,7 +20,8 @@ pub var playback: Playback? = none
 pub var is_in_suspense = false
 
 pub live level = @saved.value.level
-pub live number = @saved.value.number
+live number = @saved.value.number
+pub live pool_address = Address { level: @level, number: @number }
 pub live notes = @saved.value.notes
 pub live shows_hints = @saved.value.shows_hints
 
@@ -29,6 +31,10 @@ live played = replay(@moves)
 
 // The game as far as the player has seen it.
 pub live seen = if @is_in_suspense { replay(@moves[..max(@moves.size - 1, 0)]) } else { @played }
+
+// Whether starting another pool would throw some of the player's work away.
+pub live is_under_way =
+  not @seen.is_over() and (not @moves.is_empty() or @notes.any(note => note != Note {}))
 
 pub live shells_left = @seen.shells_left() - (if @is_in_suspense { 1 } else { 0 })
 pub live can_drop = @shells_left > 0 and @playback is none
@@ -41,6 +47,11 @@ fn replay(moves_so_far: [Move]) -> Game {
   var replayed = Game(@dealt, @level.shell_count)
   for move in moves_so_far { replayed.play(move) }
   replayed
+}
+
+pub fn start(chosen: Address) {
+  skip_playback()
+  @saved.set(Session(chosen.level, chosen.number))
 }
 
 pub fn set_note(rank: Size, note: Note) {

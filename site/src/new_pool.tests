@@ -1,0 +1,86 @@
+import test_tabs { BrowserTab, css, open_tab, role, wait }
+import ./player { drop_shell, homes_shown, reach_the_task, starting_homes }
+
+with test_tabs
+
+fn pool_name(tab: BrowserTab) -> Text { tab.texts(css(".pool-name")).join("") }
+
+test "a new pool starts afresh, even in the middle of a chain" {
+  tab = open_tab("/")
+  tab.click("Otto: size 4")
+  tab.click("Drop it")
+  tab.click("New pool")
+  expect tab.is_visible("This ends your game in Shallows #1.")
+  tab.click("Reef")
+  tab.type("Pool number", "42")
+  tab.click("Wade in")
+  expect pool_name(tab) == "Reef #42" and not tab.is_visible("Skip")
+  expect tab.count(css(".crab")) == 8 and tab.count(css(".crab-card")) == 7
+  expect tab.count(css(".notebook input:checked")) == 0
+  wait(30s)
+  expect tab.is_visible("5 shells left") and tab.count(css(".nothing-yet")) == 1
+}
+
+test "a number that isn't a pool's can't be started, and canceling keeps the game" {
+  tab = open_tab("/")
+  drop_shell(tab, "5 medium oval")
+  tab.click("New pool")
+  for number in ["", "0", "10000", "crab"] {
+    tab.type("Pool number", number)
+    tab.press_in("Pool number", "enter")
+    expect tab.is_disabled("Wade in")
+  }
+
+  tab.click("Cancel")
+  expect pool_name(tab) == "Shallows #1" and tab.is_visible("5 shells left")
+}
+
+test "a finished game can be shared, and played again" {
+  tab = open_tab("/")
+  reach_the_task(tab)
+  drop_shell(tab, "4 medium round")
+  tab.click("Share")
+  text = tab.copied() else panic("nothing was copied")
+  expect text.starts_with("One Empty Shell, Shallows #1: 3 of 3 stars. http")
+  expect text.ends_with("/?pool=shallows-1")
+  tab.click("Play another")
+  expect tab.count(css(".alert")) == 0
+  tab.type("Pool number", "1")
+  tab.click("Wade in")
+  expect homes_shown(tab) == starting_homes and tab.is_visible("Pip is hiding")
+}
+
+test "a link opens its pool, and a reload doesn't follow it again" {
+  tab = open_tab("/?pool=cove-7")
+  expect pool_name(tab) == "Cove #7" and tab.count(css(".crab")) == 7
+  tab.click("New pool")
+  tab.type("Pool number", "8")
+  tab.click("Wade in")
+  tab.reload()
+  expect pool_name(tab) == "Cove #8"
+}
+
+test "a link asks before it ends a game in progress, and leaves its own game be" {
+  tab = open_tab("/")
+  drop_shell(tab, "5 medium oval")
+  tab.visit("/?pool=shallows-1")
+  expect tab.is_visible("5 shells left") and tab.count(role(:dialog)) == 0
+  tab.visit("/?pool=reef-9")
+  expect pool_name(tab) == "Shallows #1" and tab.count(role(:dialog)) == 1
+  tab.click("Wade in")
+  expect pool_name(tab) == "Reef #9"
+}
+
+test "a broken link says so, and leaves the game playable" {
+  tab = open_tab("/?pool=lagoon-3")
+  expect tab.is_visible("That link doesn’t name a pool.") and pool_name(tab) == "Shallows #1"
+}
+
+test "a save whose notes don't match its level is set aside" {
+  tab = open_tab("/")
+  broken = `{"level":"reef","number":3,"moves":[],"notes":[],"shows_hints":true}`
+  tab.store(:local, "one-empty-shell", broken)
+  tab.reload()
+  drop_shell(tab, "5 medium oval")
+  expect pool_name(tab) == "Shallows #1" and tab.is_visible("5 shells left")
+}
