@@ -2,6 +2,7 @@
 import widgets/dialog
 import widgets/toasts
 import ./diary { Diary }
+import ./help { Help }
 import ./new_pool { NewPoolDialog }
 import ./notebook { Notebook }
 import ./quest_panel { QuestPanel }
@@ -9,6 +10,8 @@ import ./stage { Stage }
 import ./state
 
 view Page() {
+  var is_help_open = false
+
   <div class="light page">
     <header>
       <hgroup>
@@ -16,6 +19,7 @@ view Page() {
         <p>"Drop a shell. Watch who moves. Work out why."</p>
       </hgroup>
       <p class="pool-name">{state.pool_address.title()}</p>
+      <button on.click={@is_help_open = true}>"How to play"</button>
       <button on.click={new_pool.propose()}>"New pool"</button>
     </header>
     <main>
@@ -26,6 +30,7 @@ view Page() {
       </div>
       <Diary/>
     </main>
+    if @is_help_open { <Help on.close={@is_help_open = false}/> }
     <NewPoolDialog/>
     <dialog.ConfirmDialog/>
     <toasts.ToastList/>

@@ -1,4 +1,5 @@
 header { display: flex; flex-wrap: wrap; align-items: center; justify-content: space-between; gap: 0.25rem 1rem; margin-bottom: 0.6rem }
+header p { width: 100%; margin: 0; font-size: 0.875rem; line-height: 1.35 }
 header label { color: var(--pencil); font-size: 0.85rem }
 h2 { margin: 0; font-size: 1.2rem }
 

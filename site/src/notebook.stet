@@ -11,6 +11,7 @@ pub view Notebook() {
   <section class="paper notebook" aria-label="Notebook">
     <header>
       <h2>"What does each crab want?"</h2>
+      <p>"Each has a secret ideal size, weight and opening, and moves only to get nearer to it."</p>
       <label>
         <input
           type="checkbox"
