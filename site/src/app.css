@@ -11,10 +11,21 @@ header button:focus-visible { outline: 2px solid var(--gold) }
 /* The pool is as wide as it can be while the controls under it stay on the screen. */
 main {
   display: grid;
-  grid-template-columns: minmax(0, max(41rem, (100dvh - 16.5rem) * 1.6)) minmax(24rem, 1fr);
+  grid-template-columns: minmax(0, max(41rem, (100dvh - 16.5rem) * 1.6)) minmax(23rem, 1fr);
   grid-template-rows: auto 1fr;
   align-items: start;
   gap: 0.75rem 1rem;
 }
 
 .desk { display: grid; grid-area: 1 / 2 / span 2; gap: 0.75rem }
+
+@media (max-width: 62rem) {
+  main { grid-template: none / minmax(0, 1fr) }
+  .desk { grid-area: auto }
+}
+
+@media (max-width: 40rem) {
+  .page { padding-inline: 0.5rem }
+  hgroup { flex-basis: 100% }
+  .pool-name { flex: 1 }
+}

@@ -7,7 +7,7 @@ article { margin-top: 0.6rem; padding-top: 0.4rem; border-top: 1px solid var(--p
 header { display: flex; align-items: center; justify-content: space-between; margin-bottom: 0.3rem }
 
 ol, ul { margin: 0; padding: 0; list-style: none }
-ol { display: grid; grid-template-columns: repeat(auto-fill, minmax(11.5rem, 1fr)); gap: 0.5rem 1.1rem }
+ol { display: grid; grid-template-columns: repeat(auto-fill, minmax(min(11.5rem, 45%), 1fr)); gap: 0.5rem 1.1rem }
 
 .link-in-chain {
   position: relative;

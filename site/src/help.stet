@@ -44,7 +44,7 @@ pub view Help(on.close) {
     </p>
     <h3>"3. Rehouse Pip"</h3>
     <p>
-      "Shy Pip won’t touch a shell from you. She picks one that another crab is living in, and you "
+      "Shy Pip never takes a new shell. She picks one that another crab is living in, and you "
       "have {game.max_tries} tries to pass it down to her with one drop. It can always be done. "
       "You earn a star for perfect notes, one for doing it on the first try, and one for the "
       "longest chain."

@@ -41,6 +41,10 @@ details { display: contents }
 details::details-content { grid-column: 1 / -1 }
 summary { position: absolute; top: 0.75rem; right: 0; gap: 0.4rem; padding: 0.15rem 0; color: var(--primary-text); font-size: 0.85rem }
 
+@media (pointer: coarse) {
+  .choice { height: 2.3rem }
+}
+
 .clues { grid-column: 1 / -1; margin: 0; padding: 0; font-size: 0.85rem; list-style: none }
 .clues li { display: flex; align-items: center; gap: 0.4rem; margin: 0; padding: 0.1rem 0.3rem; border-radius: 6px }
 .clues :global(svg) { flex: none; width: 1.9rem }

@@ -28,3 +28,9 @@ li { display: flex; align-items: center; gap: 0.45rem; margin: 0.15rem 0; color:
   from { transform: scale(0) rotate(-90deg) }
   70% { transform: scale(1.5) }
 }
+
+@media (max-width: 40rem) {
+  .outcome { grid-template: "pip title" "stars stars" "next next" / 4rem 1fr; gap: 0.4rem 0.7rem }
+  ul { grid-area: stars }
+  .next { display: flex; flex-wrap: wrap }
+}

@@ -26,7 +26,17 @@ text { fill: #12333a; text-anchor: middle }
 
 .speech { fill: white; filter: drop-shadow(0 2px 2px #0004); animation: pop 220ms 500ms backwards }
 .speech.eager { fill: var(--gold) }
-.speech text { font-size: 16px; font-weight: 700 }
+.speaker { font: 600 15px var(--font-heading) }
+.words { font-size: 16px; font-weight: 700 }
+.tag.covered { opacity: 0; transition: opacity 150ms 450ms }
+
+/* On a phone the words are enlarged, and the shells' descriptions are left to the notebook. */
+@media (max-width: 40rem) {
+  .name { font-size: 28px }
+  .home { display: none }
+  .vacant-label { font-size: 26px }
+  .speech { scale: 1.35 }
+}
 
 @keyframes hover { to { transform: translateY(-34px) } }
 @keyframes splash { from { transform: scale(0.2); opacity: 1 } }

@@ -69,7 +69,7 @@ view Crab(actor: Actor) {
       <CrabArt who={actor.who}/>
     </Facing>
     if actor.mood == :hiding { <scenery.Thicket/> }
-    <g class="tag">
+    <g class="tag" class.covered={actor.says is not none}>
       <text class="name" y="26">"{actor.rank + 1}. {actor.who.title}"</text>
       <text class="home" y="44">{actor.home.shape.label()}</text>
     </g>
@@ -79,16 +79,18 @@ view Crab(actor: Actor) {
   </Placed>
 }
 
+// A crab's words take the place of its name tag, since a full pool has no room for both.
 view Speech(actor: Actor) {
   reaction = actor.says else return
   words = storyboard.words_for(reaction)
-  half_width = 14 + words.char_count() * 9 / 2
+  half_width = 12 + words.char_count() * 9 / 2
 
-  <Placed spot={Spot { ..actor.spot, y: actor.spot.y - 62 }}>
+  <Placed spot={actor.spot}>
     <g class="speech speech-{actor.who.name}" class.eager={reaction == :wants}>
-      <rect x={-half_width} y="-36" width={half_width * 2} height="29" rx="14"/>
-      <path d="M-7-8L0 1 7-8z"/>
-      <text y="-16">{words}</text>
+      <rect x={-half_width} y="8" width={half_width * 2} height="42" rx="12"/>
+      <path d="M-8 9L0-2 8 9z"/>
+      <text class="speaker" y="24">"{actor.rank + 1}. {actor.who.title}"</text>
+      <text class="words" y="42">{words}</text>
     </g>
   </Placed>
 }

@@ -23,7 +23,7 @@ test "a drop plays out: who inspects, who takes it, and who inherits" {
   tab.click("Drop it")
   expect caption_shown(tab) == "A new shell lands: 5 medium oval."
   wait(1s)
-  expect tab.texts(css(".speech")) == ["I want it!", "I want it!", "I want it!", "Too big"]
+  expect tab.texts(css(".speech .words")) == ["I want it!", "I want it!", "I want it!", "Too big"]
   expect homes_shown(tab) == starting_homes
   wait(2200ms)
   expect caption_shown(tab) == "Mabel wants it, and outranks Otto and Juno."
@@ -32,7 +32,7 @@ test "a drop plays out: who inspects, who takes it, and who inherits" {
   expect tab.texts(css(".vacant-label")) == ["2 heavy slit"]
   wait(1s)
   expect caption_shown(tab) == "Otto and Bruno inspect Mabel’s old shell."
-  expect tab.texts(css(".speech-otto")) == ["Too heavy"]
+  expect tab.texts(css(".speech-otto .words")) == ["Too heavy"]
   wait(20s)
   expect homes_shown(tab) == after_first_drop and not tab.is_visible("Skip")
   expect caption_shown(tab).starts_with("That made 4 moves.")

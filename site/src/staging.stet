@@ -15,7 +15,7 @@ pub const middle = Spot { x: 480, y: 322 }
 data Ring { across: F64, down: F64 }
 
 const perches = Ring { across: 362.0, down: 208.0 }
-const inspecting_ring = Ring { across: 232.0, down: 150.0 }
+const inspecting_ring = Ring { across: 258.0, down: 156.0 }
 
 // How far to one side of a shell its taker stands.
 const swapping_gap = 138
