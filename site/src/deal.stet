@@ -20,7 +20,13 @@ pub const last_number = 9999
 pub type PoolNumber = Int where 1 <= it <= last_number, "Pools are numbered from 1 to 9999."
 
 // A pool comes with a task that works in it, so the game can always be finished.
-pub data Deal { pool: Pool, quest: Quest }
+pub type Deal { pub readonly pool: Pool, pub readonly quest: Quest }
+  claim @quest.is_set_in(@pool)
+
+pub fn Deal.from_pool(take pool: Pool) -> Deal? {
+  quest = try Quest.build(pool)
+  Deal { pool, quest }
+}
 
 // Chains in a random pool tend to be short, so the liveliest of this many is dealt.
 const auditions = 8
@@ -33,7 +39,7 @@ pub fn Deal.new(level: Level, number: PoolNumber) -> Deal {
   loop {
     pools = List.filled_by(auditions, _ => random_pool(edit rng, level.crab_count))
     pool = pools.max_by(liveliness) else panic("no pool was auditioned")
-    if Quest.build(pool) is some(quest) { return Deal { pool, quest } }
+    if Deal.from_pool(pool) is some(dealt) { return dealt }
   }
 }
 

@@ -24,6 +24,9 @@ pub type Game {
   pub readonly tries: List<Chain> = [],
 }
   claim @experiments.size <= @shell_count and @tries.size <= max_tries
+  // The task is set in the pool as the experiments left it, apart from any that were undone.
+  claim @undone <= @experiments.size
+  claim if @quest is some(quest) { quest.is_set_in(@pool_after(@experiments.size - @undone)) }
 
 pub fn Game.new(take deal: Deal, shell_count: Size) -> Game { Game { deal, shell_count } }
 
@@ -72,14 +75,15 @@ pub fn Game.play(edit self, move: Move) {
 fn Game.set_quest(edit self) {
   claim @quest is not none
 
-  @undone = 0
   for count in reverse 1..=@experiments.size {
-    @quest = Quest.build(@pool_after(count))
-    if @quest is not none { return }
-    @undone += 1
+    quest = Quest.build(@pool_after(count)) else continue
+    @quest = quest
+    @undone = @experiments.size - count
+    return
   }
 
   @quest = @deal.quest
+  @undone = @experiments.size
 }
 
 pub fn Game.ideal_of(self, rank: Size) -> Shape {

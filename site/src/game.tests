@@ -2,8 +2,8 @@ import ./deal { Level, PoolNumber }
 import ./helpers { homes, ladder, notes_of, shape }
 
 fn ladder_game(moves: [Str], shell_count: Size = 4) -> Game {
-  quest = Quest.build(ladder()) else panic("the ladder has a chain")
-  var game = Game(Deal { pool: ladder(), quest }, shell_count)
+  deal = Deal.from_pool(ladder()) else panic("the ladder has a chain")
+  var game = Game(deal, shell_count)
   for move in moves {
     game.play(if move == "call" { :call_shy_crab } else { :drop(shape(move)) })
   }
