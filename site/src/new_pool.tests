@@ -84,3 +84,16 @@ test "a save whose notes don't match its level is set aside" {
   drop_shell(tab, "5 medium oval")
   expect pool_name(tab) == "Shallows #1" and tab.is_visible("5 shells left")
 }
+
+test "another tab can swap a large pool for a small one while a chain is playing" {
+  first = open_tab("/?pool=reef-3")
+  first.click("Drop it")
+  second = open_tab("/")
+  second.click("New pool")
+  second.click("Shallows")
+  second.type("Pool number", "1")
+  second.click("Wade in")
+  wait(1s)
+  expect homes_shown(first) == starting_homes and first.count(css(".crab-card")) == 4
+  expect first.is_visible("6 shells left")
+}

@@ -71,3 +71,15 @@ test "two tabs share one game, even if one is in the middle of a chain" {
   expect not first.is_visible("Skip") and first.is_visible("4 shells left")
   expect homes_shown(first) == homes_shown(second) and homes_shown(first)[0] == "4 heavy oval"
 }
+
+test "the game goes on when the browser can't save it" {
+  tab = open_tab("/")
+  drop_shell(tab, "9 light slit")
+  tab.set_storage_full(true)
+  make(tab, "5 medium oval")
+  tab.click("Drop it")
+  expect caption_shown(tab) == "A new shell lands: 5 medium oval."
+  wait(30s)
+  drop_shell(tab, "4 heavy oval")
+  expect homes_shown(tab)[0] == "4 heavy oval" and tab.is_visible("3 shells left")
+}
