@@ -19,7 +19,7 @@ main {
 
 .desk { display: grid; grid-area: 1 / 2 / span 2; gap: 0.75rem }
 
-@media (max-width: 62rem) {
+@media (max-width: 66rem) {
   main { grid-template: none / minmax(0, 1fr) }
   .desk { grid-area: auto }
 }

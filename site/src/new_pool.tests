@@ -97,3 +97,13 @@ test "another tab can swap a large pool for a small one while a chain is playing
   expect homes_shown(first) == starting_homes and first.count(css(".crab-card")) == 4
   expect first.is_visible("6 shells left")
 }
+
+test "notes alone count as a game in progress" {
+  tab = open_tab("/")
+  tab.click("New pool")
+  expect tab.count(css(".alert")) == 0
+  tab.click("Cancel")
+  tab.click("Otto: size 4")
+  tab.click("New pool")
+  expect tab.is_visible("This ends your game in Shallows #1.")
+}

@@ -73,8 +73,13 @@ test "a failed try plays out, and then a wave puts everyone back" {
   expect homes_shown(tab)[3] == "3 medium slit"
   wait(1s)
   expect caption_shown(tab) == "Pip didn’t get her shell. A wave puts everyone back."
+  expect tab.count(css(".wave")) == 1
   wait(2s)
   expect homes_shown(tab) == before and tab.is_visible("2 tries left")
+  expect tab.count(css(".wave")) == 0
+
+  // The try's two vacancies are still evidence, though Bruno didn't inspect the shell that he left.
+  expect tab.texts(css("summary")) == ["6 clues", "6 clues", "6 clues", "5 clues"]
 }
 
 test "Pip gets her shell secondhand, and the count of tries doesn't give that away early" {
@@ -103,4 +108,6 @@ test "a pool with nothing left to want is wound back, and the page says so" {
   expect tab.texts(css(".rewound"))
     == ["No drop could free a shell in the pool that you left, so a wave undid your last drop."]
   expect tab.is_visible("Pip wants Bruno’s shell")
+  expect tab.texts(css(".diary h3")).map(title => title.ends_with("undone by a wave"))
+    == [true, false, false, false]
 }

@@ -1,4 +1,5 @@
 import ./deal { Deal, Level, PoolNumber }
+import ./helpers { ladder, shape }
 import ./shell { Shape }
 
 test "every frame draws one shell on each crab, and one that's empty" (
@@ -16,4 +17,19 @@ test "every frame draws one shell on each crab, and one that's empty" (
       expect props.filter(prop => prop.spot == actor.spot).map(prop => prop.shell) == [actor.home]
     }
   }
+}
+
+fn distance_from_middle(actor: Actor) -> Int {
+  (actor.spot.x - middle.x).abs() + (actor.spot.y - middle.y).abs()
+}
+
+test "only the crabs that inspect a shell walk up to it" {
+  chain = ladder().offer(shape("7 heavy round"))
+  resting = at_rest(ladder().crabs).actors
+  inspecting = during(chain, Frame { step: 0, beat: :inspected }).actors
+  has_come = List.filled_by(4, rank => {
+    distance_from_middle(inspecting[rank]) < distance_from_middle(resting[rank])
+  })
+
+  expect has_come == [true, true, false, false]
 }
