@@ -40,7 +40,7 @@ These hold for every pool and every drop:
 - Each vacancy goes to the highest-ranking crab that strictly prefers it, and to nobody only if none does. That crab's old shell is the next vacancy, and nothing else changes.
 - Every chain ends, and each crab ends it in its old shell or in one that it prefers.
 - A task that's been set has a drop that does it. It's set in the pool that the study left, apart from any drops that were undone.
-- In the task, Pip never takes the dropped shell, or ends up in it.
+- In the task, Pip never takes the dropped shell as it lands, and never ends up in it.
 - A crab's grumble is true, and no single clue contradicts its real tastes.
 
 ## What's only tested

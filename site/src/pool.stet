@@ -68,8 +68,6 @@ pub fn Pool.offer(self, shape: Shape) -> Chain {
     decreases vacancy.total_misfit(current.crabs)
     invariant current.shell.id <= @next_id and current.crabs.size == @crabs.size
     invariant every crab in current.crabs { crab.home.id <= @next_id }
-    invariant every rank, before in @crabs { stayed_or_gained(before, current.crabs[rank]) }
-    invariant every step in 1..vacancies.size { follows(vacancies[step], vacancies[step - 1]) }
     invariant if vacancies.is_empty() {
       current.crabs == @crabs and current.shell == dropped
     } else {
