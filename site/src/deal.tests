@@ -1,3 +1,4 @@
+import crc { crc32 }
 import ./helpers { homes, pool_of }
 
 test "a pool has crabs of different tastes, in poor but livable shells" (
@@ -27,4 +28,34 @@ test "the first pool is the one that it has always been" {
     ("6 heavy round", "5 medium slit"),
     ("3 medium slit", "3 light round"),
   ])
+}
+
+test "each level has the crabs and the shells that it has always had" {
+  expect Level.all.map(level => (level.name, level.crab_count, level.shell_count))
+    == [("shallows", 4, 6), ("cove", 6, 6), ("reef", 7, 5)]
+}
+
+// A checksum of the tastes, the homes and the opening task of every pool in a level.
+fn fingerprint(level: Level) -> u32 {
+  var sum: u32 = 0
+  for number in 1..=9999 {
+    dealt = Deal(level, number)
+    for resident in dealt.pool.crabs {
+      if resident.wish is :ideal(ideal) { sum = crc32(sum, ideal.label()) }
+      sum = crc32(sum, " in {resident.home.shape.label()}, ")
+    }
+
+    sum = crc32(sum, "{dealt.quest.owner} in {dealt.quest.longest_chain()} moves. ")
+  }
+
+  sum
+}
+
+// If this fails, people's saves and links now open other pools. Undo the change, and leave these
+// numbers as they are. A new way of dealing needs a new level.
+test "every pool is the one that it has always been" {
+  set_time_limit(5m)
+  (level, pinned) =
+    each((Level.shallows, 4_148_818_543), (Level.cove, 203_149_876), (Level.reef, 2_680_077_294))
+  expect fingerprint(level) == pinned
 }

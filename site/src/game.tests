@@ -1,3 +1,4 @@
+import crc { crc32 }
 import ./deal { Level, PoolNumber }
 import ./helpers { homes, ladder, notes_of, shape }
 
@@ -77,4 +78,33 @@ test "any game can be won, on any try" (
   quest = game.quest else panic("the shy crab was called")
   for dropped in [misses.0, misses.1, quest.answer] { game.play(:drop(dropped)) }
   expect game.stage() == :won and game.pool().shy_crab().home == quest.wanted()
+}
+
+// A save holds only the moves, so the task that follows a study must never change either. Every
+// other game here drops the crabs' ideals, which can house them so well that drops are undone.
+test "a study leads to the task that it always has" {
+  var sum: u32 = 0, rewound = 0
+  for level in Level.all {
+    for number in 1..=200 {
+      var game = Game(Deal(level, number), level.shell_count)
+      for turn in 0..number % 8 {
+        game.play(
+          :drop(
+            if number % 2 == 0 {
+              shell.all_shapes[(number * 7 + turn * 31) % 81]
+            } else {
+              game.ideal_of(turn % level.crab_count)
+            }
+          )
+        )
+      }
+
+      game.play(:call_shy_crab)
+      quest = game.quest else panic("the shy crab was called")
+      sum = crc32(sum, "{homes(game.pool()).join(", ")}: {quest.owner} {quest.longest_chain()}. ")
+      if game.undone > 0 { rewound += 1 }
+    }
+  }
+
+  expect (sum, rewound) == (2_399_286_087, 77)
 }

@@ -1,0 +1,57 @@
+// These saves are written out as a browser holds them, so that a later version still has to open
+// each as the same game. They run the page's JavaScript, where deal.tests runs native code.
+import test_tabs { BrowserTab, css, open_blank_tab }
+import ./player { homes_shown }
+
+with test_tabs
+
+fn open_save(text: Str) -> BrowserTab {
+  tab = open_blank_tab()
+  tab.store(:local, "one-empty-shell", text)
+  tab.visit("/")
+  tab
+}
+
+const cove_save = `{"level":"cove","number":77,"shows_hints":false,"moves":[`
+  + `{"drop":{"size":1,"weight":"light","opening":"slit"}},`
+  + `{"drop":{"size":9,"weight":"heavy","opening":"round"}},`
+  + `{"drop":{"size":2,"weight":"heavy","opening":"oval"}},`
+  + `{"drop":{"size":8,"weight":"light","opening":"oval"}},`
+  + `{"drop":{"size":4,"weight":"medium","opening":"round"}},`
+  + `{"drop":{"size":6,"weight":"heavy","opening":"slit"}},`
+  + `"call_shy_crab"],`
+  + `"notes":[{"size":7,"weight":"medium","opening":"oval"},{"size":3},{},{},{},{}]}`
+
+test "a game that was saved at the task opens at the same task" {
+  tab = open_save(cove_save)
+  expect homes_shown(tab) == [
+    "7 heavy slit", "8 light round", "6 light slit", "4 medium round", "9 heavy round",
+    "9 light slit", "1 light round",
+  ]
+  expect tab.count(css(".diary article")) == 6 and tab.is_visible("3 tries left")
+  expect tab.is_visible("Pip wants Sage’s shell")
+  expect tab.is_visible("For a star, do it in a chain of 3 moves, counting Pip’s.")
+  expect tab.is_checked("Mabel: oval") and tab.is_checked("Otto: size 3")
+  expect tab.count(css(".notebook input:checked")) == 4
+}
+
+const reef_save = `{"level":"reef","number":9999,"shows_hints":true,"moves":[`
+  + `{"drop":{"size":1,"weight":"light","opening":"slit"}},`
+  + `{"drop":{"size":9,"weight":"heavy","opening":"round"}},`
+  + `{"drop":{"size":2,"weight":"heavy","opening":"oval"}},`
+  + `{"drop":{"size":8,"weight":"light","opening":"oval"}},`
+  + `{"drop":{"size":4,"weight":"medium","opening":"round"}},`
+  + `"call_shy_crab",`
+  + `{"drop":{"size":9,"weight":"light","opening":"slit"}},`
+  + `{"drop":{"size":1,"weight":"light","opening":"oval"}}],`
+  + `"notes":[{"size":2,"weight":"light","opening":"oval"},{},{},{},{},{},{}]}`
+
+test "a game that was saved as won opens with the same result" {
+  tab = open_save(reef_save)
+  expect tab.texts(css(".outcome li"))
+    == ["1 of 7 notes right", "Rehoused on try 2 of 3", "3 moves, the longest chain there was"]
+  expect tab.texts(css(".truth b")) == [
+    "2 light oval", "4 medium oval", "1 light oval", "9 medium round", "4 heavy round",
+    "3 light slit", "6 light oval",
+  ]
+}
