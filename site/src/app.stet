@@ -1,13 +1,41 @@
 // One Empty Shell, a game of deduction among hermit crabs.
 import widgets/dialog
 import widgets/toasts
+import ./clue
+import ./crab
+import ./deal
 import ./diary { Diary }
+import ./game
 import ./help { Help }
 import ./new_pool { NewPoolDialog }
+import ./note
 import ./notebook { Notebook }
+import ./quest
 import ./quest_panel { QuestPanel }
+import ./secret { Secret }
 import ./stage { Stage }
 import ./state
+
+// Until the game ends, the page depends on a secret only through what the crabs were seen to do and
+// the task that was set. This covers every view, live value, handler and task, so a new entry in
+// the list is a new way to give the game away.
+claim never uses Secret.open except [
+  deal.Deal.new,  // Its pool's tastes and its task are secrets again.
+  state.replay,  // Who took each shell that the player dropped, and the shell that Pip wants.
+  clue.at_step,  // What a crab did about one of those shells.
+  quest.Quest.longest_chain,  // The task says how long a chain earns a star.
+  game.Game.solution,  // This is proved to be none until the game ends.
+  note.forecast_movers,  // This is proved not to depend on the crabs' tastes.
+  crab.imagined_reaction,  // This is given no secret.
+]
+
+// Nor may it wrap a guess, which it could then compare with a secret.
+claim never uses Secret.new except [
+  deal.Deal.new,
+  state.replay,
+  note.forecast_movers,
+  crab.imagined_reaction,
+]
 
 view Page() {
   var is_help_open = false

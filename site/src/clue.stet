@@ -8,15 +8,14 @@ pub data Clue { home: Shape, offered: Shape, reaction: Reaction }
 
 pub fn observe(subject: Crab, vacant: Shell) -> Clue {
   // No clue ever speaks against the truth.
-  claim if subject.wish is :ideal(ideal) { result.allows(ideal) }
+  claim if subject.wish is :ideal(ideal) { result.allows(ideal.open()) }
 
   Clue { home: subject.home.shape, offered: vacant.shape, reaction: subject.reaction(vacant) }
 }
 
 // Whether a crab with this ideal would have done the same.
 pub fn Clue.allows(self, ideal: Shape) -> Bool {
-  suspect = Crab { wish: :ideal(ideal), home: Shell { id: 0, shape: @home } }
-  suspect.reaction(Shell { id: 1, shape: @offered }) == @reaction
+  crab.imagined_reaction(ideal, @home, @offered) == @reaction
 }
 
 // A crab doesn't go back to inspect the shell that it has just left, so that gives no clue.

@@ -1,5 +1,5 @@
 import ./deal { Deal, Level, PoolNumber }
-import ./helpers { ladder, shape }
+import ./helpers { ladder, shape, true_ideal }
 
 test "a crab gives a clue for every vacancy but the one that it left" {
   chain = ladder().offer(shape("8 heavy round"))
@@ -36,7 +36,7 @@ test "the truth is never ruled out" (level: Level, number: PoolNumber, drops: Li
   }
 
   for rank in 0..pool.shy_rank() {
-    :ideal(ideal) = pool.crabs[rank].wish else panic("only the shy crab has no ideal")
+    ideal = true_ideal(pool, rank)
     expect suspects(pool.crabs[rank].home.shape, gather(chains, rank)).has(ideal)
   }
 }

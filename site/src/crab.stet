@@ -1,4 +1,5 @@
 // What a crab wants from a shell, and what it does when one falls vacant.
+import ./secret { Secret }
 import ./shell { Shape, Shell }
 
 // A crab can't live in a shell that's more sizes than this from its own, and won't inspect one.
@@ -9,7 +10,7 @@ const unlivable = 7
 
 // Most crabs have an ideal shape, which is their secret. The shy crab wants nothing while it's
 // hiding, and afterward it wants one particular shell.
-pub type Wish = ideal(Shape) | hiding | one_shell(id: Int)
+pub type Wish = ideal(Secret<Shape>) | hiding | one_shell(id: Int)
 
 // A crab's shell is a plain field, so it can't have none, or two.
 pub data Crab { wish: Wish, home: Shell }
@@ -25,7 +26,8 @@ pub fn Crab.misfit(self, shell: Shell) -> Int {
   claim 0 <= result <= unlivable
 
   match @wish {
-    :ideal(ideal) if is_within_reach(ideal, shell.shape) => ideal.steps_to(shell.shape)
+    :ideal(ideal) if is_within_reach(ideal.open(), shell.shape) =>
+      ideal.open().steps_to(shell.shape)
     :ideal(_) => unlivable
     :hiding => 0
     :one_shell(id) => if shell.id == id { 0 } else { 1 }
@@ -36,7 +38,7 @@ pub fn Crab.misfit(self, shell: Shell) -> Int {
 pub fn Crab.prefers(self, shell: Shell) -> Bool {
   // Nobody gives up a home for one just like it, or for one that it can't live in.
   claim if @wish is :ideal(ideal) and result {
-    shell.shape != @home.shape and is_within_reach(ideal, shell.shape)
+    shell.shape != @home.shape and is_within_reach(ideal.open(), shell.shape)
   }
 
   claim if @wish is :hiding { not result }
@@ -49,13 +51,19 @@ pub fn Crab.prefers(self, shell: Shell) -> Bool {
 pub fn Crab.reaction(self, shell: Shell) -> Reaction {
   claim (result == :wants) == @prefers(shell)
   claim if @wish is :ideal(ideal) {
-    (result == :stays_away) == (not is_within_reach(ideal, shell.shape))
+    (result == :stays_away) == (not is_within_reach(ideal.open(), shell.shape))
   }
 
   if @prefers(shell) { return :wants }
   :ideal(ideal) = @wish else return :stays_away
-  if not is_within_reach(ideal, shell.shape) { return :stays_away }
-  :declines(grumble(ideal, @home.shape, shell.shape))
+  if not is_within_reach(ideal.open(), shell.shape) { return :stays_away }
+  :declines(grumble(ideal.open(), @home.shape, shell.shape))
+}
+
+// What an imagined crab would do. It's given no real crab, so it can give no secret away.
+pub fn imagined_reaction(ideal: Shape, home: Shape, offered: Shape) -> Reaction {
+  imagined = Crab { wish: :ideal(Secret(ideal)), home: Shell { id: 0, shape: home } }
+  imagined.reaction(Shell { id: 1, shape: offered })
 }
 
 // Names the first thing that's worse about the offered shell than about the crab's home.

@@ -4,6 +4,7 @@ import random { Rng }
 import ./crab
 import ./pool { Pool, Resident }
 import ./quest { Quest }
+import ./secret { Secret }
 import ./shell { all_shapes }
 
 // The count of crabs leaves out the shy one.
@@ -19,13 +20,14 @@ pub const last_number = 9999
 
 pub type PoolNumber = Int where 1 <= it <= last_number, "Pools are numbered from 1 to 9999."
 
-// A pool comes with a task that works in it, so the game can always be finished.
-pub type Deal { pub readonly pool: Pool, pub readonly quest: Quest }
-  claim @quest.is_set_in(@pool)
+// A pool comes with a task that works in it, so the game can always be finished. That task would
+// say something about the crabs, so it's a secret unless it comes to be set.
+pub type Deal { pub readonly pool: Pool, pub readonly quest: Secret<Quest> }
+  claim @quest.open().is_set_in(@pool)
 
 pub fn Deal.from_pool(take pool: Pool) -> Deal? {
   quest = try Quest.build(pool)
-  Deal { pool, quest }
+  Deal { pool, quest: Secret(quest) }
 }
 
 // Chains in a random pool tend to be short, so the liveliest of this many is dealt.

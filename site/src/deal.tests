@@ -41,11 +41,12 @@ fn fingerprint(level: Level) -> u32 {
   for number in 1..=9999 {
     dealt = Deal(level, number)
     for resident in dealt.pool.crabs {
-      if resident.wish is :ideal(ideal) { sum = crc32(sum, ideal.label()) }
+      if resident.wish is :ideal(ideal) { sum = crc32(sum, ideal.open().label()) }
       sum = crc32(sum, " in {resident.home.shape.label()}, ")
     }
 
-    sum = crc32(sum, "{dealt.quest.owner} in {dealt.quest.longest_chain()} moves. ")
+    quest = dealt.quest.open()
+    sum = crc32(sum, "{quest.owner} in {quest.longest_chain()} moves. ")
   }
 
   sum

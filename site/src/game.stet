@@ -49,7 +49,12 @@ pub fn Game.shells_left(self) -> Size {
 // The crabs as they are now. A failed try is undone, so that the task stays possible.
 pub fn Game.pool(self) -> Pool {
   quest = @quest else return @pool_after(@experiments.size)
-  @tries.first_where(chain => quest.is_done_by(chain))?.after else quest.pool
+  @winning_try()?.after else quest.pool
+}
+
+pub fn Game.winning_try(self) -> read Chain? {
+  quest = try @quest
+  @tries.first_where(chain => quest.is_done_by(chain))
 }
 
 fn Game.pool_after(self, experiment_count: Size) -> Pool {
@@ -82,30 +87,44 @@ fn Game.set_quest(edit self) {
     return
   }
 
-  @quest = @deal.quest
+  @quest = @deal.quest.open()
   @undone = @experiments.size
 }
 
-pub fn Game.ideal_of(self, rank: Size) -> Shape {
+// Each crab's ideal, by rank, and the longest chain that does the task.
+pub data Solution { ideals: List<Shape>, answer: Chain }
+
+pub fn Game.solution(self) -> Solution? {
+  // The secrets are given out once the game has ended, and never before.
+  claim (result is not none) == @is_over()
+
+  if not @is_over() { return none }
+  quest = try @quest
+  ideals = List.filled_by(@deal.pool.shy_rank(), rank => @ideal_of(rank))
+  Solution { ideals, answer: quest.pool.offer(quest.answer.open()) }
+}
+
+fn Game.ideal_of(self, rank: Size) -> Shape {
   :ideal(ideal) = @deal.pool.crabs[rank].wish else panic("the shy crab has no ideal")
-  ideal
+  ideal.open()
 }
 
 pub data Score { right_notes: Size, knew_everyone: Bool, first_try: Bool, longest_chain: Bool }
 
-pub fn Game.score(self, notes: [Note]) -> Score {
-  crab_count = @deal.pool.shy_rank()
+// A score tells which notes are right, so there's none until the game has ended.
+pub fn Game.score(self, notes: [Note]) -> Score? {
+  solution = try @solution()
   var right_notes: Size = 0
-  for rank in 0..crab_count {
-    if notes[rank].guess() == @ideal_of(rank) { right_notes += 1 }
+  for rank, ideal in solution.ideals {
+    if notes[rank].guess() == ideal { right_notes += 1 }
   }
 
   is_won = @stage() == :won
   Score {
     right_notes,
-    knew_everyone: right_notes == crab_count,
+    knew_everyone: right_notes == solution.ideals.size,
     first_try: is_won and @tries.size == 1,
-    longest_chain: is_won and @tries.last()?.move_count() == @quest?.longest_chain(),
+    longest_chain: is_won and @tries.last()?.move_count() == solution.answer.move_count(),
   }
 }
 

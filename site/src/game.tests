@@ -46,7 +46,7 @@ test "a win leaves the shy crab in its new home, and nothing more can be played"
   game = ladder_game(["call", "8 heavy round", idle, "call"])
   expect game.stage() == :won and game.tries.size == 1
   expect homes(game.pool())[3] == "1 heavy slit"
-  expect game.score(right_notes()).stars() == 3
+  expect game.score(right_notes())?.stars() == 3
 }
 
 test "each star is earned by itself" {
@@ -55,6 +55,16 @@ test "each star is earned by itself" {
     == Score { right_notes: 2, knew_everyone: false, first_try: true, longest_chain: false }
   expect ladder_game(["call", idle, idle, "8 heavy round"]).score(wrong)
     == Score { right_notes: 2, knew_everyone: false, first_try: false, longest_chain: true }
+}
+
+test "there's no solution and no score until the game has ended" {
+  for unfinished in [ladder_game([]), ladder_game(["call"]), ladder_game(["call", idle, idle])] {
+    expect unfinished.solution() is none and unfinished.score(right_notes()) is none
+  }
+
+  solution = ladder_game(["call", idle, idle, idle]).solution() else panic("the game was lost")
+  expect solution.ideals == ["8 heavy round", "5 medium round", "2 light oval"].map(shape)
+  expect solution.answer.movers() == [0, 1, 2, 3]
 }
 
 test "if everyone is perfectly housed, only as many drops are undone as have to be" {
@@ -76,7 +86,7 @@ test "any game can be won, on any try" (
   expect (game.undone == 0) == (homes(game.pool()) == homes(studied))
 
   quest = game.quest else panic("the shy crab was called")
-  for dropped in [misses.0, misses.1, quest.answer] { game.play(:drop(dropped)) }
+  for dropped in [misses.0, misses.1, quest.answer.open()] { game.play(:drop(dropped)) }
   expect game.stage() == :won and game.pool().shy_crab().home == quest.wanted()
 }
 

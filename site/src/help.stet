@@ -1,9 +1,9 @@
 // The rules, in the player's words.
 import widgets/dialog
 import ./art { ShellIcon }
-import ./crab { Crab }
+import ./crab
 import ./game
-import ./shell { Shape, Shell }
+import ./shell { Shape }
 import ./storyboard
 
 const ideal = Shape { size: 5, weight: :light, opening: :oval }
@@ -55,8 +55,6 @@ pub view Help(on.close) {
 
 // The real rules work this example out, so it can't drift away from them.
 view Example() {
-  live resident = Crab { wish: :ideal(ideal), home: Shell { id: 0, shape: home } }
-
   <figure>
     <figcaption>
       "Say that a crab’s ideal is "
@@ -70,7 +68,7 @@ view Example() {
         <ShellIcon shape={shape}/>
         <span>{shape.label()}</span>
         <small>"{ideal.steps_to(shape).with_noun("step", "steps")} off"</small>
-        <b>{storyboard.words_for(@resident.reaction(Shell { id: 1, shape }))}</b>
+        <b>{storyboard.words_for(crab.imagined_reaction(ideal, home, shape))}</b>
       </div>
     }
   </figure>

@@ -1,6 +1,7 @@
 import ./crab { Crab }
 import ./note { Note }
 import ./pool { Pool, Resident }
+import ./secret { Secret }
 import ./shell { Shape, Shell }
 
 // Reads a shape as the page writes it, such as "5 light oval".
@@ -9,7 +10,7 @@ pub fn shape(label: Str) -> Shape {
 }
 
 pub fn crab_with(ideal: Str, home: Str, id: Int = 0) -> Crab {
-  Crab { wish: :ideal(shape(ideal)), home: Shell { id, shape: shape(home) } }
+  Crab { wish: :ideal(Secret(shape(ideal))), home: Shell { id, shape: shape(home) } }
 }
 
 // Each resident is given as its ideal and then its home, from the highest rank down.
@@ -28,6 +29,11 @@ pub fn ladder() -> Pool {
 }
 
 pub fn homes(pool: Pool) -> List<Text> { pool.crabs.map(crab => crab.home.shape.label()) }
+
+pub fn true_ideal(pool: Pool, rank: Size) -> Shape {
+  :ideal(ideal) = pool.crabs[rank].wish else panic("the shy crab has no ideal")
+  ideal.open()
+}
 
 pub fn notes_of(labels: [Str]) -> List<Note> {
   labels.map(label => {

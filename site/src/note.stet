@@ -1,6 +1,7 @@
 // The player's guesses, and the chain that they predict.
 import json { Json }
 import ./pool { Chain, Pool }
+import ./secret { Secret }
 import ./shell { Opening, Shape, ShellSize, Weight }
 
 pub data Note { size: ShellSize? = none, weight: Weight? = none, opening: Opening? = none }
@@ -14,11 +15,52 @@ pub fn Note.guess(self) -> Shape? {
 
 // What a drop would do if the notes were right. Every crab but the shy one needs a full note, or
 // else its real tastes would leak into the answer.
-pub fn forecast(pool: Pool, notes: [Note], dropped: Shape) -> Chain? {
+fn forecast(pool: Pool, notes: [Note], dropped: Shape) -> Chain? {
+  imagine(pool, notes)?.offer(dropped)
+}
+
+// The page gets only this much of a forecast, since comparing its imagined crabs with the real ones
+// would tell whether the notes are right.
+pub fn forecast_movers(pool: Pool, notes: [Note], dropped: Shape) -> List<Size>? {
+  forecast(pool, notes, dropped)?.movers()
+}
+
+// The pool as the notes describe it.
+fn imagine(pool: Pool, notes: [Note]) -> Pool? {
+  claim (result is not none) == are_full(notes, pool.shy_rank())
+  claim if result is some(imagined) { is_imagined(imagined, pool, notes, pool.shy_rank()) }
+
   var imagined = pool
   for rank in 0..pool.shy_rank() {
-    imagined = imagined.with_wish(rank, :ideal(try notes.get(rank)?.guess()))
+    invariant are_full(notes, rank) and is_imagined(imagined, pool, notes, rank)
+
+    imagined = imagined.with_wish(rank, :ideal(Secret(try notes.get(rank)?.guess())))
   }
 
-  imagined.offer(dropped)
+  imagined
+}
+
+spec fn are_full(notes: [Note], count: Int) -> Bool {
+  count <= notes.size and every rank in 0..count { notes[rank].guess() is not none }
+}
+
+// Whether the first `count` crabs want what their notes say, and all else is as it is in `pool`.
+spec fn is_imagined(imagined: Pool, pool: Pool, notes: [Note], count: Int) -> Bool {
+  imagined.next_id == pool.next_id
+    and imagined.crabs.size == pool.crabs.size
+    and every rank, crab in imagined.crabs {
+      crab.home == pool.crabs[rank].home
+        and if rank < count {
+          crab.wish is :ideal(ideal) and notes[rank].guess() == ideal.open()
+        } else {
+          crab.wish == pool.crabs[rank].wish
+        }
+    }
+}
+
+// Two pools that look alike get the same forecast, whatever their crabs really want.
+pub proof fn forecast_keeps_secrets(a: Pool, b: Pool, notes: [Note], dropped: Shape) {
+  require a.crabs.size == b.crabs.size and a.next_id == b.next_id and a.shy_crab() == b.shy_crab()
+  require every rank, crab in a.crabs { crab.home == b.crabs[rank].home }
+  claim forecast_movers(a, notes, dropped) == forecast_movers(b, notes, dropped)
 }

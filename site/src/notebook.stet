@@ -38,8 +38,8 @@ view Card(rank: Size, note: Note) {
     <Portrait who={@who} home={@home}/>
     <h3>"{rank + 1}. {@who.title}" <small>" in {@home.label()}"</small></h3>
     <Guess who={@who} rank={rank} note={note} suspects={@suspects}/>
-    if state.seen.is_over() {
-      <Truth ideal={state.seen.ideal_of(rank)} note={note}/>
+    if state.solution is some(solution) {
+      <Truth ideal={solution.ideals[rank]} note={note}/>
     } else if note.guess() is some(guess) and not clue.could_be(guess, @home, @clues) {
       <p class="conflict">"That doesn’t fit what you’ve seen of {@who.title}."</p>
     }

@@ -1,51 +1,50 @@
 // How the game ended.
 import icons { Icon }
 import ./art { Portrait }
-import ./game
+import ./game { Score }
 import ./new_pool
-import ./quest { Quest }
+import ./pool { Chain }
 import ./state
 
-live score = state.seen.score(state.notes)
-
-pub view Outcome(quest: Quest) {
+// `answer` is the longest chain that does the task.
+pub view Outcome(answer: Chain, score: Score) {
   live is_won = state.seen.stage() == :won
 
   <div class="outcome">
     <Portrait who={:pip} home={state.seen.pool().shy_crab().home.shape}/>
     <h2>
       if @is_won { "Pip is home!" } else { "Pip is still waiting" }
-      <small>" {@score.stars()} of 3 stars"</small>
+      <small>" {score.stars()} of 3 stars"</small>
     </h2>
     <ul>
-      <Star is_earned={@score.knew_everyone}>
-        "{@score.right_notes} of {state.notes.size} notes right"
+      <Star is_earned={score.knew_everyone}>
+        "{score.right_notes} of {state.notes.size} notes right"
       </Star>
-      <Star is_earned={@score.first_try}>
+      <Star is_earned={score.first_try}>
         if @is_won {
           "Rehoused on try {state.seen.tries.size} of {game.max_tries}"
         } else {
           "Not rehoused"
         }
       </Star>
-      <Star is_earned={@score.longest_chain}>{chain_verdict(quest)}</Star>
+      <Star is_earned={score.longest_chain}>{chain_verdict(answer)}</Star>
     </ul>
     <div class="next">
       <button class="primary" on.click={new_pool.propose()}>"Play another"</button>
-      <button on.click={new_pool.share(@score.stars())}>"Share"</button>
-      if not @score.longest_chain {
-        <button on.click={state.watch(quest.pool.offer(quest.answer))}>"Watch the answer"</button>
+      <button on.click={new_pool.share(score.stars())}>"Share"</button>
+      if not score.longest_chain {
+        <button on.click={state.watch(answer)}>"Watch the answer"</button>
       }
     </div>
   </div>
 }
 
-fn chain_verdict(quest: Quest) -> Text {
-  longest = quest.longest_chain()
-  winner = state.seen.tries.first_where(chain => quest.is_done_by(chain))
-    else return "Dropping {quest.answer.label()} would have done it, in {longest} moves"
+fn chain_verdict(answer: Chain) -> Text {
+  (best_drop, longest) = (answer.dropped().shape.label(), answer.move_count())
+  winner = state.seen.winning_try()
+    else return "Dropping {best_drop} would have done it, in {longest} moves"
   if winner.move_count() == longest { return "{longest} moves, the longest chain there was" }
-  "{winner.move_count()} moves, but dropping {quest.answer.label()} makes {longest}"
+  "{winner.move_count()} moves, but dropping {best_drop} makes {longest}"
 }
 
 view Star(is_earned: Bool, children: view()) {

@@ -1,5 +1,6 @@
 // The crabs between drops, and the chain of moves that one dropped shell starts.
 import ./crab { Crab, Wish }
+import ./secret { Secret }
 import ./shell { Shape, Shell }
 import ./vacancy { Vacancy, follows, live_apart }
 
@@ -23,7 +24,8 @@ pub type Chain { pub readonly vacancies: List<Vacancy>, pub readonly after: Pool
 pub fn Pool.new(residents: [Resident]) -> Pool {
   var crabs = List<Crab>()
   for id, resident in residents {
-    crabs.push(Crab { wish: :ideal(resident.ideal), home: Shell { id, shape: resident.home } })
+    home = Shell { id, shape: resident.home }
+    crabs.push(Crab { wish: :ideal(Secret(resident.ideal)), home })
   }
 
   crabs.push(Crab { wish: :hiding, home: Shell { id: residents.size, shape: thimble } })

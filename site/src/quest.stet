@@ -1,5 +1,6 @@
 // The final task: the shy crab wants a shell that another crab is living in.
 import ./pool { Chain, Pool }
+import ./secret { Secret }
 import ./shell { Shape, Shell, all_shapes }
 
 pub type Quest {
@@ -7,14 +8,14 @@ pub type Quest {
   // The rank of the crab whose shell is wanted.
   pub readonly owner: Size,
   // A drop that works, by as long a chain as any does.
-  pub readonly answer: Shape,
+  pub readonly answer: Secret<Shape>,
   // How many drops work.
-  answer_count: Size,
+  answer_count: Secret<Size>,
 }
   claim @owner < @pool.shy_rank()
   claim @pool.shy_crab().wish == :one_shell(@pool.crabs[@owner].home.id)
   // The task can always be done.
-  claim delivers(@pool.offer(@answer), @pool.crabs[@owner].home)
+  claim delivers(@pool.offer(@answer.open()), @pool.crabs[@owner].home)
 
 fn delivers(chain: Chain, wanted: Shell) -> Bool { chain.after.shy_crab().home == wanted }
 
@@ -33,7 +34,7 @@ pub fn Quest.build(pool: Pool) -> Quest? {
   best
 }
 
-fn Quest.difficulty(self) -> (Int, Int) { (@longest_chain(), -Int(@answer_count)) }
+fn Quest.difficulty(self) -> (Int, Int) { (@longest_chain(), -Int(@answer_count.open())) }
 
 fn for_shell_of(pool: Pool, owner: Size) -> Quest? {
   require owner < pool.shy_rank()
@@ -42,7 +43,7 @@ fn for_shell_of(pool: Pool, owner: Size) -> Quest? {
   hopeful = pool.with_wish(pool.shy_rank(), :one_shell(wanted.id))
   answers = all_shapes.filter(shape => delivers(hopeful.offer(shape), wanted))
   answer = try answers.max_by(shape => hopeful.offer(shape).move_count())
-  Quest { pool: hopeful, owner, answer, answer_count: answers.size }
+  Quest { pool: hopeful, owner, answer: Secret(answer), answer_count: Secret(answers.size) }
 }
 
 // Whether every crab has the shell that it has in `pool`, and all but the shy one the same tastes.
@@ -54,7 +55,7 @@ pub spec fn Quest.is_set_in(self, pool: Pool) -> Bool {
 
 pub fn Quest.wanted(self) -> Shell { @pool.crabs[@owner].home }
 
-pub fn Quest.longest_chain(self) -> Size { @pool.offer(@answer).move_count() }
+pub fn Quest.longest_chain(self) -> Size { @pool.offer(@answer.open()).move_count() }
 
 pub fn Quest.is_done_by(self, chain: Chain) -> Bool { delivers(chain, @wanted()) }
 

@@ -5,7 +5,7 @@ test "the shy crab asks for the shell at the end of the longest chain" {
   quest = Quest.build(ladder()) else panic("the ladder has a chain")
   expect quest.owner == 2 and quest.wanted().shape == shape("1 heavy slit")
   expect quest.longest_chain() == 4
-  expect quest.pool.offer(quest.answer).movers() == [0, 1, 2, 3]
+  expect quest.pool.offer(quest.answer.open()).movers() == [0, 1, 2, 3]
 }
 
 test "a shorter chain does the task too, and an idle drop doesn't" {
@@ -27,7 +27,7 @@ test "a shell that a higher crab would snatch isn't asked for" {
 test "between chains of one length, the one with fewer answers is asked for" {
   pool = pool_of([("8 heavy round", "6 light slit"), ("2 light oval", "2 light slit")])
   quest = Quest.build(pool) else panic("both crabs can be moved")
-  expect quest.owner == 1 and quest.answer == shape("2 light oval")
+  expect quest.owner == 1 and quest.answer.open() == shape("2 light oval")
 }
 
 test "there's no task in a pool where every crab is perfectly housed" {

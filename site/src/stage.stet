@@ -1,4 +1,5 @@
 // The pool, the line that says what's happening in it, and the controls.
+import ./cast
 import ./note
 import ./outcome { Outcome }
 import ./pool_view { PoolView }
@@ -44,9 +45,9 @@ fn study_prompt() -> Text {
 // Who would move if the notes were right, once there's a note for every crab.
 fn forecast() -> Text? {
   if not state.can_drop { return none }
-  chain = try note.forecast(state.seen.pool(), state.notes, workbench.draft)
-  if chain.move_count() == 0 { return "nobody moves" }
-  chain.movers().map(rank => storyboard.name_in(chain, rank)).join(" → ")
+  movers = try note.forecast_movers(state.seen.pool(), state.notes, workbench.draft)
+  if movers.is_empty() { return "nobody moves" }
+  movers.map(rank => cast.at(rank, state.level.crab_count).title).join(" → ")
 }
 
 pub view Stage() {
@@ -61,8 +62,8 @@ pub view Stage() {
         <button class="small" on.click={state.skip_playback()}>"Skip"</button>
       }
     </div>
-    if state.seen.quest is some(quest) and state.seen.is_over() {
-      <Outcome quest={quest}/>
+    if state.solution is some(solution) and state.seen.score(state.notes) is some(score) {
+      <Outcome answer={solution.answer} score={score}/>
     } else {
       <Workbench/>
     }

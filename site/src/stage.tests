@@ -1,5 +1,5 @@
-import test_tabs { css, open_tab, wait }
-import ./player { caption_shown, drop_shell, homes_shown, make, starting_homes }
+import test_tabs { BrowserTab, css, open_tab, wait }
+import ./player { caption_shown, drop_shell, homes_shown, make, reach_the_task, starting_homes }
 
 with test_tabs
 
@@ -82,4 +82,29 @@ test "the game goes on when the browser can't save it" {
   wait(30s)
   drop_shell(tab, "4 heavy oval")
   expect homes_shown(tab)[0] == "4 heavy oval" and tab.is_visible("3 shells left")
+}
+
+fn all_but_the_pool(tab: BrowserTab) -> List<Text> {
+  tab.texts(css(".desk, .diary, .workbench, .outcome, .forecast"))
+    + tab.texts(css(".ruled-out, .against"))
+}
+
+test "nothing outside the pool tells how a chain will end until it has been watched" {
+  // The first drop is part of the study, the second is a try that fails, and the third wins.
+  (is_try, label) =
+    each((false, "5 medium oval"), (true, "3 medium slit"), (true, "4 medium round"))
+  tab = open_tab("/")
+  if is_try { reach_the_task(tab) }
+  make(tab, label)
+  before = all_but_the_pool(tab).filter(text => not text.starts_with("If your notes"))
+  tab.click("Drop it")
+
+  // All that changes is that the shell has been spent.
+  spent = before.map(text => text.replace("6 shells", "5 shells").replace("3 tries", "2 tries"))
+  while tab.is_visible("Skip") {
+    expect all_but_the_pool(tab) == spent
+    wait(800ms)
+  }
+
+  expect all_but_the_pool(tab) != spent
 }

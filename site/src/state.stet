@@ -2,7 +2,7 @@
 import storage
 import ./address { Address }
 import ./deal { Deal }
-import ./game { Game, Move }
+import ./game { Game }
 import ./note { Note }
 import ./pool { Chain }
 import ./session { Session }
@@ -27,10 +27,11 @@ pub live shows_hints = @saved.value.shows_hints
 
 live dealt = Deal(@level, @number)
 live moves = @saved.value.moves
-live played = replay(@moves)
+live played = replay(@moves.size)
 
 // The game as far as the player has seen it.
-pub live seen = if @is_in_suspense { replay(@moves[..max(@moves.size - 1, 0)]) } else { @played }
+pub live seen = if @is_in_suspense { replay(max(@moves.size - 1, 0)) } else { @played }
+pub live solution = @seen.solution()
 
 // Whether starting another pool would throw some of the player's work away.
 pub live is_under_way =
@@ -43,9 +44,10 @@ pub live full_note_count = @notes.count(note => note.guess() is not none)
 pub live has_all_notes = @full_note_count == @notes.size
 pub live can_call = @played.stage() == :studying and @has_all_notes and @playback is none
 
-fn replay(moves_so_far: [Move]) -> Game {
+// This plays only moves that the player has made, so it can't be asked what another would do.
+fn replay(move_count: Size) -> Game {
   var replayed = Game(@dealt, @level.shell_count)
-  for move in moves_so_far { replayed.play(move) }
+  for move in @moves[..move_count] { replayed.play(move) }
   replayed
 }
 
