@@ -27,18 +27,52 @@ pub type Game {
   // The task is set in the pool as the experiments left it, apart from any that were undone.
   claim @undone <= @experiments.size
   claim if @quest is some(quest) { quest.is_set_in(@pool_after(@experiments.size - @undone)) }
+  // The first drop of the study lands in the pool as dealt, and each other in the pool that the one
+  // before left.
+  claim every turn, chain in @experiments {
+    chain.starts_in(if turn == 0 { @deal.pool } else { @experiments[turn - 1].after })
+  }
+  // Every try is played in the task's own pool, and none comes before the task or after a win.
+  claim if @quest is some(quest) {
+    every turn, chain in @tries {
+      chain.starts_in(quest.pool) and (turn == @tries.size - 1 or not quest.is_done_by(chain))
+    }
+  } else {
+    @tries.is_empty() and @undone == 0
+  }
 
-pub fn Game.new(take deal: Deal, shell_count: Size) -> Game { Game { deal, shell_count } }
+pub fn Game.new(take deal: Deal, shell_count: Size) -> Game {
+  claim result.stage() == :studying and result.experiments.is_empty()
+  claim result.pool() == deal.pool and result.shells_left() == shell_count
+
+  Game { deal, shell_count }
+}
 
 pub fn Game.stage(self) -> Stage {
+  // The game is won just when the shy crab lives in the shell that she wants, and it's lost only
+  // after three tries.
+  claim (result == :studying) == (@quest is none)
+  claim (result == :won) == (@quest is some(quest) and @pool().shy_crab().home == quest.wanted())
+  claim (result == :lost) == (result != :won and @tries.size == 3)
+
   quest = @quest else return :studying
   if @tries.any(chain => quest.is_done_by(chain)) { return :won }
   if @tries.size == max_tries { :lost } else { :rehousing }
 }
 
-pub fn Game.is_over(self) -> Bool { @stage() is :won | :lost }
+pub fn Game.is_over(self) -> Bool {
+  // Once the study is over, the game is over just when nothing more can be dropped.
+  claim result == (@quest is not none and @shells_left() == 0)
+
+  @stage() is :won | :lost
+}
 
 pub fn Game.shells_left(self) -> Size {
+  claim if @quest is none { result + @experiments.size == @shell_count }
+  claim if @quest is not none {
+    result == (if @stage() == :won { 0 } else { 3 - @tries.size })
+  }
+
   match @stage() {
     :studying => @shell_count - @experiments.size
     :rehousing => max_tries - @tries.size
@@ -48,6 +82,16 @@ pub fn Game.shells_left(self) -> Size {
 
 // The crabs as they are now. A failed try is undone, so that the task stays possible.
 pub fn Game.pool(self) -> Pool {
+  claim if @quest is none { result == (@experiments.last()?.after else @deal.pool) }
+  claim if @quest is some(quest) {
+    result
+      == if @tries.last() is some(latest) and quest.is_done_by(latest) {
+        latest.after
+      } else {
+        quest.pool
+      }
+  }
+
   quest = @quest else return @pool_after(@experiments.size)
   @winning_try()?.after else quest.pool
 }
@@ -65,6 +109,41 @@ pub fn Game.chains(self) -> List<Chain> { @experiments + @tries }
 
 // A move that isn't allowed does nothing.
 pub fn Game.play(edit self, move: Move) {
+  spec before = old self
+
+  // A drop is played while there's a shell or a try left, and nothing else changes.
+  claim if move is :drop(shape) {
+    chain = before.pool().offer(shape)
+    if before.quest is none and before.experiments.size < before.shell_count {
+      @experiments == before.experiments + [chain] and @quest is none
+    } else if before.stage() == :rehousing {
+      @tries == before.tries + [chain]
+        and @quest == before.quest
+        and @experiments == before.experiments
+        and @undone == before.undone
+    } else {
+      self == before
+    }
+  }
+
+  // The shy crab always comes when she's called, with all three tries, and never changes her mind.
+  claim if move == :call_shy_crab {
+    if before.quest is none {
+      @stage() == :rehousing and @shells_left() == 3 and @experiments == before.experiments
+    } else {
+      self == before
+    }
+  }
+
+  claim @deal == before.deal and @shell_count == before.shell_count
+
+  // A player with a try left can still win.
+  claim if before.stage() == :rehousing
+      and before.quest is some(quest)
+      and move == :drop(quest.answer.open()) {
+    @stage() == :won
+  }
+
   match move {
     :drop(shape) if @shells_left() > 0 => {
       chain = @pool().offer(shape)
@@ -78,7 +157,9 @@ pub fn Game.play(edit self, move: Move) {
 // A player can house the crabs so well that no drop frees a shell. Then the latest drops are
 // undone, until one would.
 fn Game.set_quest(edit self) {
+  proved require @quest is none
   claim @quest is not none
+  claim identical(self, Game { ..old self, quest: @quest, undone: @undone })
 
   for count in reverse 1..=@experiments.size {
     quest = Quest.build(@pool_after(count)) else continue
@@ -97,6 +178,15 @@ pub data Solution { ideals: List<Shape>, answer: Chain }
 pub fn Game.solution(self) -> Solution? {
   // The secrets are given out once the game has ended, and never before.
   claim (result is not none) == @is_over()
+  claim if result is some(solution) and @quest is some(quest) {
+    solution.answer.starts_in(quest.pool)
+      and quest.is_done_by(solution.answer)
+      and solution.answer.move_count() == quest.longest_chain()
+      and solution.ideals.size == @deal.pool.shy_rank()
+      and every rank, ideal in solution.ideals {
+        @deal.pool.crabs[rank].wish is :ideal(secret) and secret.open() == ideal
+      }
+  }
 
   if not @is_over() { return none }
   quest = try @quest
@@ -113,9 +203,20 @@ pub data Score { right_notes: Size, knew_everyone: Bool, first_try: Bool, longes
 
 // A score tells which notes are right, so there's none until the game has ended.
 pub fn Game.score(self, notes: [Note]) -> Score? {
+  claim (result is not none) == @is_over()
+  claim if result is some(score) and @solution() is some(solution) {
+    score.knew_everyone == (every rank, ideal in solution.ideals { notes[rank].guess() == ideal })
+      and score.first_try == (@stage() == :won and @tries.size == 1)
+      and score.longest_chain == (@winning_try()?.move_count() == solution.answer.move_count())
+  }
+
   solution = try @solution()
   var right_notes: Size = 0
   for rank, ideal in solution.ideals {
+    invariant right_notes <= rank
+    invariant (right_notes == rank)
+      == (every earlier in 0..rank { notes[earlier].guess() == solution.ideals[earlier] })
+
     if notes[rank].guess() == ideal { right_notes += 1 }
   }
 

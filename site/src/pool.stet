@@ -85,6 +85,11 @@ pub fn Pool.offer(self, shape: Shape) -> Chain {
   Chain { vacancies, after: Pool { crabs: current.crabs, next_id: @next_id + 1 } }
 }
 
+// Whether the chain began with a new shell, among the crabs as they are in `pool`.
+pub spec fn Chain.starts_in(self, pool: Pool) -> Bool {
+  @vacancies[0].crabs == pool.crabs and @vacancies[0].shell.id == pool.next_id
+}
+
 pub fn Chain.dropped(self) -> Shell { @vacancies[0].shell }
 
 // The shell that nobody wanted, which the tide takes away.

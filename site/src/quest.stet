@@ -53,11 +53,20 @@ pub spec fn Quest.is_set_in(self, pool: Pool) -> Bool {
     and every rank in 0..pool.shy_rank() { @pool.crabs[rank] == pool.crabs[rank] }
 }
 
-pub fn Quest.wanted(self) -> Shell { @pool.crabs[@owner].home }
+pub fn Quest.wanted(self) -> Shell {
+  // It's the shell that the shy crab wants, and she isn't in it yet.
+  claim @pool.shy_crab().wish == :one_shell(result.id) and @pool.shy_crab().home.id != result.id
+
+  @pool.crabs[@owner].home
+}
 
 pub fn Quest.longest_chain(self) -> Size { @pool.offer(@answer.open()).move_count() }
 
-pub fn Quest.is_done_by(self, chain: Chain) -> Bool { delivers(chain, @wanted()) }
+pub fn Quest.is_done_by(self, chain: Chain) -> Bool {
+  claim result == (chain.after.crabs.last()?.home == @wanted())
+
+  delivers(chain, @wanted())
+}
 
 // Whatever is dropped, the shy crab doesn't take it, or end up in it.
 pub proof fn comes_secondhand(quest: Quest, shape: Shape) {
