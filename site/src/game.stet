@@ -3,7 +3,7 @@ import json { Json }
 import ./deal { Deal }
 import ./note { Note }
 import ./pool { Chain, Pool }
-import ./quest { Quest }
+import ./quest { Quest, has_a_task }
 import ./shell { Shape }
 
 pub const max_tries = 3
@@ -27,6 +27,10 @@ pub type Game {
   // The task is set in the pool as the experiments left it, apart from any that were undone.
   claim @undone <= @experiments.size
   claim if @quest is some(quest) { quest.is_set_in(@pool_after(@experiments.size - @undone)) }
+  // A drop is undone only if it left a pool with no task in it.
+  claim every turn in @experiments.size - @undone..@experiments.size {
+    not has_a_task(@experiments[turn].after)
+  }
   // The first drop of the study lands in the pool as dealt, and each other in the pool that the one
   // before left.
   claim every turn, chain in @experiments {
@@ -161,10 +165,12 @@ fn Game.set_quest(edit self) {
   claim @quest is not none
   claim identical(self, Game { ..old self, quest: @quest, undone: @undone })
 
-  for count in reverse 1..=@experiments.size {
-    quest = Quest.build(@pool_after(count)) else continue
+  for last in reverse 0..@experiments.size {
+    invariant every turn in last..@experiments.size { not has_a_task(@experiments[turn].after) }
+
+    quest = Quest.build(@experiments[last].after) else continue
     @quest = quest
-    @undone = @experiments.size - count
+    @undone = @experiments.size - 1 - last
     return
   }
 

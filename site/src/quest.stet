@@ -16,16 +16,62 @@ pub type Quest {
   claim @pool.shy_crab().wish == :one_shell(@pool.crabs[@owner].home.id)
   // The task can always be done.
   claim delivers(@pool.offer(@answer.open()), @pool.crabs[@owner].home)
+  // No drop does it by a longer chain.
+  claim every shape: Shape {
+    chain = @pool.offer(shape)
+    if delivers(chain, @pool.crabs[@owner].home) {
+      chain.move_count() <= @pool.offer(@answer.open()).move_count()
+    }
+  }
 
 fn delivers(chain: Chain, wanted: Shell) -> Bool { chain.after.shy_crab().home == wanted }
+
+// The pool once the shy crab has picked the shell that `owner` lives in.
+fn wishing_for(pool: Pool, owner: Size) -> Pool {
+  require owner < pool.shy_rank()
+
+  pool.with_wish(pool.shy_rank(), :one_shell(pool.crabs[owner].home.id))
+}
+
+// Whether dropping `shape` would bring the shy crab that shell, if she picked it.
+spec fn passes_down(pool: Pool, owner: Size, shape: Shape) -> Bool {
+  hopeful = wishing_for(pool, owner)
+  hopeful.offer(shape) returns _ and delivers(hopeful.offer(shape), pool.crabs[owner].home)
+}
+
+// Whether there's any shell that one drop could pass down to the shy crab.
+pub spec fn has_a_task(pool: Pool) -> Bool {
+  any owner in 0..pool.shy_rank() {
+    any shape: Shape { passes_down(pool, owner, shape) }
+  }
+}
+
+// Whether every drop that passes down the shell of one of the first `count` crabs does so by a
+// chain that's no longer than the one in `best`.
+spec fn is_unbeaten(best: Quest?, pool: Pool, count: Int) -> Bool {
+  every owner in 0..count {
+    every shape: Shape {
+      if passes_down(pool, owner, shape) {
+        best is some(quest)
+          and wishing_for(pool, owner).offer(shape).move_count() <= quest.longest_chain()
+      }
+    }
+  }
+}
 
 // Of all the shells that one drop could pass down to the shy crab, this picks the one with the
 // longest chain, and then the fewest answers. It returns none if no drop would free any shell.
 pub fn Quest.build(pool: Pool) -> Quest? {
   claim if result is some(quest) { quest.is_set_in(pool) }
+  claim (result is not none) == has_a_task(pool)
+
+  // Whichever shell she had picked, no drop would bring it by a longer chain.
+  claim is_unbeaten(result, pool, pool.shy_rank())
 
   var best: Quest? = none
   for owner in 0..pool.shy_rank() {
+    invariant is_unbeaten(best, pool, owner)
+
     quest = for_shell_of(pool, owner) else continue
     if best is some(rival) and rival.difficulty() >= quest.difficulty() { continue }
     best = quest
@@ -39,8 +85,17 @@ fn Quest.difficulty(self) -> (Int, Int) { (@longest_chain(), -Int(@answer_count.
 fn for_shell_of(pool: Pool, owner: Size) -> Quest? {
   require owner < pool.shy_rank()
 
+  claim if result is some(quest) {
+    quest.pool == wishing_for(pool, owner)
+      and quest.owner == owner
+      and passes_down(pool, owner, quest.answer.open())
+  } else {
+    every shape: Shape { not passes_down(pool, owner, shape) }
+  }
+
+  prove every shape: Shape { all_shapes.has(shape) } by { shell.is_listed(shape) }
   wanted = pool.crabs[owner].home
-  hopeful = pool.with_wish(pool.shy_rank(), :one_shell(wanted.id))
+  hopeful = wishing_for(pool, owner)
   answers = all_shapes.filter(shape => delivers(hopeful.offer(shape), wanted))
   answer = try answers.max_by(shape => hopeful.offer(shape).move_count())
   Quest { pool: hopeful, owner, answer: Secret(answer), answer_count: Secret(answers.size) }

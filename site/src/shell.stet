@@ -32,6 +32,16 @@ fn list_shapes() -> List<Shape> {
   shapes
 }
 
+pub proof fn is_listed(shape: Shape) {
+  claim all_shapes.has(shape)
+
+  prove all_shapes[(shape.size - 1) * 9 + Int(shape.weight) * 3 + Int(shape.opening)] == shape by {
+    cases shape.size
+    cases shape.weight
+    cases shape.opening
+  }
+}
+
 pub fn Shape.size_gap(self, other: Shape) -> Int { (Int(@size) - other.size).abs() }
 
 pub fn Shape.weight_gap(self, other: Shape) -> Int { (Int(@weight) - Int(other.weight)).abs() }
