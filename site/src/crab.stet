@@ -19,7 +19,11 @@ pub type Grumble = too_heavy | too_light | too_wide | too_narrow | too_roomy | t
 
 pub type Reaction = stays_away | declines(Grumble) | wants
 
-pub fn is_within_reach(ideal: Shape, shape: Shape) -> Bool { ideal.size_gap(shape) <= reach }
+pub fn is_within_reach(ideal: Shape, shape: Shape) -> Bool {
+  claim result == (ideal.size - 2 <= shape.size <= ideal.size + 2)
+
+  ideal.size_gap(shape) <= reach
+}
 
 // How badly a shell would suit this crab. Zero is perfect.
 pub fn Crab.misfit(self, shell: Shell) -> Int {
@@ -41,6 +45,14 @@ pub fn Crab.prefers(self, shell: Shell) -> Bool {
     shell.shape != @home.shape and is_within_reach(ideal.open(), shell.shape)
   }
 
+  // Of the shells that it can live in, it prefers just those that are fewer steps from its ideal.
+  claim if @wish is :ideal(secret) and is_within_reach(secret.open(), shell.shape) {
+    ideal = secret.open()
+    result
+      == (not is_within_reach(ideal, @home.shape)
+        or ideal.steps_to(shell.shape) < ideal.steps_to(@home.shape))
+  }
+
   claim if @wish is :hiding { not result }
   claim if @wish is :one_shell(id) { result == (shell.id == id and @home.id != id) }
 
@@ -52,6 +64,10 @@ pub fn Crab.reaction(self, shell: Shell) -> Reaction {
   claim (result == :wants) == @prefers(shell)
   claim if @wish is :ideal(ideal) {
     (result == :stays_away) == (not is_within_reach(ideal.open(), shell.shape))
+  }
+
+  claim if result is :declines(said) {
+    @wish is :ideal(ideal) and said == grumble(ideal.open(), @home.shape, shell.shape)
   }
 
   if @prefers(shell) { return :wants }
@@ -77,6 +93,17 @@ fn grumble(ideal: Shape, home: Shape, offered: Shape) -> Grumble {
     :too_roomy => offered.size > ideal.size
     :too_tight => offered.size < ideal.size
     :no_better => ideal.steps_to(offered) <= ideal.steps_to(home)
+  }
+
+  // It names the first thing that's worse: weight, then opening, then size.
+  spec is_weight_worse = ideal.weight_gap(offered) > ideal.weight_gap(home)
+  spec is_opening_worse = ideal.opening_gap(offered) > ideal.opening_gap(home)
+  spec is_size_worse = ideal.size_gap(offered) > ideal.size_gap(home)
+  claim match result {
+    :too_heavy | :too_light => is_weight_worse
+    :too_wide | :too_narrow => is_opening_worse and not is_weight_worse
+    :too_roomy | :too_tight => is_size_worse and not (is_weight_worse or is_opening_worse)
+    :no_better => not (is_weight_worse or is_opening_worse or is_size_worse)
   }
 
   if ideal.weight_gap(offered) > ideal.weight_gap(home) {

@@ -42,15 +42,37 @@ pub proof fn is_listed(shape: Shape) {
   }
 }
 
-pub fn Shape.size_gap(self, other: Shape) -> Int { (Int(@size) - other.size).abs() }
+pub fn Shape.size_gap(self, other: Shape) -> Int {
+  claim result == max(@size, other.size) - min(@size, other.size)
 
-pub fn Shape.weight_gap(self, other: Shape) -> Int { (Int(@weight) - Int(other.weight)).abs() }
+  (Int(@size) - other.size).abs()
+}
 
-pub fn Shape.opening_gap(self, other: Shape) -> Int { (Int(@opening) - Int(other.opening)).abs() }
+pub fn Shape.weight_gap(self, other: Shape) -> Int {
+  claim result == steps_along(@weight, other.weight, middle: Weight.medium)
+
+  (Int(@weight) - Int(other.weight)).abs()
+}
+
+pub fn Shape.opening_gap(self, other: Shape) -> Int {
+  claim result == steps_along(@opening, other.opening, middle: Opening.oval)
+
+  (Int(@opening) - Int(other.opening)).abs()
+}
+
+// On a scale of three, the middle is one step from each end, and the ends are two apart.
+spec fn steps_along<T: Equal>(a: T, b: T, middle: T) -> Int {
+  if a == b { 0 } else if a == middle or b == middle { 1 } else { 2 }
+}
 
 // The number of single steps, along any of the three scales, that turn one shape into the other.
 pub fn Shape.steps_to(self, other: Shape) -> Int {
   claim result >= 0
+  claim result
+    == max(@size, other.size)
+      - min(@size, other.size)
+      + steps_along(@weight, other.weight, middle: Weight.medium)
+      + steps_along(@opening, other.opening, middle: Opening.oval)
   claim (result == 0) == (self == other)
 
   @size_gap(other) + @weight_gap(other) + @opening_gap(other)
