@@ -2,7 +2,7 @@
 import json { Json }
 import random { Rng }
 import ./crab
-import ./pool { Pool, Resident }
+import ./pool { Pool, Resident, all_fit }
 import ./quest { Quest }
 import ./secret { Secret }
 import ./shell { all_shapes }
@@ -24,8 +24,11 @@ pub type PoolNumber = Int where 1 <= it <= last_number, "Pools are numbered from
 // say something about the crabs, so it's a secret unless it comes to be set.
 pub type Deal { pub readonly pool: Pool, pub readonly quest: Secret<Quest> }
   claim @quest.open().is_set_in(@pool)
+  claim all_fit(@pool.crabs)
 
 pub fn Deal.from_pool(take pool: Pool) -> Deal? {
+  proved require all_fit(pool.crabs)
+
   quest = try Quest.build(pool)
   Deal { pool, quest: Secret(quest) }
 }
@@ -48,6 +51,8 @@ pub fn Deal.new(level: Level, number: PoolNumber) -> Deal {
 fn liveliness(pool: Pool) -> Int { all_shapes.sum(shape => Int(pool.offer(shape).move_count())) }
 
 fn random_pool(edit rng: Rng, crab_count: Size) -> Pool {
+  claim all_fit(result.crabs)
+
   var residents = List<Resident>()
   for ideal in rng.sample(all_shapes, crab_count) {
     poor_homes = all_shapes.filter(home => {

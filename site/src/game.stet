@@ -1,10 +1,14 @@
 // One game: some shells to study the crabs with, and then a few tries at rehousing the shy one.
 import json { Json }
+import ./clue
+import ./crab { Crab }
 import ./deal { Deal }
 import ./note { Note }
 import ./pool { Chain, Pool }
 import ./quest { Quest, has_a_task }
 import ./shell { Shape }
+
+part proofs/game
 
 pub const max_tries = 3
 

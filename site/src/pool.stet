@@ -32,6 +32,13 @@ pub fn Pool.new(residents: [Resident]) -> Pool {
   Pool { crabs, next_id: residents.size + 1 }
 }
 
+// Whether no crab lives in a shell that's out of its reach.
+pub spec fn all_fit(crabs: [Crab]) -> Bool {
+  every resident in crabs {
+    if resident.wish is :ideal(ideal) { crab.is_within_reach(ideal.open(), resident.home.shape) }
+  }
+}
+
 pub fn Pool.shy_rank(self) -> Size { @crabs.size - 1 }
 
 pub fn Pool.shy_crab(self) -> read Crab { @crabs[@shy_rank()] }
