@@ -1,5 +1,7 @@
 import test_tabs { css, open_tab, wait }
-import ./player { caption_shown, drop_shell, homes_shown, reach_the_task, starting_homes }
+import ./player {
+  caption_shown, drop_shell, homes_shown, reach_the_task, shells_drawn, starting_homes,
+}
 
 with test_tabs
 
@@ -10,6 +12,7 @@ test "the diary has each shell of a chain, and what everyone who came made of it
   expect tab.count(css(".nothing-yet")) == 0
   expect tab.texts(css(".which b"))
     == ["5 medium oval", "2 heavy slit", "3 light round", "6 medium slit", "5 medium slit"]
+  expect shells_drawn(tab, ".link-in-chain") == tab.texts(css(".which b"))
   expect tab.texts(css(".which small"))
     == ["from you", "from Mabel", "from Bruno", "from Otto", "from Juno"]
   expect tab.texts(css(".link-in-chain:first-child li"))

@@ -1,5 +1,5 @@
 import test_tabs { BrowserTab, css, open_tab, wait }
-import ./player { drop_shell, write_note }
+import ./player { drop_shell, shell_drawn, shells_drawn, write_note }
 
 with test_tabs
 
@@ -20,6 +20,9 @@ test "a crab's clues are listed in order, each with the home that it had then" {
     "3 light round while in 6 medium slit",
     "5 medium slit while in 3 light round",
   ]
+  expect shells_drawn(tab, ".card-otto li")
+    == ["5 medium oval", "2 heavy slit", "3 light round", "5 medium slit"]
+  expect shell_drawn(tab, ".card-otto .portrait") == "3 light round"
   expect tab.texts(css(".card-otto li b"))
     == ["I want it!", "Too heavy", "I want it!", "Opening too narrow"]
 }

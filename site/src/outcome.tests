@@ -1,5 +1,7 @@
 import test_tabs { css, open_tab, wait }
-import ./player { caption_shown, drop_shell, homes_shown, make, reach_the_task, write_right_notes }
+import ./player {
+  caption_shown, drop_shell, homes_shown, make, reach_the_task, shell_drawn, write_right_notes,
+}
 
 with test_tabs
 
@@ -13,6 +15,7 @@ test "a perfect game earns three stars, once its last chain has been watched" {
   expect tab.texts(css(".outcome h2")) == ["Pip is home! 3 of 3 stars"]
   expect tab.texts(css(".earned"))
     == ["4 of 4 notes right", "Rehoused on try 1 of 3", "2 moves, the longest chain there was"]
+  expect shell_drawn(tab, ".outcome .portrait") == "3 light round"
   expect tab.is_disabled("Otto: light") and not tab.is_visible("Watch the answer")
 }
 
@@ -43,6 +46,7 @@ test "after three misses, the answer can be watched, and the game stays lost" {
   reach_the_task(tab)
   for _ in 0..3 { drop_shell(tab, "9 light slit") }
   expect tab.texts(css(".outcome h2")) == ["Pip is still waiting 1 of 3 stars"]
+  expect shell_drawn(tab, ".outcome .portrait") == "1 light round"
   expect tab.is_visible("Dropping 3 medium round would have done it, in 2 moves")
   tab.click("Watch the answer")
   wait(8500ms)

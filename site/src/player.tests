@@ -54,3 +54,35 @@ pub fn reach_the_task(tab: BrowserTab) {
   tab.click("Call Pip")
   tab.click("End the study")
 }
+
+// Reads the one picture of a shell inside `selector` back into a label, such as "5 light oval".
+pub fn shell_drawn(tab: BrowserTab, selector: Str) -> Text {
+  art = "{selector} .shell-art"
+  weight = tab.attribute(css(art), "class")?.strip_prefix("shell-art weight-")
+    else panic("the shell has no weight")
+  scale = tab.attribute(css(art), "transform")?.strip_prefix("scale(")?.strip_suffix(")")?.to_float()
+    else panic("the shell has no size")
+  opening = match tab.attribute(css("{art} .mouth"), "rx") else "" {
+    "4" => "slit"
+    "11" => "oval"
+    "20" => "round"
+    else => panic("the shell has no opening")
+  }
+
+  "{((scale - 0.36) / 0.07).to_fixed(0)} {weight} {opening}"
+}
+
+// The same for each of the siblings that `selector` matches, in order.
+pub fn shells_drawn(tab: BrowserTab, selector: Str) -> List<Text> {
+  List.filled_by(tab.count(css(selector)), index => shell_drawn(tab, nth(selector, index)))
+}
+
+pub fn nth(selector: Str, index: Int) -> Text {
+  last_part = selector.cut_last(' ').1 else selector
+  "{selector}:nth-child({index + 1} of {last_part})"
+}
+
+pub fn place_of(tab: BrowserTab, selector: Str) -> Text {
+  style = tab.attribute(css(selector), "style") else panic("it has no style")
+  style.cut_text("translate").1 else panic("it has no place")
+}

@@ -1,6 +1,7 @@
-import test_tabs { BrowserTab, css, open_tab, wait }
+import test_tabs { css, open_tab, wait }
 import ./player {
-  caption_shown, drop_shell, homes_shown, make, reach_the_task, write_note, write_right_notes,
+  caption_shown, drop_shell, homes_shown, make, place_of, reach_the_task, shell_drawn, write_note,
+  write_right_notes,
 }
 
 with test_tabs
@@ -43,13 +44,10 @@ test "Pip asks for a shell that's in the pool now, and it glows" {
   reach_the_task(tab)
   expect tab.is_visible("Pip wants Otto’s shell")
   expect tab.texts(css("figcaption")) == ["3 light round"]
+  expect shell_drawn(tab, ".quest figure") == "3 light round"
+  expect shell_drawn(tab, ".quest .portrait") == "1 light round"
   expect place_of(tab, ".prop:has(.glow)") == place_of(tab, ".crab-otto")
   expect tab.count(css(".mood-hiding")) == 0 and tab.count(css(".rewound")) == 0
-}
-
-fn place_of(tab: BrowserTab, selector: Str) -> Text {
-  style = tab.attribute(css(selector), "style") else panic("it has no style")
-  style.cut_text("translate").1 else panic("it has no place")
 }
 
 test "the forecast follows the notes and the controls, and not the truth" {

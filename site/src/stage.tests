@@ -1,5 +1,8 @@
 import test_tabs { BrowserTab, css, open_tab, wait }
-import ./player { caption_shown, drop_shell, homes_shown, make, reach_the_task, starting_homes }
+import ./player {
+  caption_shown, drop_shell, homes_shown, make, nth, place_of, reach_the_task, shell_drawn,
+  shells_drawn, starting_homes,
+}
 
 with test_tabs
 
@@ -15,6 +18,11 @@ test "the shell over the pool follows the controls" {
   expect tab.texts(css(".preview text")) == ["8 heavy slit"]
   expect tab.count(css(".preview .weight-heavy")) == 1
   expect tab.attribute(css(".preview .mouth"), "rx") == "4"
+  expect shell_drawn(tab, ".preview") == "8 heavy slit"
+  expect shells_drawn(tab, "fieldset:first-of-type .choice")
+    == ["9 light slit", "9 medium slit", "9 heavy slit"]
+  expect shells_drawn(tab, "fieldset:last-of-type .choice")
+    == ["9 heavy slit", "9 heavy oval", "9 heavy round"]
   expect tab.is_checked("heavy") and not tab.is_checked("medium")
 }
 
@@ -107,4 +115,27 @@ test "nothing outside the pool tells how a chain will end until it has been watc
   }
 
   expect all_but_the_pool(tab) != spent
+}
+
+test "all through a chain, each crab is drawn under the one shell that its tag names" {
+  set_time_limit(120s)
+  tab = open_tab("/")
+  tab.click("Drop it")
+  var captions = Set<Text>()
+  while tab.is_visible("Skip") {
+    props = List.filled_by(tab.count(css(".prop")), index => nth(".prop", index))
+    drawn = props.map(prop => (place_of(tab, prop), shell_drawn(tab, prop)))
+    for rank, home in homes_shown(tab) {
+      place = place_of(tab, nth(".crab", rank))
+      expect drawn.filter(each => each.0 == place) == [(place, home)]
+    }
+
+    expect drawn.size == 6
+    expect [shell_drawn(tab, ".prop:not(.prop-worn)")] == tab.texts(css(".vacant-label"))
+    captions.add(caption_shown(tab))
+    wait(850ms)
+  }
+
+  // That's the landing, three frames for each of four moves, and two for the leftover.
+  expect captions.size == 15
 }
