@@ -6,12 +6,19 @@
 //     2. Otto  wants 4 medium round, and starts in 6 medium slit.
 //     3. Juno  wants 6 heavy round,  and starts in 5 medium slit.
 //     4. Bruno wants 3 medium slit,  and starts in 3 light round.
-import test_tabs { BrowserTab, css }
+import test_tabs { BrowserTab, css, open_blank_tab }
 import ./helpers { shape }
 
 pub const starting_homes: List<Text> = [
   "2 heavy slit", "6 medium slit", "5 medium slit", "3 light round", "1 light round",
 ]
+
+pub fn open_save(text: Str) -> BrowserTab {
+  tab = open_blank_tab()
+  tab.store(:local, "one-empty-shell", text)
+  tab.visit("/")
+  tab
+}
 
 pub fn make(tab: BrowserTab, label: Str) {
   wanted = shape(label)

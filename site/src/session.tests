@@ -1,16 +1,9 @@
 // These saves are written out as a browser holds them, so that a later version still has to open
 // each as the same game. They run the page's JavaScript, where deal.tests runs native code.
-import test_tabs { BrowserTab, css, open_blank_tab }
-import ./player { homes_shown }
+import test_tabs { css }
+import ./player { homes_shown, open_save }
 
 with test_tabs
-
-fn open_save(text: Str) -> BrowserTab {
-  tab = open_blank_tab()
-  tab.store(:local, "one-empty-shell", text)
-  tab.visit("/")
-  tab
-}
 
 const cove_save = `{"level":"cove","number":77,"shows_hints":false,"moves":[`
   + `{"drop":{"size":1,"weight":"light","opening":"slit"}},`
