@@ -67,7 +67,10 @@ pub fn shell_drawn(tab: BrowserTab, selector: Str) -> Text {
   art = "{selector} .shell-art"
   weight = tab.attribute(css(art), "class")?.strip_prefix("shell-art weight-")
     else panic("the shell has no weight")
-  scale = tab.attribute(css(art), "transform")?.strip_prefix("scale(")?.strip_suffix(")")?.to_float()
+  scale = tab.attribute(css(art), "transform")
+      ?.strip_prefix("scale(")
+      ?.strip_suffix(")")
+      ?.to_float()
     else panic("the shell has no size")
   opening = match tab.attribute(css("{art} .mouth"), "rx") else "" {
     "4" => "slit"

@@ -1,7 +1,7 @@
 // These saves are written out as a browser holds them, so that a later version still has to open
 // each as the same game. They run the page's JavaScript, where deal.tests runs native code.
-import test_tabs { css }
-import ./player { homes_shown, open_save }
+import test_tabs { BrowserTab, css, open_tab }
+import ./player { drop_shell, homes_shown, open_save, reach_the_task, write_right_notes }
 
 with test_tabs
 
@@ -47,4 +47,39 @@ test "a game that was saved as won opens with the same result" {
     "2 light oval", "4 medium oval", "1 light oval", "9 medium round", "4 heavy round",
     "3 light slit", "6 light oval",
   ]
+}
+
+// Gives `tab` the other's save without telling it, as if it had been frozen at the time.
+fn miss_save(tab: BrowserTab, other: BrowserTab) {
+  tab.store(:local, "one-empty-shell", other.stored(:local, "one-empty-shell"), is_heard: false)
+}
+
+test "a tab that missed the end of the game can't change a note" {
+  (tab, other) = (open_tab("/"), open_tab("/", browser: "other"))
+  reach_the_task(tab)
+  reach_the_task(other)
+  drop_shell(other, "4 medium round")
+  miss_save(tab, other)
+  tab.click("Otto: light")
+  expect tab.texts(css(".outcome h2")) == ["Pip is home! 3 of 3 stars"]
+  expect tab.is_checked("Otto: medium") and not tab.is_checked("Otto: light")
+}
+
+test "a tab that missed a drop catches up, and spends nothing on a pool that it didn't show" {
+  (tab, other) = (open_tab("/"), open_tab("/", browser: "other"))
+  drop_shell(other, "5 medium oval")
+  miss_save(tab, other)
+  tab.click("Drop it")
+  expect homes_shown(tab) == homes_shown(other) and tab.is_visible("5 shells left")
+  tab.click("Drop it")
+  expect tab.is_visible("4 shells left")
+}
+
+test "a tab that missed the start of another pool doesn't end that one's study" {
+  (tab, other) = (open_tab("/"), open_tab("/?pool=cove-7", browser: "other"))
+  write_right_notes(tab)
+  tab.click("Call Pip")
+  miss_save(tab, other)
+  tab.click("End the study")
+  expect tab.is_visible("Cove #7") and tab.is_visible("Pip is hiding")
 }

@@ -90,6 +90,8 @@ test "the game goes on when the browser can't save it" {
   wait(30s)
   drop_shell(tab, "4 heavy oval")
   expect homes_shown(tab)[0] == "4 heavy oval" and tab.is_visible("3 shells left")
+  tab.click("Otto: size 4")
+  expect tab.is_checked("Otto: size 4") and tab.is_visible("3 shells left")
 }
 
 fn all_but_the_pool(tab: BrowserTab) -> List<Text> {

@@ -56,7 +56,17 @@ pub fn start(chosen: Address) {
   @saved.set(Session(chosen.level, chosen.number))
 }
 
+// A tab that was frozen misses what the others save. This catches up, and returns true if the game
+// had moved on, in which case the player's click was meant for a game that's gone.
+fn catch_up() -> Bool {
+  shown = (@pool_address, copy @moves)
+  @saved.read_again()
+  shown != (@pool_address, @moves)
+}
+
 pub fn set_note(rank: Size, note: Note) {
+  if catch_up() { return }
+
   // Another tab may just have started a pool with fewer crabs.
   @saved.change(it => if rank < it.notes.size { it.notes[rank] = note })
 }
@@ -64,7 +74,7 @@ pub fn set_note(rank: Size, note: Note) {
 pub fn set_hints(is_on: Bool) { @saved.change(it => it.shows_hints = is_on) }
 
 pub fn drop_shell(shape: Shape) {
-  if not @can_drop { return }
+  if catch_up() or not @can_drop { return }
   @saved.change(it => it.moves.push(:drop(shape)))
   chain = @played.chains().last() else return
   @is_in_suspense = true
@@ -72,7 +82,8 @@ pub fn drop_shell(shape: Shape) {
 }
 
 pub fn call_shy_crab() {
-  if @can_call { @saved.change(it => it.moves.push(:call_shy_crab)) }
+  if catch_up() or not @can_call { return }
+  @saved.change(it => it.moves.push(:call_shy_crab))
 }
 
 // Shows a chain without playing it, so the game is left as it is.
