@@ -44,6 +44,9 @@ test "a replay shows the pool as it was, and changes nothing" {
   expect caption_shown(tab) == "A new shell lands: 5 medium oval."
   wait(30s)
   expect homes_shown(tab) == now and tab.is_visible("4 shells left")
+  tab.click("Replay Drop 2")
+  expect homes_shown(tab)[0] == "5 medium oval"
+  expect caption_shown(tab) == "A new shell lands: 4 heavy oval."
 }
 
 test "a replay that interrupts a new chain doesn't lose it" {

@@ -216,6 +216,8 @@ pub fn Game.score(self, notes: [Note]) -> Score? {
   claim (result is not none) == @is_over()
   claim if result is some(score) and @solution() is some(solution) {
     score.knew_everyone == (every rank, ideal in solution.ideals { notes[rank].guess() == ideal })
+      and score.right_notes == range_list(0, solution.ideals.size)
+        .count(rank => notes[rank].guess() == solution.ideals[rank])
       and score.first_try == (@stage() == :won and @tries.size == 1)
       and score.longest_chain == (@winning_try()?.move_count() == solution.answer.move_count())
   }
@@ -223,10 +225,6 @@ pub fn Game.score(self, notes: [Note]) -> Score? {
   solution = try @solution()
   var right_notes: Size = 0
   for rank, ideal in solution.ideals {
-    invariant right_notes <= rank
-    invariant (right_notes == rank)
-      == (every earlier in 0..rank { notes[earlier].guess() == solution.ideals[earlier] })
-
     if notes[rank].guess() == ideal { right_notes += 1 }
   }
 

@@ -35,6 +35,8 @@ test "hints cross out what the clues rule out, and can be switched off" {
   // Otto has lived in a 6 and inspected a 2, so he's a 4. He found heavy worse than medium, but
   // medium no worse than light. A slit was worse than round, which leaves only round.
   expect still_possible(tab, "otto") == "4 medium round"
+  expect tab.attribute("Otto: light", "aria-description") == "Ruled out"
+  expect tab.attribute("Otto: medium", "aria-description") is none
   tab.click("Cross out what’s ruled out")
   expect tab.count(css(".ruled-out")) == 0
 }
@@ -57,6 +59,8 @@ test "a note that a clue contradicts is pointed out, along with that clue" {
   write_note(tab, "Otto", "4 light round")
   expect tab.texts(css(".conflict")) == ["That doesn’t fit what you’ve seen of Otto."]
   expect tab.texts(css(".against b")) == ["Opening too narrow"]
+  tab.click("Cross out what’s ruled out")
+  expect tab.count(css(".conflict")) == 1 and tab.count(css(".against")) == 1
   tab.click("Otto: medium")
   expect tab.count(css(".conflict")) == 0 and tab.count(css(".against")) == 0
 }

@@ -33,6 +33,8 @@ test "a wrong note, a second try and a short chain each cost a star" {
     "Rehoused on try 2 of 3",
     "3 moves, but dropping 6 light round makes 6",
   ]
+  tab.click("Share")
+  expect tab.copied() is some(text) and text.contains("Shallows #1: 0 of 3 stars.")
   expect tab.texts(css(".truth")) == [
     "Right: 4 heavy oval",
     "Right: 4 medium round",

@@ -102,7 +102,12 @@ pub fn Chain.dropped(self) -> Shell { @vacancies[0].shell }
 // The shell that nobody wanted, which the tide takes away.
 pub fn Chain.leftover(self) -> Shell { @vacancies[@vacancies.size - 1].shell }
 
-pub fn Chain.move_count(self) -> Size { @vacancies.size - 1 }
+pub fn Chain.move_count(self) -> Size {
+  claim @vacancies[result].taker is none
+  claim every step in 0..result { @vacancies[step].taker is not none }
+
+  @vacancies.size - 1
+}
 
 // The ranks of the crabs that moved, in order. A crab may move more than once.
 pub fn Chain.movers(self) -> List<Size> { @vacancies.filter_map(each => each.taker) }

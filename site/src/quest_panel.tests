@@ -71,7 +71,7 @@ test "a failed try plays out, and then a wave puts everyone back" {
   expect homes_shown(tab)[3] == "3 medium slit"
   wait(1s)
   expect caption_shown(tab) == "Pip didn’t get her shell. A wave puts everyone back."
-  expect tab.count(css(".wave")) == 1
+  expect tab.count(css(".wave")) == 1 and homes_shown(tab) == before
   wait(2s)
   expect homes_shown(tab) == before and tab.is_visible("2 tries left")
   expect tab.count(css(".wave")) == 0
@@ -108,4 +108,40 @@ test "a pool with nothing left to want is wound back, and the page says so" {
   expect tab.is_visible("Pip wants Bruno’s shell")
   expect tab.texts(css(".diary h3")).map(title => title.ends_with("undone by a wave"))
     == [true, false, false, false]
+}
+
+test "if several drops have to be undone, the page counts them and the diary marks each" {
+  tab = open_tab("/")
+  for label in [
+    "4 heavy oval", "4 medium round", "6 heavy round", "3 medium slit", "9 light slit",
+  ] {
+    drop_shell(tab, label)
+  }
+
+  write_right_notes(tab)
+  tab.click("Call Pip")
+  tab.click("End the study")
+  expect tab.has_text(css(".rewound"), "so a wave undid your last 2 drops.")
+
+  // Nobody moved in the last drop, so there was nothing in it for the wave to undo.
+  expect tab.texts(css(".diary h3")).map(title => title.ends_with("undone by a wave"))
+    == [false, true, false, false, false]
+}
+
+test "the glow stays on Pip’s shell while it lies empty, and she’s cheering once it’s hers" {
+  tab = open_tab("/")
+  reach_the_task(tab)
+  make(tab, "4 medium round")
+  tab.click("Drop it")
+  wait(6s)
+  expect shell_drawn(tab, ".prop-vacant:has(.glow)") == "3 light round"
+  tab.click("Skip")
+  expect tab.texts(css(".mood-cheering .name")) == ["5. Pip"]
+}
+
+test "a forecast tells Pip from the fifth crab of a larger pool" {
+  tab = open_tab("/?pool=cove-77")
+  for name in ["Mabel", "Otto", "Juno", "Bruno", "Coco"] { write_note(tab, name, "1 light slit") }
+  write_note(tab, "Sage", "5 medium oval")
+  expect tab.texts(css(".forecast b")) == ["Sage"]
 }

@@ -1,3 +1,4 @@
+import ./clue
 import ./deal { Deal, Level, PoolNumber }
 import ./helpers { ladder, shape }
 import ./shell { Shape }
@@ -32,4 +33,25 @@ test "only the crabs that inspect a shell walk up to it" {
   })
 
   expect has_come == [true, true, false, false]
+}
+
+// The notebook's clues count as seen, so the pool has to show each of them, and no others.
+test "a crab says just what its clue says, or stays on its perch" (
+  level: Level,
+  number: PoolNumber,
+  dropped: Shape,
+) {
+  chain = Deal(level, number).pool.offer(dropped)
+  for step, vacancy in chain.vacancies {
+    expect storyboard.frames(chain).has(Frame { step, beat: :inspected })
+    perched = at_rest(vacancy.crabs).actors
+    for actor in during(chain, Frame { step, beat: :inspected }).actors {
+      reaction = clue.at_step(chain, step, actor.rank)?.reaction else :stays_away
+      if reaction == :stays_away {
+        expect actor == perched[actor.rank]
+      } else {
+        expect actor.says == reaction and actor.spot != perched[actor.rank].spot
+      }
+    }
+  }
 }
