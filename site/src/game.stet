@@ -170,6 +170,7 @@ fn Game.set_quest(edit self) {
   claim identical(self, Game { ..old self, quest: @quest, undone: @undone })
 
   for last in reverse 0..@experiments.size {
+    // Every later drop left a pool with no task in it.
     invariant every turn in last..@experiments.size { not has_a_task(@experiments[turn].after) }
 
     quest = Quest.build(@experiments[last].after) else continue

@@ -32,8 +32,6 @@ fn imagine(pool: Pool, notes: [Note]) -> Pool? {
 
   var imagined = pool
   for rank in 0..pool.shy_rank() {
-    invariant are_full(notes, rank) and is_imagined(imagined, pool, notes, rank)
-
     imagined = imagined.with_wish(rank, :ideal(Secret(try notes.get(rank)?.guess())))
   }
 

@@ -77,6 +77,8 @@ pub fn Pool.offer(self, shape: Shape) -> Chain {
     decreases vacancy.total_misfit(current.crabs)
     invariant current.shell.id <= @next_id and current.crabs.size == @crabs.size
     invariant every crab in current.crabs { crab.home.id <= @next_id }
+
+    // The chain starts with the dropped shell, and each vacancy follows from the one before.
     invariant if vacancies.is_empty() {
       current.crabs == @crabs and current.shell == dropped
     } else {

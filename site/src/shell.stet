@@ -32,14 +32,11 @@ fn list_shapes() -> List<Shape> {
   shapes
 }
 
+// A search of `all_shapes` misses nothing.
 pub proof fn is_listed(shape: Shape) {
   claim all_shapes.has(shape)
 
-  prove all_shapes[(shape.size - 1) * 9 + Int(shape.weight) * 3 + Int(shape.opening)] == shape by {
-    cases shape.size
-    cases shape.weight
-    cases shape.opening
-  }
+  prove all_shapes[(shape.size - 1) * 9 + Int(shape.weight) * 3 + Int(shape.opening)] == shape
 }
 
 pub fn Shape.size_gap(self, other: Shape) -> Int {

@@ -10,14 +10,13 @@ pub proof fn truth_is_never_crossed_out(played: Game, rank: Size, ideal: Shape) 
   spec clues = clue.gather(played.chains(), rank)
   claim clue.suspects(home, clues).has(ideal)
 
+  // Every pool and every vacancy of the game has this crab, with its tastes, in a home that fits.
   prove every count in 0..=played.experiments.size {
     lives_by(played.pool_after(count).crabs, rank, ideal)
   } by {
     study_keeps_tastes(played, count, rank, ideal)
   }
 
-  prove every chain in played.experiments { lives_by(chain.vacancies[0].crabs, rank, ideal) }
-  prove if played.quest is some(quest) { lives_by(quest.pool.crabs, rank, ideal) }
   prove every chain in played.tries {
     lives_by(chain.vacancies[0].crabs, rank, ideal) and lives_by(chain.after.crabs, rank, ideal)
   } by {
@@ -31,7 +30,7 @@ pub proof fn truth_is_never_crossed_out(played: Game, rank: Size, ideal: Shape) 
     chain_keeps_tastes(chain, rank, ideal)
   }
 
-  prove lives_by(played.pool().crabs, rank, ideal)
+  // Each clue comes from one of those vacancies.
   prove every seen in clues { ideal.size_gap(seen.home) <= 2 and seen.allows(ideal) }
 }
 
