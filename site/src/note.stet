@@ -10,6 +10,12 @@ pub Note is Json
 
 // The ideal that the note describes, once all three parts are filled in.
 pub fn Note.guess(self) -> Shape? {
+  claim if result is some(ideal) {
+    @size == ideal.size and @weight == ideal.weight and @opening == ideal.opening
+  } else {
+    @size is none or @weight is none or @opening is none
+  }
+
   Shape { size: try @size, weight: try @weight, opening: try @opening }
 }
 
