@@ -30,25 +30,54 @@ Where the brief was silent:
 - Pip ranks lowest. She wants nothing during the study, and afterward only the shell that she picked. She picks the one at the end of the longest chain, and then the one that the fewest drops would free. The better the study has housed everyone, the shorter that chain tends to be.
 - A failed try is undone, so that the task stays possible. Its clues are kept.
 - A player can house the crabs so well that no drop frees any shell, which the brief doesn't cover. Then the latest drops are undone until one does, and the page says so.
-- Notes can be changed until the game ends. There's a star each for perfect notes, the first try and the longest chain.
+- Notes can be changed until the game ends, which in each tab is once its last chain has been watched or skipped there. There's a star each for perfect notes, the first try and the longest chain.
+- Until the game ends, nothing on the page depends on the crabs' tastes or the task's answer, except through what the crabs were seen to do and the task that was set.
+- Crossing out goes by a crab's homes and clues, and draws nothing from the task or from how pools are dealt.
+- A pool's number always deals the same pool, and a save always opens as the same game.
+- Tabs share one game. If a tab has missed another's moves, its next drop, call or note only brings it up to date.
 
 ## What's proved
 
-These hold for every pool and every drop:
+These hold for every pool and every game. The proofs are about the rules' files, and about calls that return: they don't rule out a panic.
+
+Chains:
 
 - No shell holds two crabs, at any step of a chain. A crab has exactly one because its type has room for just one.
+- A crab other than Pip prefers a shell just when it's within two sizes of its ideal, and fewer steps from that than its home is.
 - Each vacancy goes to the highest-ranking crab that strictly prefers it, and to nobody only if none does. That crab's old shell is the next vacancy, and nothing else changes.
 - Every chain ends, and each crab ends it in its old shell or in one that it prefers.
-- A task that's been set has a drop that does it. It's set in the pool that the study left, apart from any drops that were undone.
+
+The game:
+
+- The first drop of the study lands in the pool as dealt, and each other in the pool that the one before left. A drop is played whenever there's a shell or a try left, and otherwise changes nothing.
+- Calling Pip always sets a task, in the pool that the study left, apart from any drops that were undone. A drop is undone only if it left a pool in which no drop could bring her any shell.
+- A task has a drop that does it, and no drop would do it by a longer chain. No other shell that Pip might have picked has a longer one either.
+- Every try is played in the task's own pool, so a player with a try left can still win. The game is won just when Pip lives in the shell that she picked, and lost just when three tries have failed.
 - In the task, Pip never takes the dropped shell as it lands, and never ends up in it.
-- A crab's grumble is true, and no single clue contradicts its real tastes.
+- Each star is earned just when its rule is met.
+
+Clues:
+
+- A crab's grumble is true, and names the first thing that's worse than at home.
+- Gathering a crab's clues from some chains loses none and makes none up.
+- An ideal is ruled out just when it's too far in size from the crab's home or from a home in its clues, or when a crab with that ideal would have done something else. A crab's real ideal is never ruled out.
+
+Secrets:
+
+- A crab's ideal and the task's answer are each kept in a `Secret`. The compiler refuses any view, live value, handler or task that opens one, even indirectly, except through the seven functions that are listed at the top of app.stet.
+- Of those, the solution is proved to be withheld until the game ends, and the forecast to be the same whatever the crabs really want. A clue is proved to be just two shapes and what the crab did. The others deal the pool, play the saved moves, give the length of the task's chain, and work out what an imagined crab would do.
+- That check stops at the listed functions. If dealing or playing were changed to copy a secret into a plain field, it wouldn't notice. Nor does it stop the page from comparing two secrets with each other, or a player from reading the source.
 
 ## What's only tested
 
-- The count of steps by which a crab compares shells. The proofs take that as given, so it's checked against examples and a separate, plain model of the pool.
-- That a task is found whenever one exists, so drops are undone only when they have to be, and that its chain is the longest.
-- Dealing a pool, gathering clues, crossing out, forecasts, undoing a failed try, and the score.
-- All that the page shows and does, including reloads, two tabs, links and a phone's width. How the animations look isn't tested.
+- Dealing. A checksum pins the crabs and the opening task of all 29,997 pools, and another pins the task that follows each of 600 studies. Each level's counts are pinned too, and two old saves are opened in the page. All that's proved of it is that each crab starts in a shell that it can live in, and that the pool has a task.
+- Which shell Pip picks when chains tie, and that she hides during the study.
+- That right notes foretell the real chain, and adding the stars up.
+- That the notebook is given all of a game's chains, and crosses out just the sizes, weights and openings that are left with no suspect.
+- That a chain's outcome stays off the rest of the page until it has been watched, and that the pool shows each reaction that counts as a clue.
+- All that the page shows and does, including saving, reloads, two tabs, links and a phone's width. Each kind of picture of a shell is read back to its size, weight and opening. How the animations look isn't tested.
+
+The chains are also compared with a separate, plain model of the pool, and crossing out with playing a game again for each possible ideal.
 
 ## The code
 
@@ -59,11 +88,13 @@ It's all in site/src, where a file's tests and styles sit beside it.
 | shell, crab, vacancy, pool, quest | The brief's rules and their claims |
 | deal, game, session, address | Dealing, a game's stages, what's saved, and links |
 | clue, note | What the player can deduce and predict |
+| secret | The wrapper that keeps tastes and answers off the page |
+| proofs/game | The proof that crossing out keeps the truth |
 | storyboard, staging, cast | A chain as frames, captions and positions |
 | state | The saved game, and the chain that's playing |
 | app, stage, workbench, notebook, diary, quest_panel, outcome, new_pool, help | The page |
 | pool_view, art, scenery | The SVG |
 
-Saves and links hold a pool's number and not its crabs, so a change to deal.stet changes the games that people have saved.
+Saves and links hold a pool's number and not its crabs, so a change to deal.stet would change the games that people have saved. If a checksum in deal.tests or game.tests fails, undo the change, and leave the checksum as it is.
 
 The page uses Stet's look, icons, dialogs and toasts. It leaves out extra/data_table, since the notebook is a form and the diary is a picture of chains, with nothing to sort or filter. It leaves out tabs, because deducing needs the pool and the notes in view together, and extra/undo, because the player can't take a drop back.
