@@ -83,3 +83,25 @@ test "a tab that missed the start of another pool doesn't end that one's study" 
   tab.click("End the study")
   expect tab.is_visible("Cove #7") and tab.is_visible("Pip is hiding")
 }
+
+test "a tab that missed part of a note doesn't erase it" {
+  (tab, other) = (open_tab("/"), open_tab("/", browser: "other"))
+  other.click("Otto: size 4")
+  other.click("Otto: medium")
+  miss_save(tab, other)
+  tab.click("Otto: round")
+  expect tab.is_checked("Otto: size 4") and tab.is_checked("Otto: medium")
+}
+
+test "a tab that missed the start of a game warns before a new pool ends it" {
+  (tab, other) = (open_tab("/"), open_tab("/", browser: "other"))
+  reach_the_task(other)
+  miss_save(tab, other)
+  tab.click("New pool")
+  tab.type("Pool number", "2")
+  tab.click("Wade in")
+  expect tab.texts(css(".pool-name")) == ["Shallows #1"]
+  expect tab.is_visible("This ends your game in Shallows #1.")
+  tab.click("Wade in")
+  expect tab.texts(css(".pool-name")) == ["Shallows #2"]
+}
