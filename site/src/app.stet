@@ -37,6 +37,9 @@ claim never uses Secret.new except [
   crab.imagined_reaction,
 ]
 
+// Nothing is saved until this tab has looked for a save that it missed, and found none.
+claim before Storage.set { state.catch_up returned false }
+
 view Page() {
   var is_help_open = false
 

@@ -1,6 +1,8 @@
 // These saves are written out as a browser holds them, so that a later version still has to open
 // each as the same game. They run the page's JavaScript, where deal.tests runs native code.
+import json
 import test_tabs { BrowserTab, css, open_tab }
+import ./helpers { notes_of, shape }
 import ./player { drop_shell, homes_shown, open_save, reach_the_task, write_right_notes }
 
 with test_tabs
@@ -104,4 +106,43 @@ test "a tab that missed the start of a game warns before a new pool ends it" {
   expect tab.is_visible("This ends your game in Shallows #1.")
   tab.click("Wade in")
   expect tab.texts(css(".pool-name")) == ["Shallows #2"]
+}
+
+// A game in which every control can be used.
+fn ready_to_call() -> Session {
+  notes = notes_of(["4 heavy oval", "4 medium round", "6 heavy round", "3 medium slit"])
+  Session { ..Session(:shallows, 1), notes }
+}
+
+// That game, with each of its parts changed in turn.
+fn later_saves() -> List<Session> {
+  base = ready_to_call()
+  [
+    Session(:cove, 1),
+    Session { ..base, number: 2 },
+    Session { ..base, moves: [:drop(shape("5 medium oval"))] },
+    Session { ..base, moves: [:call_shy_crab] },
+    Session { ..base, notes: base.notes.reversed() },
+    Session { ..base, shows_hints: false },
+  ]
+}
+
+// The clicks that lead to each kind of save.
+const ways_to_save: List<List<Text>> = [
+  ["Otto: light"],
+  ["Cross out what’s ruled out"],
+  ["Drop it"],
+  ["Call Pip", "End the study"],
+  ["New pool", "Wade in"],
+]
+
+test "whatever save a tab missed, its next click keeps that save, and shows it" {
+  set_time_limit(120s)
+  (missed, clicks) = (json.encode(each(later_saves())), each(ways_to_save))
+  tab = open_save(json.encode(ready_to_call()))
+  tab.store(:local, "one-empty-shell", missed, is_heard: false)
+  for target in clicks { tab.click(target) }
+  expect tab.stored(:local, "one-empty-shell") == missed
+  tab.press("escape")
+  expect tab.screen() == open_tab("/").screen()
 }
