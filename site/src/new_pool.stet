@@ -23,8 +23,7 @@ task follow_link {
   match Address.parse(slug) {
     none => toasts.show("That link doesn’t name a pool.", kind: :warning)
     some(linked) if linked == state.pool_address => return
-    some(linked) if state.is_under_way => @proposed = linked
-    some(linked) => state.start(linked)
+    some(linked) => if state.is_under_way or not state.start(linked) { @proposed = linked }
   }
 }
 
@@ -53,8 +52,8 @@ view Chooser(first: Address) {
   var number: PoolNumber? = first.number
 
   fn start() {
-    state.start(Address { level: @level, number: @number else return })
-    @proposed = none
+    chosen = Address { level: @level, number: @number else return }
+    if state.start(chosen) { @proposed = none }
   }
 
   <form on.submit={start()}>

@@ -1,7 +1,7 @@
 // These saves are written out as a browser holds them, so that a later version still has to open
 // each as the same game. They run the page's JavaScript, where deal.tests runs native code.
 import json
-import test_tabs { BrowserTab, css, open_tab }
+import test_tabs { BrowserTab, css, open_blank_tab, open_tab }
 import ./helpers { notes_of, shape }
 import ./player { drop_shell, homes_shown, open_save, reach_the_task, write_right_notes }
 
@@ -145,4 +145,20 @@ test "whatever save a tab missed, its next click keeps that save, and shows it" 
   expect tab.stored(:local, "one-empty-shell") == missed
   tab.press("escape")
   expect tab.screen() == open_tab("/").screen()
+}
+
+test "a save that failed isn't taken for a missed one" {
+  tab = open_blank_tab()
+  tab.set_storage_full(true)
+  tab.visit("/?pool=cove-7")
+  tab.click("Otto: size 4")
+  tab.click("Cross out what’s ruled out")
+  expect tab.is_checked("Otto: size 4") and tab.is_checked("Cross out what’s ruled out")
+  tab.click("New pool")
+  tab.type("Pool number", "8")
+  tab.click("Wade in")
+  tab.set_storage_full(false)
+  drop_shell(tab, "5 medium oval")
+  tab.reload()
+  expect tab.is_visible("Cove #8") and tab.is_visible("5 shells left")
 }

@@ -51,17 +51,20 @@ fn replay(move_count: Size) -> Game {
   replayed
 }
 
-pub fn start(chosen: Address) {
+// Returns false if this tab had missed a save, which the player should see before it's replaced.
+pub fn start(chosen: Address) -> Bool {
+  if catch_up() { return false }
   skip_playback()
   @saved.set(Session(chosen.level, chosen.number))
+  true
 }
 
-// A tab that was frozen misses what the others save. This catches up, and returns true if the game
-// had moved on, in which case the player's click was meant for a game that's gone.
+// A tab that was frozen misses what the others save. This catches up, and returns true if anything
+// had changed, in which case the player's click was meant for a page that was out of date.
 fn catch_up() -> Bool {
-  shown = (@pool_address, copy @moves)
+  shown = copy @saved.value
   @saved.read_again()
-  shown != (@pool_address, @moves)
+  shown != @saved.value
 }
 
 pub fn set_note(rank: Size, note: Note) {
@@ -71,7 +74,10 @@ pub fn set_note(rank: Size, note: Note) {
   @saved.change(it => if rank < it.notes.size { it.notes[rank] = note })
 }
 
-pub fn set_hints(is_on: Bool) { @saved.change(it => it.shows_hints = is_on) }
+pub fn set_hints(is_on: Bool) {
+  if catch_up() { return }
+  @saved.change(it => it.shows_hints = is_on)
+}
 
 pub fn drop_shell(shape: Shape) {
   if catch_up() or not @can_drop { return }
