@@ -162,3 +162,15 @@ test "a save that failed isn't taken for a missed one" {
   tab.reload()
   expect tab.is_visible("Cove #8") and tab.is_visible("5 shells left")
 }
+
+test "a yes to ending one study doesn't end another that has taken its place" {
+  (tab, other) = (open_tab("/"), open_tab("/"))
+  write_right_notes(tab)
+  tab.click("Call Pip")
+  other.click("New pool")
+  other.type("Pool number", "2")
+  other.click("Wade in")
+  write_right_notes(other)
+  tab.click("End the study")
+  expect other.is_visible("Pip is hiding") and other.is_visible("6 shells left")
+}
