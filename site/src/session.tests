@@ -174,3 +174,15 @@ test "a yes to ending one study doesn't end another that has taken its place" {
   tab.click("End the study")
   expect other.is_visible("Pip is hiding") and other.is_visible("6 shells left")
 }
+
+test "whatever is saved while the question is open, a yes ends just the study that it was about" {
+  (asked_about, later) = (ready_to_call(), each(later_saves()))
+  tab = open_save(json.encode(asked_about))
+  tab.click("Call Pip")
+  tab.store(:local, "one-empty-shell", json.encode(later))
+  tab.click("End the study")
+  is_same_study = (later.level, later.number, later.moves)
+    == (asked_about.level, asked_about.number, asked_about.moves)
+  expected = if is_same_study { Session { ..later, moves: [:call_shy_crab] } } else { later }
+  expect tab.stored(:local, "one-empty-shell") == json.encode(expected)
+}
