@@ -34,7 +34,7 @@ Where the brief was silent:
 - Until the game ends, nothing on the page depends on the crabs' tastes or the task's answer, except through what the crabs were seen to do and the task that was set.
 - Crossing out goes by a crab's homes and clues, and draws nothing from the task or from how pools are dealt.
 - A pool's number always deals the same pool, and a save always opens as the same game.
-- Tabs share one game. If a tab has missed another's save, the next click that would save anything only brings it up to date.
+- Tabs share one game. If a tab has missed another's save, the next click that would save anything only brings it up to date. A yes to ending the study does nothing if another tab has played on since it was asked.
 
 ## What's proved
 

@@ -36,8 +36,11 @@ fn call_pip() {
   spare = state.shells_left
   if spare > 0 {
     detail = "You still have {spare.with_noun("shell", "shells")} to study the crabs with."
+    asked_about = copy state.progress
     is_sure = await dialog.confirm("End the study now?", detail, accept: "End the study")
-    if not is_sure { return }
+
+    // Another tab may have played on, or started another pool, while the question was open.
+    if not is_sure or state.progress != asked_about { return }
   }
 
   state.call_shy_crab()

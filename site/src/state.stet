@@ -29,6 +29,9 @@ live dealt = Deal(@level, @number)
 live moves = @saved.value.moves
 live played = replay(@moves.size)
 
+// This changes whenever the game moves on or is replaced, but not when a note does.
+pub live progress = (@pool_address, @moves)
+
 // The game as far as the player has seen it.
 pub live seen = if @is_in_suspense { replay(max(@moves.size - 1, 0)) } else { @played }
 pub live solution = @seen.solution()
