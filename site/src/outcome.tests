@@ -1,4 +1,4 @@
-import test_tabs { css, open_tab, wait }
+import test_tabs { BrowserTab, css, open_tab, wait }
 import ./player {
   caption_shown, drop_shell, homes_shown, make, reach_the_task, shell_drawn, write_right_notes,
 }
@@ -56,4 +56,20 @@ test "after three misses, the answer can be watched, and the game stays lost" {
   wait(10s)
   expect homes_shown(tab)[4] == "1 light round"
   expect tab.texts(css(".outcome h2")) == ["Pip is still waiting 1 of 3 stars"]
+}
+
+fn click_if_enabled(tab: BrowserTab, target: Str) {
+  if tab.is_enabled(target) { tab.click(target) }
+}
+
+test "the answers in a second tab can't be copied into the notes while the last try plays" {
+  tab = open_tab("/")
+  reach_the_task(tab)
+  tab.click("Juno: oval")
+  make(tab, "4 medium round")
+  tab.click("Drop it")
+  expect open_tab("/").is_visible("Not quite. The answer was 6 heavy round")
+  click_if_enabled(tab, "Juno: round")
+  tab.click("Skip")
+  expect tab.texts(css(".outcome h2")) == ["Pip is home! 2 of 3 stars"]
 }
