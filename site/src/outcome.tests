@@ -73,3 +73,46 @@ test "the answers in a second tab can't be copied into the notes while the last 
   tab.click("Skip")
   expect tab.texts(css(".outcome h2")) == ["Pip is home! 2 of 3 stars"]
 }
+
+const miss = "3 medium slit"
+const hit = "4 medium round"
+
+// The tries of each way in which a game can end.
+const endings: List<List<Text>> = [[hit], [miss, hit], [miss, miss, hit], [miss, miss, miss]]
+
+// Plays up to the last of these tries, and leaves its chain playing.
+fn begin_last_try(tab: BrowserTab, tries: [Text]) {
+  reach_the_task(tab)
+  for label in tries[..tries.size - 1] { drop_shell(tab, label) }
+  make(tab, tries[tries.size - 1])
+  tab.click("Drop it")
+}
+
+test "once any tab can show the answers, no control changes the game that was saved" {
+  set_time_limit(120s)
+  tab = open_tab("/")
+  begin_last_try(tab, each(endings))
+  ended = tab.stored(:local, "one-empty-shell")
+  expect open_tab("/").count(css(".truth")) == 4
+
+  // These are tried while the last chain plays, during a replay, and with the pool at rest.
+  tab.press_in("medium", "enter")
+  for next in ["Replay Drop 1", "Skip", "How to play"] {
+    for note in ["Mabel: size 9", "Otto: light", "Juno: slit"] { click_if_enabled(tab, note) }
+    expect tab.stored(:local, "one-empty-shell") == ended
+    tab.click(next)
+  }
+}
+
+test "which controls are locked during a try doesn't tell whether it will work" {
+  (missing, hitting) = (open_tab("/"), open_tab("/", browser: "other"))
+  begin_last_try(missing, [miss])
+  begin_last_try(hitting, [hit])
+  locked = css(`:disabled, [aria-disabled="true"]`)
+  expect missing.count(locked) == hitting.count(locked)
+
+  // The miss has given new clues, so the notes have to be open again.
+  missing.click("Skip")
+  missing.click("Otto: light")
+  expect missing.is_checked("Otto: light")
+}
