@@ -30,7 +30,7 @@ Where the brief was silent:
 - Pip ranks lowest. She wants nothing during the study, and afterward only the shell that she picked. She picks the one at the end of the longest chain, and then the one that the fewest drops would free. The better the study has housed everyone, the shorter that chain tends to be.
 - A failed try is undone, so that the task stays possible. Its clues are kept.
 - A player can house the crabs so well that no drop frees any shell, which the brief doesn't cover. Then the latest drops are undone until one does, and the page says so.
-- Notes can be changed until the game ends, which in each tab is once its last chain has been watched or skipped there. There's a star each for perfect notes, the first try and the longest chain.
+- Notes can be changed until the game ends, except while a try is playing. The stars go by the notes as they were when the last try was dropped. There's a star each for perfect notes, the first try and the longest chain.
 - Until the game ends, nothing on the page depends on the crabs' tastes or the task's answer, except through what the crabs were seen to do and the task that was set.
 - Crossing out goes by a crab's homes and clues, and draws nothing from the task or from how pools are dealt.
 - A pool's number always deals the same pool, and a save always opens as the same game.

@@ -43,6 +43,7 @@ h1, h2, h3 { font-family: var(--font-heading) }
 }
 
 .choice input { position: absolute; inset: 0; width: 100%; height: 100%; margin: 0; opacity: 0; cursor: pointer }
+.choice input:disabled { cursor: not-allowed }
 .choice:hover { border-color: var(--primary) }
 .choice:has(:checked) { border-color: var(--primary); background: var(--foam); box-shadow: 0 0 0 1px var(--primary); font-weight: 700 }
 .choice:has(:focus-visible) { outline: 2px solid var(--ink); outline-offset: 2px }

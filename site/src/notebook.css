@@ -21,6 +21,7 @@ h3 { margin: 0; font-size: 1.05rem }
 h3 small { color: var(--pencil); font: 0.85rem var(--font-sans) }
 
 .guess { display: grid; grid-template-columns: 1.15fr 1fr; gap: 0.25rem 0.7rem }
+.guess.waiting { opacity: 0.55 }
 .guess > div { display: flex; gap: 3px }
 .guess .sizes { grid-column: 1 / -1 }
 .choice { flex: 1; height: 1.7rem }

@@ -57,7 +57,7 @@ view Truth(ideal: Shape, note: Note) {
 }
 
 view Guess(who: Character, rank: Size, note: Note, suspects: [Shape]) {
-  <div class="guess">
+  <div class="guess" class.waiting={state.is_trying}>
     <div role="radiogroup" class="sizes" aria-label="{who.title}’s size">
       for size in 1..=shell.largest_size {
         <Choice
@@ -115,7 +115,7 @@ view Choice(
       aria-label={label}
       aria-description={if is_possible { none } else { "Ruled out" }}
       checked={is_chosen}
-      disabled={state.seen.is_over()}
+      disabled={not state.can_note}
       on.change={on.choose()}
     />
     children()

@@ -43,6 +43,11 @@ pub live is_under_way =
 pub live shells_left = @seen.shells_left() - (if @is_in_suspense { 1 } else { 0 })
 pub live can_drop = @shells_left > 0 and @playback is none
 
+// The try that's playing may have ended the game, and then another tab can show the answers. The
+// notes wait for every try, since locking them for just that one would give its outcome away.
+pub live is_trying = @is_in_suspense and @seen.stage() == :rehousing
+pub live can_note = not @is_trying and not @seen.is_over()
+
 pub live full_note_count = @notes.count(note => note.guess() is not none)
 pub live has_all_notes = @full_note_count == @notes.size
 pub live can_call = @played.stage() == :studying and @has_all_notes and @playback is none
@@ -71,7 +76,7 @@ fn catch_up() -> Bool {
 }
 
 pub fn set_note(rank: Size, note: Note) {
-  if catch_up() { return }
+  if catch_up() or not @can_note { return }
 
   // Another tab may just have started a pool with fewer crabs.
   @saved.change(it => if rank < it.notes.size { it.notes[rank] = note })
