@@ -107,3 +107,15 @@ test "notes alone count as a game in progress" {
   tab.click("New pool")
   expect tab.is_visible("This ends your game in Shallows #1.")
 }
+
+test "a shared link opens its pool for a friend, whatever address the game was played at" {
+  tab = open_tab(each("/#top", "/#top?x", "/?from=mail", "/?from=mail#top"))
+  reach_the_task(tab)
+  drop_shell(tab, "4 medium round")
+  tab.click("Share")
+  link = tab.copied()?.cut_last(' ').1 else panic("no link was copied")
+  expect link == "https://page.test/?pool=shallows-1"
+  friend = open_tab("/?pool=cove-7", browser: "friend")
+  friend.visit(link.replace("https://page.test", ""))
+  expect pool_name(friend) == "Shallows #1"
+}
