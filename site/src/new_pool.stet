@@ -30,7 +30,7 @@ task follow_link {
 pub action share(stars: Size) {
   skip if running
 
-  link = "{window.origin}{router.url.cut('?').0}?pool={state.pool_address.slug()}"
+  link = "{window.origin}{window.location.pathname}?pool={state.pool_address.slug()}"
   text = "One Empty Shell, {state.pool_address.title()}: {stars} of 3 stars. {link}"
   if await Clipboard.write(text) {
     toasts.show("Copied your result, with a link to this pool.", kind: :success)
