@@ -75,3 +75,11 @@ test "a half-written note, made during a chain, outlasts a reload" {
   expect tab.is_checked("Juno: size 6") and tab.is_checked("Juno: round")
   expect tab.count(css(".notebook .choice input:checked")) == 2
 }
+
+test "on a small phone, the count of clues doesn't cover a crab's home" {
+  tab = open_tab("/?pool=cove-7")
+  drop_shell(tab, "5 medium oval")
+  tab.resize(320, 640)
+  home = tab.bounding_box(css(".card-otto h3 small"))
+  expect not home.overlaps(tab.bounding_box(css(".card-otto summary")))
+}
