@@ -83,3 +83,21 @@ test "on a small phone, the count of clues doesn't cover a crab's home" {
   home = tab.bounding_box(css(".card-otto h3 small"))
   expect not home.overlaps(tab.bounding_box(css(".card-otto summary")))
 }
+
+test "no part of a card covers another, at any width" {
+  set_time_limit(120s)
+  tab = open_tab("/?pool=reef-3")
+  for size in 3..=7 { drop_shell(tab, "{size} medium round") }
+
+  // Those drops give the longest kind of heading, and counts of two digits.
+  expect tab.has_text(css(".card-mabel h3, .card-bruno h3"), "medium round")
+  expect tab.texts(css("summary")).all(count => count.size == "10 clues".size)
+
+  for width in 320..=1400 by 40 {
+    tab.resize(width, 800)
+    parts = tab.bounding_boxes(css(".crab-card :is(.portrait, h3 small, summary, .choice)"))
+    for index, part in parts {
+      expect not parts[..index].any(earlier => earlier.overlaps(part))
+    }
+  }
+}
