@@ -17,7 +17,8 @@ h2 { margin: 0; font-size: 1.2rem }
 
 .guess, .conflict, .truth, details { grid-column: 1 / -1 }
 
-h3 { margin: 0; font-size: 1.05rem }
+/* The heading leaves the corner to the summary, and the home goes under the name if it has to. */
+h3 { display: flex; flex-wrap: wrap; align-items: baseline; gap: 0 0.3rem; margin: 0 4.6rem 0 0; font-size: 1.05rem }
 h3 small { color: var(--pencil); font: 0.85rem var(--font-sans) }
 
 .guess { display: grid; grid-template-columns: 1.15fr 1fr; gap: 0.25rem 0.7rem }
@@ -40,7 +41,7 @@ h3 small { color: var(--pencil); font: 0.85rem var(--font-sans) }
 /* The summary sits in the card's top corner, and the list opens under the guess. */
 details { display: contents }
 details::details-content { grid-column: 1 / -1 }
-summary { position: absolute; top: 0.75rem; right: 0; gap: 0.4rem; padding: 0.15rem 0; color: var(--primary-text); font-size: 0.85rem }
+summary { position: absolute; top: 0; right: 0; min-height: 2.7rem; gap: 0.4rem; padding: 0.15rem 0; color: var(--primary-text); font-size: 0.85rem }
 
 @media (pointer: coarse) {
   .choice { height: 2.3rem }

@@ -1,4 +1,4 @@
-import test_tabs { BrowserTab, css, open_tab, wait }
+import test_tabs { BrowserTab, css, open_blank_tab, open_tab, wait }
 import ./player { drop_shell, shell_drawn, shells_drawn, write_note }
 
 with test_tabs
@@ -84,9 +84,11 @@ test "on a small phone, the count of clues doesn't cover a crab's home" {
   expect not home.overlaps(tab.bounding_box(css(".card-otto summary")))
 }
 
-test "no part of a card covers another, at any width" {
+test "no part of a card covers another, at any width, with a mouse or a touch screen" {
   set_time_limit(120s)
-  tab = open_tab("/?pool=reef-3")
+  tab = open_blank_tab()
+  if each(false, true) { tab.add_touch_screen() }
+  tab.visit("/?pool=reef-3")
   for size in 3..=7 { drop_shell(tab, "{size} medium round") }
 
   // Those drops give the longest kind of heading, and counts of two digits.
