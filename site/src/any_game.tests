@@ -75,6 +75,17 @@ test "the page shows a game as the rules have it, at any level and stage" {
 
   ideals = List.filled_by(level.crab_count, rank => true_ideal(dealt.pool, rank).label())
   expect tab.texts(css(".truth b")) == if played.is_over() { ideals } else { [] }
+  if not played.is_over() { expect_no_unseen_shell(tab, played) }
+}
+
+// The claims in app.stet can't follow a secret that has been copied into a plain field, so this
+// looks at the page itself, which should name just the shells that the player has met.
+fn expect_no_unseen_shell(tab: BrowserTab, played: Game) {
+  vacant = played.chains().flat_map(chain => chain.vacancies.map(each => each.shell.shape.label()))
+  met = vacant + homes(played.pool()) + tab.texts(css(".preview text"))
+  screen = tab.screen()
+  labels = shell.all_shapes.map(shape => shape.label())
+  expect labels.filter(label => screen.contains(label)) == labels.filter(label => met.has(label))
 }
 
 fn expect_card(tab: BrowserTab, played: Game, rank: Size, guess: Shape) {
