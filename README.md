@@ -62,6 +62,10 @@ Clues:
 - Gathering a crab's clues from some chains loses none and makes none up.
 - An ideal is ruled out just when it's too far in size from the crab's home or from a home in its clues, or when a crab with that ideal would have done something else. A crab's real ideal is never ruled out.
 
+Notes:
+
+- If every note is right, the forecast names the crabs that the drop will really move, in order.
+
 Secrets:
 
 - A crab's ideal and the task's answer are each kept in a `Secret`. The compiler refuses any view, live value, handler or task that opens one, even indirectly, except through the seven functions that are listed at the top of app.stet.
@@ -72,7 +76,7 @@ Secrets:
 
 - Dealing. A checksum pins the crabs and the opening task of all 29,997 pools, and another pins the task that follows each of 600 studies. Each level's counts are pinned too, and two old saves are opened in the page. All that's proved of it is that each crab starts in a shell that it can live in, and that the pool has a task.
 - Which shell Pip picks when chains tie, and that she hides during the study.
-- That right notes foretell the real chain, and adding the stars up.
+- Adding the stars up.
 - That the notebook is given all of a game's chains, and crosses out just the sizes, weights and openings that are left with no suspect.
 - That a chain's outcome stays off the rest of the page until it has been watched, and that the pool shows each reaction that counts as a clue.
 - All that the page shows and does, including saving, reloads, two tabs, links and a phone's width. Each kind of picture of a shell is read back to its size, weight and opening. How the animations look isn't tested.

@@ -68,3 +68,13 @@ pub proof fn forecast_keeps_secrets(a: Pool, b: Pool, notes: [Note], dropped: Sh
   require every rank, crab in a.crabs { crab.home == b.crabs[rank].home }
   claim forecast_movers(a, notes, dropped) == forecast_movers(b, notes, dropped)
 }
+
+// A player whose notes are right is shown the chain that the drop will really make.
+pub proof fn right_notes_foretell_the_chain(pool: Pool, notes: [Note], dropped: Shape) {
+  require pool.shy_rank() <= notes.size
+  require every rank in 0..pool.shy_rank() {
+    pool.crabs[rank].wish is :ideal(ideal) and notes[rank].guess() == ideal.open()
+  }
+
+  claim forecast_movers(pool, notes, dropped) == pool.offer(dropped).movers()
+}
