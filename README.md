@@ -15,6 +15,16 @@ It's written in Stet, whose pages are experimental. It has been tried only in Ch
     stet prove          # proves the claims
     stet release        # writes the site to site/dist
 
+## Open questions
+
+The brief doesn't settle these. Each says what the page does today, and then the alternative.
+
+- **Should a link ask before it replaces a finished game?** It asks only about a game in progress, so the last game's stars and diary go without a word, even if its last try is still playing in another tab. Asking would cost a click on each link that a regular player opens.
+- **Should a pool that's played again earn stars?** It does, and they can be shared, though the player has been shown its answers. The page could remember finished pools, and mark a repeat.
+- **Should a save outlast a killed browser?** A crash can undo the last minute of play. Stet's `:unsent` storage would keep it, but today's saves would have to be moved there.
+- **Should the page say when it can't read a save?** That takes a rollback or an edit by hand. It opens Shallows #1 without a word, and keeps the old text under another key. It could show a notice.
+- **Should a phone on its side have a layout of its own?** At 844 by 390 the pool is taller than the screen, so half of it is out of sight as "Drop it" is pressed. The controls could go beside it.
+
 ## The rules
 
 From the brief:
@@ -38,7 +48,7 @@ Where the brief was silent:
 
 ## What's proved
 
-These hold for every pool and every game. The proofs are about the rules' files, and about calls that return: they don't rule out a panic.
+These hold for every pool and every game. Apart from those on secrets and saving, the proofs are about the rules' files. They're about calls that return, so they don't rule out a panic.
 
 Chains:
 
@@ -72,12 +82,18 @@ Secrets:
 - Of those, the solution is proved to be withheld until the game ends, and the forecast to be the same whatever the crabs really want. A clue is proved to be just two shapes and what the crab did. The others deal the pool, play the saved moves, give the length of the task's chain, and work out what an imagined crab would do.
 - That check stops at the listed functions. If dealing or playing were changed to copy a secret into a plain field, it wouldn't notice. Nor does it stop the page from comparing two secrets with each other, or a player from reading the source.
 
+Saving:
+
+- No handler or task saves anything until it has called `catch_up` and been told that no save was missed. That `catch_up` notices every missed save is only tested. A browser has no lock on its storage, so if two tabs save within a few milliseconds, one change can still be lost.
+
 ## What's only tested
 
 - Dealing. A checksum pins the crabs and the opening task of all 29,997 pools, and another pins the task that follows each of 600 studies. Each level's counts are pinned too, and two old saves are opened in the page. All that's proved of it is that each crab starts in a shell that it can live in, and that the pool has a task.
 - Which shell Pip picks when chains tie, and that she hides during the study.
 - Adding the stars up.
 - That the notebook is given all of a game's chains, and crosses out just the sizes, weights and openings that are left with no suspect.
+- That an unfinished game's page names no shell that the player hasn't met. That would catch a whole ideal or answer that got past the check on secrets, but not a part of one, or a picture.
+- That the notes are locked from the moment that the last try is dropped, which the stars rely on.
 - That a chain's outcome stays off the rest of the page until it has been watched, and that the pool shows each reaction that counts as a clue.
 - All that the page shows and does, including saving, reloads, two tabs, links and a phone's width. Each kind of picture of a shell is read back to its size, weight and opening. How the animations look isn't tested.
 
