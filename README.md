@@ -15,17 +15,7 @@ It's written in Stet, whose pages are experimental. It has been tried only in Ch
     stet prove          # proves the claims
     stet release        # writes the site to site/dist
 
-## Open questions
-
-The brief doesn't settle these. Each says what the page does today, and then the alternative.
-
-- **Should a link ask before it replaces a finished game?** It asks only about a game in progress, so the last game's stars and diary go without a word, even if its last try is still playing in another tab. Asking would cost a click on each link that a regular player opens.
-- **Should a pool that's played again earn stars?** It does, and they can be shared, though the player has been shown its answers. The page could remember finished pools, and mark a repeat.
-- **Should a save outlast a killed browser?** A crash can undo the last minute of play. Stet's `:unsent` storage would keep it, but today's saves would have to be moved there.
-- **Should the page say when it can't read a save?** That takes a rollback or an edit by hand. It opens Shallows #1 without a word, and keeps the old text under another key. It could show a notice.
-- **Should a phone on its side have a layout of its own?** At 844 by 390 the pool is taller than the screen, so half of it is out of sight as "Drop it" is pressed. The controls could go beside it.
-
-## The rules
+## Rules and limits
 
 From the brief:
 
@@ -40,10 +30,13 @@ Where the brief was silent:
 - Pip ranks lowest. She wants nothing during the study, and afterward only the shell that she picked. She picks the one at the end of the longest chain, and then the one that the fewest drops would free. The better the study has housed everyone, the shorter that chain tends to be.
 - A failed try is undone, so that the task stays possible. Its clues are kept.
 - A player can house the crabs so well that no drop frees any shell, which the brief doesn't cover. Then the latest drops are undone until one does, and the page says so.
-- Notes can be changed until the game ends, except while a try is playing. The stars go by the notes as they were when the last try was dropped. There's a star each for perfect notes, the first try and the longest chain.
+- Notes can be changed until the game ends, except while a try is playing. The stars go by the notes as they were when the last try was dropped. There's a star each for perfect notes, the first try and the longest chain. A pool that's played again earns stars too, though its answers have been shown.
+- The game ends in each tab once its last chain has been watched or skipped there. A tab that isn't playing that chain shows the ending at once.
 - Until the game ends, nothing on the page depends on the crabs' tastes or the task's answer, except through what the crabs were seen to do and the task that was set.
 - Crossing out goes by a crab's homes and clues, and draws nothing from the task or from how pools are dealt.
 - A pool's number always deals the same pool, and a save always opens as the same game.
+- A link asks before it replaces a game in progress. It replaces a finished one without asking, even if its last try is still playing in another tab.
+- A browser that's killed can lose the last minute of play.
 - Tabs share one game. If a tab has missed another's save, the next click that would save anything only brings it up to date. A yes to ending the study does nothing if another tab has played on since it was asked.
 
 ## What's proved
