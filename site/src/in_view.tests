@@ -1,6 +1,10 @@
 // A chain plays in full view, on any screen.
-import test_tabs { BrowserTab, css, open_tab, wait }
-import ./player { caption_shown }
+import json
+import test_tabs { BrowserTab, css, open_blank_tab, open_tab, wait }
+import ./game { Move }
+import ./helpers { shape }
+import ./player { caption_shown, make }
+import ./session { Session }
 
 with test_tabs
 
@@ -28,4 +32,103 @@ test "on a small screen, a drop and its replay each show the pool, the caption a
     expect_in_view(tab, Screen { width, height })
     tab.click("Skip")
   }
+}
+
+// The smallest screens, common ones, and those on each side of a change in the layout.
+const widths: List<Int> = [320, 390, 568, 640, 641, 844, 1056, 1057, 1920]
+const heights: List<Int> = [320, 390, 448, 449, 568, 700, 1080]
+
+fn every_screen() -> List<Screen> {
+  widths
+    .flat_map(width => heights.map(height => Screen { width, height }))
+    .filter(screen => max(screen.width, screen.height) >= 568)
+}
+
+// In Reef #13, every crab but Pip inspects this shell, so its caption is as long as they come.
+const crowd_pleaser = "5 light slit"
+
+// With less motion, nothing is measured while it's still growing or sliding.
+fn open_reef() -> BrowserTab {
+  tab = open_blank_tab()
+  tab.set_reduced_motion(true)
+  tab.visit("/?pool=reef-13")
+  make(tab, crowd_pleaser)
+  tab
+}
+
+fn load(tab: BrowserTab, moves: [Move]) {
+  tab.store(:local, "one-empty-shell", json.encode(Session { ..Session(:reef, 13), moves }))
+}
+
+type Start = drop | drop_by_key | replay | answer
+
+fn start_chain(tab: BrowserTab, start: Start) {
+  match start {
+    :drop => {
+      load(tab, [])
+      tab.click("Drop it")
+    }
+    // The controls keep the focus as the page is scrolled up, so the pool may be below the screen.
+    :drop_by_key => {
+      load(tab, [])
+      tab.focus("Drop it")
+      tab.scroll_by(css(".pool"), 0.0, -5000.0)
+      tab.press("enter")
+    }
+    :replay => {
+      load(tab, [:drop(shape(crowd_pleaser))])
+      tab.click("Replay Drop 1")
+    }
+    :answer => {
+      miss = Move.drop(shape("1 heavy round"))
+      load(tab, [:call_shy_crab, miss, miss, miss])
+      tab.click("Watch the answer")
+    }
+  }
+}
+
+test "however a chain starts, on whatever screen, it's in view, and stays so as its caption grows" {
+  set_time_limit(5m)
+  start = each(Start.all)
+  tab = open_reef()
+  for screen in every_screen() {
+    tab.resize(screen.width, screen.height)
+    start_chain(tab, start)
+    expect_in_view(tab, screen)
+    wait(1s)
+    expect_in_view(tab, screen)
+    tab.click("Skip")
+  }
+}
+
+// How wide the crabs' words, and a name, are drawn on this screen.
+fn lettering_on(tab: BrowserTab, screen: Screen) -> List<F64> {
+  tab.resize(screen.width, screen.height)
+  tab.bounding_boxes(css(".words, .speaker, .crab-pip .name")).map(box => box.width)
+}
+
+test "the crabs' words are never smaller than on an upright phone, unless the screen is narrower" {
+  set_time_limit(120s)
+  tab = open_reef()
+  tab.click("Drop it")
+  wait(1s)
+  on_a_phone = lettering_on(tab, Screen { width: 390, height: 700 })
+  for screen in every_screen().filter(each => each.width >= 390) {
+    for index, width in lettering_on(tab, screen) { expect width >= on_a_phone[index] }
+  }
+}
+
+test "where there's room for the whole stage, the pool fills its width, and a drop scrolls nothing" {
+  (width, height, pool_width) = each(
+    (320, 640, 304.0),
+    (390, 700, 374.0),
+    (768, 1024, 728.0),
+    (1100, 660, 656.0),
+    (1280, 800, 856.0),
+  )
+  tab = open_reef()
+  tab.resize(width, height)
+  before = tab.bounding_box(css(".pool"))
+  tab.click("Drop it")
+  expect before.width == pool_width and tab.bounding_box(css(".pool")) == before
 }
