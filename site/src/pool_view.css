@@ -30,8 +30,9 @@ text { fill: #12333a; text-anchor: middle }
 .words { font-size: 16px; font-weight: 700 }
 .tag.covered { opacity: 0; transition: opacity 150ms 450ms }
 
-/* On a phone the words are enlarged, and the shells' descriptions are left to the notebook. */
-@media (max-width: 40rem) {
+/* On a phone, either way up, the words are enlarged, and the shells' descriptions are left to the
+   notebook. */
+@media (max-width: 40rem), (max-height: 28rem) {
   .name { font-size: 28px }
   .home { display: none }
   .vacant-label { font-size: 26px }

@@ -1,5 +1,10 @@
 .stage { overflow: hidden; outline: none; border-radius: 14px; background: var(--paper); box-shadow: 0 6px 18px #0003 }
 
+/* A short window has a smaller pool, which leaves room for the caption at its tallest. Scrolling to
+   the pool brings that room into view too. */
+.shore { scroll-margin-block: 0.25rem 4.5rem; background: var(--sea) }
+.shore > :global(svg) { max-width: calc((100svh - 4.75rem) * 1.6); margin-inline: auto }
+
 .caption {
   display: flex;
   align-items: center;

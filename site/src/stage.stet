@@ -51,8 +51,10 @@ fn forecast() -> Text? {
 }
 
 pub view Stage() {
-  <section id="stage" class="stage" aria-label="Pool" tabindex="-1">
-    <PoolView scene={@scene} preview={if state.can_drop { workbench.draft } else { none }}/>
+  <section class="stage" aria-label="Pool" tabindex="-1">
+    <div id="pool" class="shore">
+      <PoolView scene={@scene} preview={if state.can_drop { workbench.draft } else { none }}/>
+    </div>
     <div class="caption">
       <p role="status">{@caption}</p>
       if forecast() is some(movers) {

@@ -104,12 +104,12 @@ pub fn call_shy_crab() {
 pub fn watch(chain: Chain) {
   @is_in_suspense = false
   play_back(chain)
-  Window.scroll_into_view("stage")
 }
 
 action play_back(chain: Chain) {
   restart if running
 
+  Window.scroll_into_view("pool")
   for frame in storyboard.frames(chain) {
     @playback = Playback { chain, frame }
     await sleep(frame.beat.duration)
