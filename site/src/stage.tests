@@ -141,3 +141,28 @@ test "all through a chain, each crab is drawn under the one shell that its tag n
   // That's the landing, three frames for each of four moves, and two for the leftover.
   expect captions.size == 15
 }
+
+test "a note and the switch in another tab show at once, and the chain plays on" {
+  (watching, other) = (open_tab("/"), open_tab("/"))
+  watching.click("Drop it")
+  wait(3s)
+  other.click("Otto: size 4")
+  other.click("Cross out what’s ruled out")
+  expect watching.is_checked("Otto: size 4") and watching.count(css(".ruled-out")) == 0
+  expect not watching.is_checked("Cross out what’s ruled out")
+  expect caption_shown(watching) == "Mabel, Otto, Juno and Bruno inspect the new shell."
+  expect watching.is_visible("Skip") and watching.count(css(".diary article")) == 0
+  wait(20s)
+  expect caption_shown(watching).starts_with("That made 4 moves.")
+}
+
+test "a new pool in another tab ends the chain" {
+  (watching, other) = (open_tab("/"), open_tab("/"))
+  watching.click("Drop it")
+  wait(3s)
+  other.click("New pool")
+  other.type("Pool number", "2")
+  other.click("Wade in")
+  expect not watching.is_visible("Skip")
+  expect watching.is_visible("Shallows #2") and watching.is_visible("6 shells left")
+}
