@@ -1,7 +1,7 @@
 // These saves are written out as a browser holds them, so that a later version still has to open
 // each as the same game. They run the page's JavaScript, where deal.tests runs native code.
 import json
-import test_tabs { BrowserTab, css, open_blank_tab, open_tab }
+import test_tabs { BrowserTab, css, open_blank_tab, open_tab, wait }
 import ./helpers { notes_of, shape }
 import ./player { drop_shell, homes_shown, open_save, reach_the_task, write_right_notes }
 
@@ -185,4 +185,74 @@ test "whatever is saved while the question is open, a yes ends just the study th
     == (asked_about.level, asked_about.number, asked_about.moves)
   expected = if is_same_study { Session { ..later, moves: [:call_shy_crab] } } else { later }
   expect tab.stored(:local, "one-empty-shell") == json.encode(expected)
+}
+
+// For each kind of chain, the moves that come before it and the button that starts it. These are a
+// drop of the study, a try, a last try, a replay and the answer.
+fn ways_to_watch() -> List<(List<Move>, Text)> {
+  (miss, call) = (Move.drop(shape("9 light slit")), Move.call_shy_crab)
+  [
+    ([], "Drop it"),
+    ([call], "Drop it"),
+    ([call, miss, miss], "Drop it"),
+    ([:drop(shape("4 heavy oval"))], "Replay Drop 1"),
+    ([call, miss, miss, miss], "Watch the answer"),
+  ]
+}
+
+fn watch_in(browser: Str, session: Session, button: Str) -> BrowserTab {
+  tab = open_tab("/", browser: browser)
+  tab.store(:local, "one-empty-shell", json.encode(session))
+  tab.click(button)
+  tab
+}
+
+// A tab that missed the save finds it at its next click.
+fn save_elsewhere(tab: BrowserTab, session: Session, is_heard: Bool = true) {
+  tab.store(:local, "one-empty-shell", json.encode(session), is_heard: is_heard)
+  if not is_heard { tab.click("Cross out what’s ruled out") }
+}
+
+fn saved_in(tab: BrowserTab) -> Session {
+  text = tab.stored(:local, "one-empty-shell") else panic("nothing is saved")
+  json.try_decode<Session>(text) else panic("the save can't be read")
+}
+
+test "after another tab's note or switch, any chain plays on as if that had been there all along" {
+  set_time_limit(120s)
+  (moves, button) = each(ways_to_watch())
+  before = Session { ..ready_to_call(), moves }
+  noted = each(
+    Session { ..before, notes: before.notes.reversed() },
+    Session { ..before, shows_hints: false },
+  )
+  (tab, undisturbed) = (watch_in("tab", before, button), watch_in("other", noted, button))
+  wait(500ms)
+  save_elsewhere(tab, saved_in(undisturbed), is_heard: each(true, false))
+  expect undisturbed.is_visible("Skip")
+  while undisturbed.is_visible("Skip") {
+    expect tab.screen() == undisturbed.screen()
+    wait(3s)
+  }
+
+  expect tab.screen() == undisturbed.screen()
+}
+
+test "any change to the game itself ends any chain, for good" {
+  set_time_limit(120s)
+  (moves, button) = each(ways_to_watch())
+  tab = watch_in("tab", Session { ..ready_to_call(), moves }, button)
+  playing = saved_in(tab)
+  changed = each(
+    Session { ..playing, moves: playing.moves + [:drop(shape("2 light oval"))] },
+    Session { ..playing, moves: playing.moves + [:call_shy_crab] },
+    Session { ..playing, moves: playing.moves.map(_ => Move.drop(shape("2 light oval"))) },
+    Session { ..playing, number: 2 },
+    Session { ..Session(:cove, 1), moves: playing.moves },
+    Session(:shallows, 1),
+  )
+  save_elsewhere(tab, changed, is_heard: each(true, false))
+  expect not tab.is_visible("Skip")
+  wait(3s)
+  expect tab.screen() == open_tab("/").screen()
 }
