@@ -38,7 +38,8 @@ Where the brief was silent:
 - A drop or a replay scrolls the whole pool, its caption and Skip into view, in any window from 320 by 568, either way up. A window that's too short for them gets a smaller pool, whose words are still as large as on a phone that's 390 pixels wide. There a toast, or the message that a save failed, can lie over the caption until it goes or is dismissed.
 - A link asks before it replaces a game in progress. It replaces a finished one without asking, even if its last try is still playing in another tab.
 - A browser that's killed can lose the last minute of play.
-- Tabs share one game. If a tab has missed another's save, the next click that would save anything only brings it up to date. A yes to ending the study does nothing if another tab has played on since it was asked.
+- Tabs share one game. A note or the switch for crossing out shows in every tab at once, and a chain that's playing goes on. A drop, a call to Pip or a new pool in another tab ends it.
+- If a tab has missed another's save, the next click that would save anything only brings it up to date. A yes to ending the study does nothing if another tab has played on since it was asked.
 
 ## What's proved
 
@@ -89,7 +90,7 @@ Saving:
 - That an unfinished game's page names no shell that the player hasn't met. That would catch a whole ideal or answer that got past the check on secrets, but not a part of one, or a picture.
 - That the notes are locked from the moment that the last try is dropped, which the stars rely on.
 - That a chain's outcome stays off the rest of the page until it has been watched, and that the pool shows each reaction that counts as a clue.
-- That a chain plays in view, which is tried for each way of starting one in 55 sizes of window.
+- That a chain plays in view, which is tried for each way of starting one in 55 sizes of window, and that another tab ends it only by changing the game.
 - All that the page shows and does, including saving, reloads, two tabs, links and a phone's width. Each kind of picture of a shell is read back to its size, weight and opening. How the animations look isn't tested.
 
 The chains are also compared with a separate, plain model of the pool, and crossing out with playing a game again for each possible ideal.

@@ -2,17 +2,18 @@
 import storage
 import ./address { Address }
 import ./deal { Deal }
-import ./game { Game }
+import ./game { Game, Move }
 import ./note { Note }
 import ./pool { Chain }
 import ./session { Session }
 import ./shell { Shape }
 import ./storyboard { Frame }
 
-pub data Playback { chain: Chain, frame: Frame }
+// `began_at` is the game's progress when the chain started to play.
+pub data Playback { chain: Chain, frame: Frame, began_at: (Address, List<Move>) }
 
 live saved =
-  storage.slot("one-empty-shell", Session(:shallows, 1), on.outside_change: skip_playback())
+  storage.slot("one-empty-shell", Session(:shallows, 1), on.outside_change: follow_other_tab())
 
 pub var playback: Playback? = none
 
@@ -75,6 +76,11 @@ fn catch_up() -> Bool {
   shown != @saved.value
 }
 
+// A chain plays on through another tab's notes, and ends only if the game itself has changed.
+fn follow_other_tab() {
+  if @playback is some(now) and now.began_at != @progress { skip_playback() }
+}
+
 pub fn set_note(rank: Size, note: Note) {
   if catch_up() or not @can_note { return }
 
@@ -110,8 +116,9 @@ action play_back(chain: Chain) {
   restart if running
 
   Window.scroll_into_view("pool")
+  began_at = copy @progress
   for frame in storyboard.frames(chain) {
-    @playback = Playback { chain, frame }
+    @playback = Playback { chain, frame, began_at }
     await sleep(frame.beat.duration)
   }
 
