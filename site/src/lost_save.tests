@@ -1,4 +1,4 @@
-import test_tabs { open_blank_tab, open_tab, wait }
+import test_tabs { BrowserTab, css, open_blank_tab, open_tab, wait }
 import ./player { drop_shell, open_save }
 
 with test_tabs
@@ -26,4 +26,60 @@ test "the notice stays when a link starts a pool, and a reload then has none" {
 
 test "a first visit has no notice" {
   expect not open_tab(each("/", "/?pool=cove-7")).is_visible(notice)
+}
+
+const readable =
+  `{"level":"shallows","number":2,"moves":[],"notes":[{},{},{},{}],"shows_hints":true}`
+
+fn unreadable() -> List<Text> {
+  [
+    "",
+    "null",
+    readable.first_bytes(40),
+    readable.replace("shallows", "lagoon"),
+    readable.replace("shallows", "reef"),
+    readable.replace("2", "10000"),
+  ]
+}
+
+type Meeting = on_opening | with_a_link | from_another_tab | missed_in_a_game | missed_before_a_game
+
+// Has a tab come across this text in place of its save.
+fn meet(text: Str, meeting: Meeting) -> BrowserTab {
+  tab = open_tab("/")
+  if meeting != :missed_before_a_game { tab.click("Otto: size 4") }
+  tab.store(:local, "one-empty-shell", text, is_heard: meeting == :from_another_tab)
+  match meeting {
+    :on_opening => tab.reload()
+    :with_a_link => tab.visit("/?pool=cove-7")
+    :from_another_tab => {}
+    :missed_in_a_game | :missed_before_a_game => tab.click("Juno: size 6")
+  }
+
+  tab
+}
+
+test "however a tab meets a save that it can't read, it says so once, and keeps the text" {
+  set_time_limit(120s)
+  text = each(unreadable())
+  tab = meet(text, each(Meeting.all))
+  expect tab.is_visible(notice)
+  tab.click("Dismiss")
+  tab.click("Bruno: size 3")
+  expect tab.is_checked("Bruno: size 3") and not tab.is_visible(notice)
+  expect tab.stored(:local, "one-empty-shell.unread") == text
+}
+
+test "however a tab meets a save that it can read, it says nothing" {
+  expect not meet(readable, each(Meeting.all)).is_visible(notice)
+}
+
+test "the notice is on the first screen, and never covers a chain" {
+  (width, height) = each((568, 320), (320, 568), (1280, 800))
+  tab = open_save("not a game")
+  tab.resize(width, height)
+  shown = tab.bounding_box(css("*", text: notice))
+  expect shown.y >= 0.0 and shown.y + shown.height <= F64(height)
+  tab.click("Drop it")
+  expect not tab.bounding_box(css("*", text: notice)).overlaps(tab.bounding_box(css(".stage")))
 }
