@@ -37,6 +37,7 @@ Where the brief was silent:
 - A pool's number always deals the same pool, and a save always opens as the same game.
 - A drop or a replay scrolls the whole pool, its caption and Skip into view, in any window from 320 by 568, either way up. A window that's too short for them gets a smaller pool, whose words are still as large as on a phone that's 390 pixels wide. There a toast, or the message that a save failed, can lie over the caption until it goes or is dismissed.
 - A link asks before it replaces a game in progress. It replaces a finished one without asking, even if its last try is still playing in another tab.
+- A save that can't be read gives way to a new game, with a notice that stays until it's dismissed. The old text stays where it is until the new game is first saved, so a reload before then shows the notice again. After that it's kept under "one-empty-shell.unread". A tab that already has a game when such text turns up goes on with that game, and so has no notice.
 - A browser that's killed can lose the last minute of play.
 - Tabs share one game. A note or the switch for crossing out shows in every tab at once, and a chain that's playing goes on. A drop, a call to Pip or a new pool in another tab ends it.
 - If a tab has missed another's save, the next click that would save anything only brings it up to date. A yes to ending the study does nothing if another tab has played on since it was asked.
@@ -91,7 +92,7 @@ Saving:
 - That the notes are locked from the moment that the last try is dropped, which the stars rely on.
 - That a chain's outcome stays off the rest of the page until it has been watched, and that the pool shows each reaction that counts as a clue.
 - That a chain plays in view, which is tried for each way of starting one in 55 sizes of window, and that another tab ends it only by changing the game.
-- All that the page shows and does, including saving, reloads, two tabs, links and a phone's width. Each kind of picture of a shell is read back to its size, weight and opening. How the animations look isn't tested.
+- All that the page shows and does, including saving, unreadable saves, reloads, two tabs, links and a phone's width. Each kind of picture of a shell is read back to its size, weight and opening. How the animations look isn't tested.
 
 The chains are also compared with a separate, plain model of the pool, and crossing out with playing a game again for each possible ideal.
 
@@ -113,4 +114,4 @@ It's all in site/src, where a file's tests and styles sit beside it.
 
 Saves and links hold a pool's number and not its crabs, so a change to deal.stet would change the games that people have saved. If a checksum in deal.tests or game.tests fails, undo the change, and leave the checksum as it is.
 
-The page uses Stet's look, icons, dialogs and toasts. It leaves out extra/data_table, since the notebook is a form and the diary is a picture of chains, with nothing to sort or filter. It leaves out tabs, because deducing needs the pool and the notes in view together, and extra/undo, because the player can't take a drop back.
+The page uses Stet's look, icons, dialogs and toasts. The notice of a lost save is the look's alert and not a toast, which would stay over the caption and Skip on a short screen. It leaves out extra/data_table, since the notebook is a form and the diary is a picture of chains, with nothing to sort or filter. It leaves out tabs, because deducing needs the pool and the notes in view together, and extra/undo, because the player can't take a drop back.

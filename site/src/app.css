@@ -8,6 +8,9 @@ header button { border: 1px solid #fff5; color: white; background: #fff1 }
 header button:hover { background: #fff3 }
 header button:focus-visible { outline: 2px solid var(--gold) }
 
+.lost-save { display: flex; align-items: center; gap: 0.75rem; margin-bottom: 0.75rem }
+.lost-save p { flex: 1; margin: 0 }
+
 /* The pool is as wide as it can be while the controls under it stay on the screen. */
 main {
   display: grid;

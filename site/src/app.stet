@@ -53,6 +53,7 @@ view Page() {
       <button on.click={@is_help_open = true}>"How to play"</button>
       <button on.click={new_pool.propose()}>"New pool"</button>
     </header>
+    if state.shows_lost_save { <LostSaveNotice/> }
     <main>
       <Stage key={state.pool_address.slug()}/>
       <div class="desk">
@@ -65,5 +66,13 @@ view Page() {
     <NewPoolDialog/>
     <dialog.ConfirmDialog/>
     <toasts.ToastList/>
+  </div>
+}
+
+// This isn't a toast, since on a short screen that would cover the caption and Skip.
+view LostSaveNotice() {
+  <div class="alert warning lost-save" role="alert">
+    <p>"Your saved game couldn’t be read, so this is a new one."</p>
+    <button class="small" on.click={state.dismiss_lost_save()}>"Dismiss"</button>
   </div>
 }

@@ -42,18 +42,16 @@ fn unreadable() -> List<Text> {
   ]
 }
 
-type Meeting = on_opening | with_a_link | from_another_tab | missed_in_a_game | missed_before_a_game
+type Meeting = on_opening | with_a_link | heard | missed
 
 // Has a tab come across this text in place of its save.
 fn meet(text: Str, meeting: Meeting) -> BrowserTab {
   tab = open_tab("/")
-  if meeting != :missed_before_a_game { tab.click("Otto: size 4") }
-  tab.store(:local, "one-empty-shell", text, is_heard: meeting == :from_another_tab)
+  tab.store(:local, "one-empty-shell", text, is_heard: meeting == :heard)
   match meeting {
     :on_opening => tab.reload()
     :with_a_link => tab.visit("/?pool=cove-7")
-    :from_another_tab => {}
-    :missed_in_a_game | :missed_before_a_game => tab.click("Juno: size 6")
+    :heard | :missed => tab.click("Juno: size 6")
   }
 
   tab
@@ -72,6 +70,15 @@ test "however a tab meets a save that it can't read, it says so once, and keeps 
 
 test "however a tab meets a save that it can read, it says nothing" {
   expect not meet(readable, each(Meeting.all)).is_visible(notice)
+}
+
+test "a tab that's in a game goes on with it, and doesn't call it a new one" {
+  tab = open_tab("/")
+  drop_shell(tab, "5 medium oval")
+  tab.store(:local, "one-empty-shell", "not a game", is_heard: each(true, false))
+  tab.click("Juno: size 6")
+  expect tab.is_visible("5 shells left") and not tab.is_visible(notice)
+  expect tab.stored(:local, "one-empty-shell.unread") == "not a game"
 }
 
 test "the notice is on the first screen, and never covers a chain" {

@@ -15,6 +15,14 @@ pub data Playback { chain: Chain, frame: Frame, began_at: (Address, List<Move>) 
 live saved =
   storage.slot("one-empty-shell", Session(:shallows, 1), on.outside_change: follow_other_tab())
 
+// A tab that already has a game keeps it, so only one that doesn't loses anything to bad text.
+live is_save_lost = @saved.is_unreadable and @saved.found is none
+
+// The next save replaces that text, and the notice has to outlast it.
+var was_save_lost = @is_save_lost
+var is_notice_dismissed = false
+pub live shows_lost_save = @was_save_lost and not @is_notice_dismissed
+
 pub var playback: Playback? = none
 
 // A drop is saved at once, but its outcome is kept off the page until it has been watched.
@@ -73,6 +81,7 @@ pub fn start(chosen: Address) -> Bool {
 fn catch_up() -> Bool {
   shown = copy @saved.value
   @saved.read_again()
+  if @is_save_lost { @was_save_lost = true }
   shown != @saved.value
 }
 
@@ -80,6 +89,8 @@ fn catch_up() -> Bool {
 fn follow_other_tab() {
   if @playback is some(now) and now.began_at != @progress { skip_playback() }
 }
+
+pub fn dismiss_lost_save() { @is_notice_dismissed = true }
 
 pub fn set_note(rank: Size, note: Note) {
   if catch_up() or not @can_note { return }
