@@ -1,4 +1,4 @@
-import test_tabs { css, open_tab, wait }
+import test_tabs { BrowserTab, css, open_tab, wait }
 import ./player {
   caption_shown, drop_shell, homes_shown, make, place_of, reach_the_task, shell_drawn, write_note,
   write_right_notes,
@@ -144,4 +144,31 @@ test "a forecast tells Pip from the fifth crab of a larger pool" {
   for name in ["Mabel", "Otto", "Juno", "Bruno", "Coco"] { write_note(tab, name, "1 light slit") }
   write_note(tab, "Sage", "5 medium oval")
   expect tab.texts(css(".forecast b")) == ["Sage"]
+}
+
+// Returns all that Pip's panel says once she has been called, after one drop.
+fn task_after(tab: BrowserTab, dropped: Str) -> List<Text> {
+  drop_shell(tab, dropped)
+  write_right_notes(tab)
+  tab.click("Call Pip")
+  tab.click("End the study")
+  tab.texts(css(".quest"))
+}
+
+fn task_for(owner: Str, wanted: Str) -> Text {
+  "Pip wants {owner}’s shell She won’t touch any other. With one drop, get {owner} to move out of "
+    + "it, and make sure that nobody else wants it. For a star, do it in a chain of 2 moves, "
+    + "counting Pip’s. {wanted}"
+}
+
+test "Pip's panel names and draws no part of the answer" {
+  tab = open_tab("/")
+  expect task_after(tab, "5 medium oval") == [task_for("Otto", "3 light round")]
+  expect tab.count(css(".quest .shell-art")) == 2
+  expect shell_drawn(tab, ".quest .portrait") == "1 light round"
+  expect shell_drawn(tab, ".quest figure") == "3 light round"
+}
+
+test "nor does it tell when the answer is the owner's ideal" {
+  expect task_after(open_tab("/"), "4 heavy slit") == [task_for("Mabel", "4 heavy slit")]
 }
