@@ -1,5 +1,5 @@
 import crc { crc32 }
-import ./helpers { homes, pool_of }
+import ./helpers { homes, open_pool, pool_of, true_ideal }
 
 test "a pool has crabs of different tastes, in poor but livable shells" (
   level: Level,
@@ -7,27 +7,26 @@ test "a pool has crabs of different tastes, in poor but livable shells" (
 ) {
   pool = Deal(level, number).pool
   residents = pool.crabs[..pool.shy_rank()]
-  expect residents.size == level.crab_count and pool.shy_crab().wish == :hiding
-  for resident in residents {
-    expect 3 <= resident.misfit(resident.home) <= 6
-    expect residents.count(other => other.wish == resident.wish) == 1
-  }
+  expect residents.size == level.crab_count and pool.shy_crab().wish is :hiding
+  for resident in residents { expect 3 <= resident.misfit(resident.home) <= 6 }
+  ideals = List.filled_by(residents.size, rank => true_ideal(pool, rank))
+  expect Set.of(ideals).size == residents.size
 }
 
 test "the same number always deals the same pool, and another number doesn't" {
-  expect Deal(:cove, 12).pool == Deal(:cove, 12).pool
+  expect open_pool(Deal(:cove, 12).pool) == open_pool(Deal(:cove, 12).pool)
   expect homes(Deal(:cove, 12).pool) != homes(Deal(:cove, 13).pool)
 }
 
 // Saved games and shared links hold only a pool's number, so dealing must never change.
 test "the first pool is the one that it has always been" {
-  pool = Deal(:shallows, 1).pool
-  expect pool == pool_of([
+  first = pool_of([
     ("4 heavy oval", "2 heavy slit"),
     ("4 medium round", "6 medium slit"),
     ("6 heavy round", "5 medium slit"),
     ("3 medium slit", "3 light round"),
   ])
+  expect open_pool(Deal(:shallows, 1).pool) == open_pool(first)
 }
 
 test "each level has the crabs and the shells that it has always had" {

@@ -35,6 +35,21 @@ pub fn true_ideal(pool: Pool, rank: Size) -> Shape {
   ideal.open()
 }
 
+// What holds a secret has no `==`, so tests compare these, which have every part of it in the open.
+pub fn open_crabs(crabs: [Crab]) -> List<(Text, Shell)> {
+  crabs.map(crab => {
+    wish = match crab.wish {
+      :ideal(ideal) => ideal.open().label()
+      :hiding => "hiding"
+      :one_shell(id) => "shell {id}"
+    }
+
+    (wish, crab.home)
+  })
+}
+
+pub fn open_pool(pool: Pool) -> (List<(Text, Shell)>, Int) { (open_crabs(pool.crabs), pool.next_id) }
+
 pub fn notes_of(labels: [Str]) -> List<Note> {
   labels.map(label => {
     Shape { size, weight, opening } = shape(label)
