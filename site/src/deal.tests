@@ -1,5 +1,6 @@
 import crc { crc32 }
 import ./helpers { homes, open_pool, pool_of, true_ideal }
+import ./pool { graft_pool }
 
 test "a pool has crabs of different tastes, in poor but livable shells" (
   level: Level,
@@ -58,4 +59,8 @@ test "every pool is the one that it has always been" {
   (level, pinned) =
     each((Level.shallows, 4_148_818_543), (Level.cove, 203_149_876), (Level.reef, 2_680_077_294))
   expect fingerprint(level) == pinned
+}
+
+pub fn graft_deal(dealt: Deal, twin: Deal) -> Deal {
+  Deal { ..dealt, pool: graft_pool(dealt.pool, twin.pool), quest: twin.quest }
 }

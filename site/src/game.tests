@@ -1,6 +1,8 @@
 import crc { crc32 }
-import ./deal { Level, PoolNumber }
+import ./deal { Level, PoolNumber, graft_deal }
 import ./helpers { homes, ladder, notes_of, shape }
+import ./pool { graft_chains }
+import ./quest { graft_quest }
 
 fn ladder_game(moves: [Str], shell_count: Size = 4) -> Game {
   deal = Deal.from_pool(ladder()) else panic("the ladder has a chain")
@@ -117,4 +119,16 @@ test "a study leads to the task that it always has" {
   }
 
   expect (sum, rewound) == (2_399_286_087, 77)
+}
+
+pub fn graft_game(game: Game, twin: Game) -> Game {
+  Game {
+    ..game,
+    deal: graft_deal(game.deal, twin.deal),
+    experiments: graft_chains(game.experiments, twin.experiments),
+    quest: game.quest.map(
+      quest => graft_quest(quest, twin.quest else panic("its twin has no task"))
+    ),
+    tries: graft_chains(game.tries, twin.tries),
+  }
 }

@@ -48,11 +48,22 @@ pub fn open_crabs(crabs: [Crab]) -> List<(Text, Shell)> {
   })
 }
 
-pub fn open_pool(pool: Pool) -> (List<(Text, Shell)>, Int) { (open_crabs(pool.crabs), pool.next_id) }
+pub fn open_pool(pool: Pool) -> (List<(Text, Shell)>, Int) {
+  (open_crabs(pool.crabs), pool.next_id)
+}
 
 pub fn notes_of(labels: [Str]) -> List<Note> {
   labels.map(label => {
     Shape { size, weight, opening } = shape(label)
     Note { size, weight, opening }
+  })
+}
+
+// Each `graft_` helper gives a value its twin's secrets, and leaves every other field as it is (see
+// twins.tests). A type's helper is in its own test file, since only that can write its fields.
+pub fn graft_crabs(crabs: [Crab], twins: [Crab]) -> List<Crab> {
+  List.filled_by(crabs.size, rank => match (crabs[rank].wish, twins[rank].wish) {
+    (:ideal(_), :ideal(secret)) => Crab { ..crabs[rank], wish: :ideal(secret) }
+    else => crabs[rank]
   })
 }

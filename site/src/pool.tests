@@ -1,4 +1,5 @@
-import ./helpers { homes, ladder, pool_of, shape }
+import ./helpers { graft_crabs, homes, ladder, pool_of, shape }
+import ./vacancy { graft_vacancy }
 
 test "each crab inherits the shell of the one before it" {
   chain = ladder().offer(shape("8 heavy round"))
@@ -59,4 +60,20 @@ test "a run of drops ends as a plain model says" (residents: List<Resident>, dro
     model_drop(edit model, dropped)
     expect homes(pool) == model.map(resident => resident.home.label()) + ["1 light round"]
   }
+}
+
+pub fn graft_pool(pool: Pool, twin: Pool) -> Pool {
+  Pool { ..pool, crabs: graft_crabs(pool.crabs, twin.crabs) }
+}
+
+fn graft_chain(chain: Chain, twin: Chain) -> Chain {
+  vacancies = List.filled_by(chain.vacancies.size, step => {
+    graft_vacancy(chain.vacancies[step], twin.vacancies[step])
+  })
+
+  Chain { ..chain, vacancies, after: graft_pool(chain.after, twin.after) }
+}
+
+pub fn graft_chains(chains: [Chain], twins: [Chain]) -> List<Chain> {
+  List.filled_by(chains.size, turn => graft_chain(chains[turn], twins[turn]))
 }

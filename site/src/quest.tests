@@ -1,5 +1,5 @@
 import ./helpers { ladder, pool_of, shape }
-import ./pool { Resident }
+import ./pool { Resident, graft_pool }
 
 test "the shy crab asks for the shell at the end of the longest chain" {
   quest = Quest.build(ladder()) else panic("the ladder has a chain")
@@ -48,4 +48,13 @@ test "there's a task whenever a drop frees a shell, and no drop beats its chain"
   expect quest.longest_chain() > chain.move_count()
   attempt = quest.pool.offer(dropped)
   if quest.is_done_by(attempt) { expect attempt.move_count() <= quest.longest_chain() }
+}
+
+pub fn graft_quest(quest: Quest, twin: Quest) -> Quest {
+  Quest {
+    ..quest,
+    pool: graft_pool(quest.pool, twin.pool),
+    answer: twin.answer,
+    answer_count: twin.answer_count,
+  }
 }
