@@ -1,0 +1,58 @@
+// Shallows #6650 and #9475 happen to start in the same shells, though their crabs want different
+// things. So here the page itself can be compared, by whatever route a taste might reach it.
+import json
+import test_tabs { BrowserTab, css, open_blank_tab, wait }
+import ./deal { Deal, PoolNumber }
+import ./helpers { notes_of, true_ideal }
+import ./note { Note }
+import ./player { make }
+import ./session { Session }
+
+with test_tabs
+
+// With less motion, the two pages can't be caught at different points of an animation.
+fn open_twin(number: PoolNumber, notes: [Note]) -> BrowserTab {
+  tab = open_blank_tab(browser: "{number}")
+  tab.set_reduced_motion(true)
+  tab.store(:local, "one-empty-shell", json.encode(Session { ..Session(:shallows, number), notes }))
+  tab.visit("/")
+  tab
+}
+
+// This compares the words, the controls, and the place and size of all that's drawn.
+fn expect_same_page(tab: BrowserTab, twin: BrowserTab) {
+  expect tab.screen().replace("#6650", "#9475") == twin.screen()
+  drawn = css(":is(main, dialog) :not(details, defs, defs *)")
+  expect tab.bounding_boxes(drawn) == twin.bounding_boxes(drawn)
+}
+
+test "two pools that have looked the same show the same page, though one's notes are right" {
+  set_time_limit(120s)
+  (pool, twin_pool) = (Deal(:shallows, 6650).pool, Deal(:shallows, 9475).pool)
+  ideals = List.filled_by(4, rank => true_ideal(pool, rank).label())
+  expect every rank in 0..4 { true_ideal(twin_pool, rank).label() != ideals[rank] }
+  notes = notes_of(ideals.map(ideal => ideal[..]))
+  (tab, twin) = (open_twin(6650, notes), open_twin(9475, notes))
+  expect_same_page(tab, twin)
+
+  // The crabs of both pools do the same about this shell.
+  for page in [tab, twin] {
+    make(page, "8 medium round")
+    page.click("Drop it")
+  }
+
+  while tab.is_visible("Skip") {
+    expect_same_page(tab, twin)
+    wait(850ms)
+  }
+
+  for target in [
+    css(".card-mabel summary"),
+    css(".card-bruno summary"),
+    "Replay Drop 1",
+    "How to play",
+  ] {
+    for page in [tab, twin] { page.click(target) }
+    expect_same_page(tab, twin)
+  }
+}
