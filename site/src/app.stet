@@ -10,6 +10,7 @@ import ./help { Help }
 import ./new_pool { NewPoolDialog }
 import ./note
 import ./notebook { Notebook }
+import ./pool
 import ./quest
 import ./quest_panel { QuestPanel }
 import ./secret { Secret }
@@ -29,13 +30,15 @@ claim never uses Secret.open except [
   crab.imagined_reaction,  // This is given no secret.
 ]
 
-// Nor may it wrap a guess, which it could then compare with a secret.
+// Nor may it wrap a guess, or give one crab's wish to another, and see what comes of that.
 claim never uses Secret.new except [
   deal.Deal.new,
   state.replay,
   note.forecast_movers,
   crab.imagined_reaction,
 ]
+
+claim never uses pool.Pool.with_wish except [deal.Deal.new, state.replay, note.forecast_movers]
 
 // Nothing is saved until this tab has looked for a save that it missed, and found none.
 claim before Storage.set { state.catch_up returned false }

@@ -5,6 +5,7 @@ import ./deal { Deal }
 import ./game { Game, Move }
 import ./note { Note }
 import ./pool { Chain }
+import ./secret { Secret }
 import ./session { Session }
 import ./shell { Shape }
 import ./storyboard { Frame }
@@ -63,6 +64,8 @@ pub live can_call = @played.stage() == :studying and @has_all_notes and @playbac
 
 // This plays only moves that the player has made, so it can't be asked what another would do.
 fn replay(move_count: Size) -> Game {
+  claim never uses Secret.open except [Deal.new, Game.play]
+
   var replayed = Game(@dealt, @level.shell_count)
   for move in @moves[..move_count] { replayed.play(move) }
   replayed
