@@ -32,7 +32,7 @@ Where the brief was silent:
 - A player can house the crabs so well that no drop frees any shell, which the brief doesn't cover. Then the latest drops are undone until one does, and the page says so.
 - Notes can be changed until the game ends, except while a try is playing. The stars go by the notes as they were when the last try was dropped. There's a star each for perfect notes, the first try and the longest chain. A pool that's played again earns stars too, though its answers have been shown.
 - The game ends in each tab once its last chain has been watched or skipped there. A tab that isn't playing that chain shows the ending at once.
-- Until the game ends, nothing on the page depends on the crabs' tastes or the task's answer, except through what the crabs were seen to do and the task that was set.
+- Until the game ends, nothing on the page depends on the crabs' tastes or the task's answer, except through what the crabs were seen to do and the task that was set. So two games that have looked the same so far show the same page, whatever their secrets.
 - Crossing out goes by a crab's homes and clues, and draws nothing from the task or from how pools are dealt.
 - A pool's number always deals the same pool, and a save always opens as the same game.
 - A drop or a replay scrolls the whole pool, its caption and Skip into view, in any window from 320 by 568, either way up. A window that's too short for them gets a smaller pool, whose words are still as large as on a phone that's 390 pixels wide. There a toast, or the message that a save failed, can lie over the caption until it goes or is dismissed.
@@ -76,7 +76,8 @@ Secrets:
 
 - A crab's ideal and the task's answer are each kept in a `Secret`. The compiler refuses any view, live value, handler or task that opens one, even indirectly, except through the seven functions that are listed at the top of app.stet.
 - Of those, the solution is proved to be withheld until the game ends, and the forecast to be the same whatever the crabs really want. A clue is proved to be just two shapes and what the crab did. The others deal the pool, play the saved moves, give the length of the task's chain, and work out what an imagined crab would do.
-- That check stops at the listed functions. If dealing or playing were changed to copy a secret into a plain field, it wouldn't notice. Nor does it stop the page from comparing two secrets with each other, or a player from reading the source.
+- No code can compare two secrets, or anything that holds one, without opening them.
+- The compiler's check stops at the listed functions. That dealing and playing leave nothing of a secret in the open is only tested.
 
 Saving:
 
@@ -88,13 +89,21 @@ Saving:
 - Which shell Pip picks when chains tie, and that she hides during the study.
 - Adding the stars up.
 - That the notebook is given all of a game's chains, and crosses out just the sizes, weights and openings that are left with no suspect.
-- That an unfinished game's page names no shell that the player hasn't met. That would catch a whole ideal or answer that got past the check on secrets, but not a part of one, or a picture.
+- That two games that have looked the same differ only inside their secrets. For 270 games, twins.tests finds every other ideal for one crab that would have looked the same, and compares the two games in every field, including any that's added later. So it catches a part or a copy of an ideal or an answer, however the page might show it.
+- That such games show the same page. Two real pools are compared in the browser through a drop, by their words and the place and size of all that's drawn. Other unfinished games are checked to name no shell that the player hasn't met.
 - That the notes are locked from the moment that the last try is dropped, which the stars rely on.
 - That a chain's outcome stays off the rest of the page until it has been watched, and that the pool shows each reaction that counts as a clue.
 - That a chain plays in view, which is tried for each way of starting one in 55 sizes of window, and that another tab ends it only by changing the game.
 - All that the page shows and does, including saving, unreadable saves, reloads, two tabs, links and a phone's width. Each kind of picture of a shell is read back to its size, weight and opening. How the animations look isn't tested.
 
 The chains are also compared with a separate, plain model of the pool, and crossing out with playing a game again for each possible ideal.
+
+## How a secret could still get out
+
+- By a plain field that depends on a secret only in games that the twins' test doesn't draw, or only if two crabs' ideals change together.
+- By a new way into a `Secret`: another entry in the list in app.stet, a second way to open one, or a change that has a listed function return more. Comparing the two real pools would notice that only before Pip is called, and not if it showed as just a color or an attribute. No two real pools look the same at the task, so after that only a whole shell that's named would be noticed.
+- By code that works the tastes out again from the pool's number, with no `Secret`. The same comparison is the only check on that. A player who reads the source can do it too.
+- By how long something takes, which nothing checks.
 
 ## The code
 
