@@ -62,5 +62,5 @@ test "every pool is the one that it has always been" {
 }
 
 pub fn graft_deal(dealt: Deal, twin: Deal) -> Deal {
-  Deal { ..dealt, pool: graft_pool(dealt.pool, twin.pool), quest: twin.quest }
+  Deal { ..dealt, pool: graft_pool(dealt.pool, twin.pool), quest: Secret(twin.quest.open()) }
 }

@@ -61,9 +61,10 @@ pub fn notes_of(labels: [Str]) -> List<Note> {
 
 // Each `graft_` helper gives a value its twin's secrets, and leaves every other field as it is (see
 // twins.tests). A type's helper is in its own test file, since only that can write its fields.
+// Each secret is opened and wrapped again, so that making it a plain field doesn't compile.
 pub fn graft_crabs(crabs: [Crab], twins: [Crab]) -> List<Crab> {
   List.filled_by(crabs.size, rank => match (crabs[rank].wish, twins[rank].wish) {
-    (:ideal(_), :ideal(secret)) => Crab { ..crabs[rank], wish: :ideal(secret) }
+    (:ideal(_), :ideal(secret)) => Crab { ..crabs[rank], wish: :ideal(Secret(secret.open())) }
     else => crabs[rank]
   })
 }

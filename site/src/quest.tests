@@ -54,7 +54,7 @@ pub fn graft_quest(quest: Quest, twin: Quest) -> Quest {
   Quest {
     ..quest,
     pool: graft_pool(quest.pool, twin.pool),
-    answer: twin.answer,
-    answer_count: twin.answer_count,
+    answer: Secret(twin.answer.open()),
+    answer_count: Secret(twin.answer_count.open()),
   }
 }
