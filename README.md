@@ -35,7 +35,7 @@ Where the brief was silent:
 - Until the game ends, nothing on the page depends on the crabs' tastes or the task's answer, except through what the crabs were seen to do and the task that was set. So two games that have looked the same so far show the same page, whatever their secrets.
 - Crossing out goes by a crab's homes and clues, and draws nothing from the task or from how pools are dealt.
 - A pool's number always deals the same pool, and a save always opens as the same game.
-- A drop or a replay scrolls the whole pool, its caption and Skip into view, in any window from 320 by 568, either way up. A window that's too short for them gets a smaller pool, whose words are still as large as on a phone that's 390 pixels wide. There a toast, or the message that a save failed, can lie over the caption until it goes or is dismissed.
+- A drop or a replay scrolls the whole pool, its caption and Skip into view, in any window from 320 by 568, either way up. A window that's too short for them gets a smaller pool, whose words are still as large as on a phone that's 390 pixels wide. In such a window a toast, or the message that a save failed, can lie over the caption until it goes or is dismissed.
 - A link asks before it replaces a game in progress. It replaces a finished one without asking, even if its last try is still playing in another tab.
 - A save that can't be read gives way to a new game, with a notice that stays until it's dismissed. The old text stays where it is until the new game is first saved, so a reload before then shows the notice again. After that it's kept under "one-empty-shell.unread". A tab that already has a game when such text turns up goes on with that game, and so has no notice.
 - A browser that's killed can lose the last minute of play.
@@ -101,7 +101,7 @@ The chains are also compared with a separate, plain model of the pool, and cross
 ## How a secret could still get out
 
 - By a plain field that depends on a secret only in games that the twins' test doesn't draw, or only if two crabs' ideals change together.
-- By a new way into a `Secret`: another entry in the list in app.stet, a second way to open one, or a change that has a listed function return more. Comparing the two real pools would notice that only before Pip is called, and not if it showed as just a color or an attribute. No two real pools look the same at the task, so after that only a whole shell that's named would be noticed.
+- By a new way into a `Secret`: another entry in the list in app.stet, a second way to open one, or a change that has a listed function return more. Comparing the two real pools would notice that only before Pip is called, and not if it showed as just a color or an attribute. Their tasks differ, so after that the tests would notice only a whole shell that's named, or a change to Pip's panel.
 - By code that works the tastes out again from the pool's number, with no `Secret`. The same comparison is the only check on that. A player who reads the source can do it too.
 - By how long something takes, which nothing checks.
 
@@ -123,4 +123,4 @@ It's all in site/src, where a file's tests and styles sit beside it.
 
 Saves and links hold a pool's number and not its crabs, so a change to deal.stet would change the games that people have saved. If a checksum in deal.tests or game.tests fails, undo the change, and leave the checksum as it is.
 
-The page uses Stet's look, icons, dialogs and toasts. The notice of a lost save is the look's alert and not a toast, which would stay over the caption and Skip on a short screen. It leaves out extra/data_table, since the notebook is a form and the diary is a picture of chains, with nothing to sort or filter. It leaves out tabs, because deducing needs the pool and the notes in view together, and extra/undo, because the player can't take a drop back.
+The page uses Stet's look, icons, dialogs and toasts. It leaves out extra/data_table, since the notebook is a form and the diary is a picture of chains, with nothing to sort or filter. It leaves out tabs, because deducing needs the pool and the notes in view together, and extra/undo, because the player can't take a drop back. The notice of a lost save is the look's alert and not a toast, which would stay over the caption and Skip on a short screen.

@@ -51,7 +51,7 @@ fn forecast() -> Text? {
 }
 
 pub view Stage() {
-  <section class="stage" aria-label="Pool" tabindex="-1">
+  <section id="stage" class="stage" aria-label="Pool" tabindex="-1">
     <div id="pool" class="shore">
       <PoolView scene={@scene} preview={if state.can_drop { workbench.draft } else { none }}/>
     </div>
