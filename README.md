@@ -5,6 +5,7 @@ A game of deduction in a rock pool. Drop a shell among hermit crabs, and read th
 1. **Drop a shell** of any size, weight and opening. Watch who inspects it, who takes it and who inherits the leftovers. The diary keeps each chain, and can replay it.
 2. **Note what each crab wants.** The notebook lists each crab's clues, and can cross out what they rule out. Once every crab has a note, the page shows what your notes predict for a drop.
 3. **Call Pip.** She picks a shell that another crab lives in, and you have three tries to pass it down to her with one drop.
+4. **Or wait for the storm,** which is the harder ending. It puts every crab back in the shell that it was dealt, and Pip picks a shell that takes two drops in a row.
 
 There are three levels, with 9,999 numbered pools in each. A game is saved in the browser, and a finished one can be shared as a link to its pool.
 
@@ -23,6 +24,17 @@ From the brief:
 - A vacancy goes to the highest-ranking crab that strictly prefers it, so every chain ends.
 - The final task is built from a chain that works in the current pool.
 
+The storm:
+
+- Its task can always be done in the drops that a try allows, and never in fewer.
+- It's offered on the same terms as calling Pip. It puts every crab back in the shell that it was dealt, and keeps the notes and clues. The diary marks every drop of the study as undone by it, even one that moved nobody.
+- Pip picks a crab's shell that two drops in a row could bring her, and no single drop could. She takes the one whose best pair makes the most moves in its two chains, then the one that the fewest ordered pairs would bring, and then the higher-ranking owner's. If there's none, she picks as if she'd been called before any drop, and a try is one drop.
+- There are three tries. The second drop lands in the pool that the first left, and a drop that moves nobody counts. A try is among those that are left until its second shell has been dropped.
+- If Pip isn't home after the second drop, a wave undoes both, even if they moved nobody. The diary marks neither until that has been watched or skipped. Replaying the second drop shows the wave again, and replaying the first doesn't.
+- Notes are locked while either drop plays, and can be changed between them. A reload or another tab carries on from between them too.
+- Both shells can be set before a try, and each falls when the player says. The forecast gives both chains and who would end up in Pip's shell, from the notes alone. After the first drop it starts from the real pool. A plan stays set after a failed try, and isn't saved.
+- The third star is for the most moves of any pair that brings Pip her shell. The shared text says "in a storm", even if a try was one drop, and its link is just to the pool.
+
 Where the brief was silent:
 
 - A crab has one ideal shell, and prefers whichever is fewer steps from it, added up over size, weight and opening. It won't inspect or live in a shell that's more than two sizes from its own.
@@ -30,16 +42,18 @@ Where the brief was silent:
 - Pip ranks lowest. She wants nothing during the study, and afterward only the shell that she picked. She picks the one at the end of the longest chain, and then the one that the fewest drops would free. The better the study has housed everyone, the shorter that chain tends to be.
 - A failed try is undone, so that the task stays possible. Its clues are kept.
 - A player can house the crabs so well that no drop frees any shell, which the brief doesn't cover. Then the latest drops are undone until one does, and the page says so.
-- Notes can be changed until the game ends, except while a try is playing. The stars go by the notes as they were when the last try was dropped. There's a star each for perfect notes, the first try and the longest chain. A pool that's played again earns stars too, though its answers have been shown.
+- Notes can be changed until the game ends, except while one of a try's drops is playing. The stars go by the notes as they were when the last try was dropped. There's a star each for perfect notes, the first try and the longest chain. A pool that's played again earns stars too, though its answers have been shown.
 - The game ends in each tab once its last chain has been watched or skipped there. A tab that isn't playing that chain shows the ending at once.
 - Until the game ends, nothing on the page depends on the crabs' tastes or the task's answer, except through what the crabs were seen to do and the task that was set. So two games that have looked the same so far show the same page, whatever their secrets.
 - Crossing out goes by a crab's homes and clues, and draws nothing from the task or from how pools are dealt.
 - A pool's number always deals the same pool, and a save always opens as the same game.
-- A drop or a replay scrolls the whole pool, its caption and Skip into view, in any window from 320 by 568, either way up. A window that's too short for them gets a smaller pool, whose words are still as large as on a phone that's 390 pixels wide. In such a window a toast, or the message that a save failed, can lie over the caption until it goes or is dismissed.
+- While crabs inspect a shell, no speech bubble covers another crab's face, name or words.
+- No click or reload takes over a second.
+- A drop, a replay or the storm scrolls the whole pool, its caption and Skip into view, in any window from 320 by 568, either way up. A window that's too short for them gets a smaller pool, whose words are still as large as on a phone that's 390 pixels wide. In such a window a toast, or the message that a save failed, can lie over the caption until it goes or is dismissed.
 - A link asks before it replaces a game in progress. It replaces a finished one without asking, even if its last try is still playing in another tab.
 - A save that can't be read gives way to a new game, with a notice that stays until it's dismissed. The old text stays where it is until the new game is first saved, so a reload before then shows the notice again. After that it's kept under "one-empty-shell.unread". A tab that already has a game when such text turns up goes on with that game, and so has no notice.
 - A browser that's killed can lose the last minute of play.
-- Tabs share one game. A note or the switch for crossing out shows in every tab at once, and a chain that's playing goes on. A drop, a call to Pip or a new pool in another tab ends it.
+- Tabs share one game. A note or the switch for crossing out shows in every tab at once, and a chain that's playing goes on. A drop, a call to Pip, a storm or a new pool in another tab ends it.
 - If a tab has missed another's save, the next click that would save anything only brings it up to date. A yes to ending the study does nothing if another tab has played on since it was asked.
 
 ## What's proved
