@@ -17,6 +17,9 @@ data Ring { across: F64, down: F64 }
 const perches = Ring { across: 362.0, down: 208.0 }
 const inspecting_ring = Ring { across: 258.0, down: 156.0 }
 
+// A pool of more crabs than this has no room on that ring for all their speech bubbles.
+const most_on_the_ring = 5
+
 // How far to one side of a shell its taker stands.
 const swapping_gap = 138
 
@@ -48,6 +51,15 @@ fn place_on(ring: Ring, rank: Size, crab_count: Size) -> Spot {
   x = (F64(middle.x) + ring.across * angle.cos()).to_int_clamped(0, 960)
   y = (F64(middle.y) + ring.down * angle.sin()).to_int_clamped(0, 600)
   Spot { x, y, faces_left: x > middle.x }
+}
+
+// In a crowded pool the crabs stay farther apart, so that no bubble covers a neighbor. Each comes
+// the same way up or down from its perch, which keeps the room for a bubble between two rows.
+fn inspecting_spot(rank: Size, crab_count: Size) -> Spot {
+  if crab_count <= most_on_the_ring { return place_on(inspecting_ring, rank, crab_count) }
+  var spot = place_on(Ring { ..perches, across: 302.0 }, rank, crab_count)
+  spot.y += (middle.y - spot.y).clamp(-20, 20)
+  spot
 }
 
 pub fn at_rest(crabs: [Crab]) -> Scene {
@@ -100,7 +112,7 @@ fn direct(edit actor: Actor, chain: Chain, frame: Frame) {
       actor.mood = if frame.beat == :swapped { :cheering } else { :busy }
     }
     :inspected if reaction != :stays_away => {
-      actor.spot = place_on(inspecting_ring, actor.rank, chain.after.crabs.size)
+      actor.spot = inspecting_spot(actor.rank, chain.after.crabs.size)
       actor.mood = :busy
       actor.says = reaction
     }
