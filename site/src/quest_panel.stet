@@ -50,7 +50,7 @@ fn call_pip() {
 view Asking(quest: Quest) {
   live owner = cast.at(quest.owner, quest.pool.shy_rank()).title
 
-  <div>
+  <div class="request">
     <h2>"Pip wants {@owner}’s shell"</h2>
     <p>
       "She won’t touch any other. With one drop, get {@owner} to move out of it, and make sure "

@@ -172,3 +172,17 @@ test "Pip's panel names and draws no part of the answer" {
 test "nor does it tell when the answer is the owner's ideal" {
   expect task_after(open_tab("/"), "4 heavy slit") == [task_for("Mabel", "4 heavy slit")]
 }
+
+test "Pip's request has the panel's width, with the pictures clear of it" {
+  tab = open_tab("/")
+  reach_the_task(tab)
+  for width in [1920, 1440, 1100, 390] {
+    tab.resize(width, 900)
+    panel = tab.bounding_box(css(".quest"))
+    for line in tab.bounding_boxes(css(".quest :is(h2, p)")) {
+      // The panel has 16 pixels of padding on each side.
+      expect line.width >= panel.width - 32.5
+      expect not tab.bounding_boxes(css(".quest svg")).any(picture => picture.overlaps(line))
+    }
+  }
+}
