@@ -27,7 +27,7 @@ fn moves_for(dealt: Deal, level: Level, study: [Shape], miss: Shape, ending: End
   quest = play(dealt, level, moves).quest else panic("the shy crab was called")
   tries: List<Shape> = match ending {
     :missed_once => [miss]
-    :won => [miss, quest.answer.open()]
+    :won => [miss, quest.answer.open().first]
     :lost => [miss, miss, miss]
     else => []
   }
@@ -95,7 +95,7 @@ fn expect_card(tab: BrowserTab, played: Game, rank: Size, guess: Shape) {
   expect shell_drawn(tab, "{card} .portrait") == home.label()
 
   // A try that was undone, or a drop, still counts as evidence.
-  clues = clue.gather(played.experiments + played.tries, rank)
+  clues = clue.gather(played.experiments + played.tries.map(tried => tried.first), rank)
   suspects = clue.suspects(home, clues)
   expect tab.texts(css("{card} .choice:not(.ruled-out)")) == choices_left(suspects)
   is_warned = tab.count(css("{card} .conflict")) == 1

@@ -16,7 +16,8 @@ pub view Diary() {
         "Each chain is written down here, so there’s no need to memorize it."
       </p>
     }
-    for index, chain in reverse state.seen.tries key index {
+    for index, tried in reverse state.seen.tries key index {
+      chain = tried.first
       <Entry title="Try {index + 1}" chain={chain} is_undone={storyboard.is_failed_try(chain)}/>
     }
     for index, chain in reverse state.seen.experiments key index {

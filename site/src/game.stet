@@ -1,5 +1,6 @@
 // One game: some shells to study the crabs with, and then a few tries at rehousing the shy one.
 import json { Json }
+import ./attempt { Attempt, Plan }
 import ./clue
 import ./crab { Crab }
 import ./deal { Deal }
@@ -25,7 +26,7 @@ pub type Game {
   pub readonly quest: Quest? = none,
   // How many experiments a wave had to undo before the task could be set.
   pub readonly undone: Size = 0,
-  pub readonly tries: List<Chain> = [],
+  pub readonly tries: List<Attempt> = [],
 }
   claim @experiments.size <= @shell_count and @tries.size <= max_tries
   // The task is set in the pool as the experiments left it, apart from any that were undone.
@@ -42,8 +43,8 @@ pub type Game {
   }
   // Every try is played in the task's own pool, and none comes before the task or after a win.
   claim if @quest is some(quest) {
-    every turn, chain in @tries {
-      chain.starts_in(quest.pool) and (turn == @tries.size - 1 or not quest.is_done_by(chain))
+    every turn, tried in @tries {
+      tried.first.starts_in(quest.pool) and (turn == @tries.size - 1 or not quest.is_done_by(tried))
     }
   } else {
     @tries.is_empty() and @undone == 0
@@ -64,7 +65,7 @@ pub fn Game.stage(self) -> Stage {
   claim (result == :lost) == (result != :won and @tries.size == 3)
 
   quest = @quest else return :studying
-  if @tries.any(chain => quest.is_done_by(chain)) { return :won }
+  if @tries.any(tried => quest.is_done_by(tried)) { return :won }
   if @tries.size == max_tries { :lost } else { :rehousing }
 }
 
@@ -94,26 +95,26 @@ pub fn Game.pool(self) -> Pool {
   claim if @quest is some(quest) {
     result
       == if @tries.last() is some(latest) and quest.is_done_by(latest) {
-        latest.after
+        latest.after()
       } else {
         quest.pool
       }
   }
 
   quest = @quest else return @pool_after(@experiments.size)
-  @winning_try()?.after else quest.pool
+  @winning_try()?.after() else quest.pool
 }
 
-pub fn Game.winning_try(self) -> read Chain? {
+pub fn Game.winning_try(self) -> read Attempt? {
   quest = try @quest
-  @tries.first_where(chain => quest.is_done_by(chain))
+  @tries.first_where(tried => quest.is_done_by(tried))
 }
 
 fn Game.pool_after(self, experiment_count: Size) -> Pool {
   if experiment_count == 0 { @deal.pool } else { @experiments[experiment_count - 1].after }
 }
 
-pub fn Game.chains(self) -> List<Chain> { @experiments + @tries }
+pub fn Game.chains(self) -> List<Chain> { @experiments + @tries.flat_map(tried => tried.chains()) }
 
 // A move that isn't allowed does nothing.
 pub fn Game.play(edit self, move: Move) {
@@ -121,11 +122,10 @@ pub fn Game.play(edit self, move: Move) {
 
   // A drop is played while there's a shell or a try left, and nothing else changes.
   claim if move is :drop(shape) {
-    chain = before.pool().offer(shape)
     if before.quest is none and before.experiments.size < before.shell_count {
-      @experiments == before.experiments + [chain] and @quest is none
+      @experiments == before.experiments + [before.pool().offer(shape)] and @quest is none
     } else if before.stage() == :rehousing {
-      @tries == before.tries + [chain]
+      @tries == before.tries + [Attempt(before.pool(), Plan { first: shape })]
         and @quest == before.quest
         and @experiments == before.experiments
         and @undone == before.undone
@@ -148,15 +148,14 @@ pub fn Game.play(edit self, move: Move) {
   // A player with a try left can still win.
   claim if before.stage() == :rehousing
       and before.quest is some(quest)
-      and move == :drop(quest.answer.open()) {
+      and move == :drop(quest.answer.open().first) {
     @stage() == :won
   }
 
   match move {
-    :drop(shape) if @shells_left() > 0 => {
-      chain = @pool().offer(shape)
-      if @quest is none { @experiments.push(chain) } else { @tries.push(chain) }
-    }
+    :drop(_) if @shells_left() == 0 => return
+    :drop(shape) if @quest is none => @experiments.push(@pool().offer(shape))
+    :drop(shape) => @tries.push(Attempt(@pool(), Plan { first: shape }))
     :call_shy_crab if @quest is none => @set_quest()
     else => return
   }
@@ -183,14 +182,14 @@ fn Game.set_quest(edit self) {
   @undone = @experiments.size
 }
 
-// Each crab's ideal, by rank, and the longest chain that does the task.
-pub data Solution { ideals: List<Shape>, answer: Chain }
+// Each crab's ideal, by rank, and the try that does the task in the most moves.
+pub data Solution { ideals: List<Shape>, answer: Attempt }
 
 pub fn Game.solution(self) -> Solution? {
   // The secrets are given out once the game has ended, and never before.
   claim (result is not none) == @is_over()
   claim if result is some(solution) and @quest is some(quest) {
-    solution.answer.starts_in(quest.pool)
+    solution.answer.first.starts_in(quest.pool)
       and quest.is_done_by(solution.answer)
       and solution.answer.move_count() == quest.longest_chain()
       and solution.ideals.size == @deal.pool.shy_rank()
@@ -202,7 +201,7 @@ pub fn Game.solution(self) -> Solution? {
   if not @is_over() { return none }
   quest = try @quest
   ideals = List.filled_by(@deal.pool.shy_rank(), rank => @ideal_of(rank))
-  Solution { ideals, answer: quest.pool.offer(quest.answer.open()) }
+  Solution { ideals, answer: Attempt(quest.pool, quest.answer.open()) }
 }
 
 fn Game.ideal_of(self, rank: Size) -> Shape {

@@ -1,4 +1,5 @@
 import crc { crc32 }
+import ./attempt { graft_attempt }
 import ./deal { Level, PoolNumber, graft_deal }
 import ./helpers { homes, ladder, notes_of, shape }
 import ./pool { graft_chains }
@@ -35,7 +36,7 @@ test "the task is set in the pool as the study left it" {
 
 test "a failed try is undone, and three of them lose the game" {
   tried = ladder_game(["8 heavy round", "call", "2 light oval"])
-  expect tried.tries[0].movers() == [2] and tried.shells_left() == 2
+  expect tried.tries[0].first.movers() == [2] and tried.shells_left() == 2
   expect homes(tried.pool())[2] == "3 light oval"
 
   lost = ladder_game(["call", idle, idle, idle, "8 heavy round"])
@@ -66,7 +67,7 @@ test "there's no solution and no score until the game has ended" {
 
   solution = ladder_game(["call", idle, idle, idle]).solution() else panic("the game was lost")
   expect solution.ideals == ["8 heavy round", "5 medium round", "2 light oval"].map(shape)
-  expect solution.answer.movers() == [0, 1, 2, 3]
+  expect solution.answer.first.movers() == [0, 1, 2, 3]
 }
 
 test "if everyone is perfectly housed, only as many drops are undone as have to be" {
@@ -88,7 +89,7 @@ test "any game can be won, on any try" (
   expect (game.undone == 0) == (homes(game.pool()) == homes(studied))
 
   quest = game.quest else panic("the shy crab was called")
-  for dropped in [misses.0, misses.1, quest.answer.open()] { game.play(:drop(dropped)) }
+  for dropped in [misses.0, misses.1, quest.answer.open().first] { game.play(:drop(dropped)) }
   expect game.stage() == :won and game.pool().shy_crab().home == quest.wanted()
 }
 
@@ -129,6 +130,9 @@ pub fn graft_game(game: Game, twin: Game) -> Game {
     quest: game.quest.map(
       quest => graft_quest(quest, twin.quest else panic("its twin has no task"))
     ),
-    tries: graft_chains(game.tries, twin.tries),
+    tries: List.filled_by(
+      game.tries.size,
+      turn => graft_attempt(game.tries[turn], twin.tries[turn]),
+    ),
   }
 }

@@ -1,13 +1,13 @@
 // How the game ended.
 import icons { Icon }
+import ./attempt { Attempt }
 import ./art { Portrait }
 import ./game { Score }
 import ./new_pool
-import ./pool { Chain }
 import ./state
 
-// `answer` is the longest chain that does the task.
-pub view Outcome(answer: Chain, score: Score) {
+// `answer` is the try that does the task in the most moves.
+pub view Outcome(answer: Attempt, score: Score) {
   live is_won = state.seen.stage() == :won
 
   <div class="outcome">
@@ -33,14 +33,14 @@ pub view Outcome(answer: Chain, score: Score) {
       <button class="primary" on.click={new_pool.propose()}>"Play another"</button>
       <button on.click={new_pool.share(score.stars())}>"Share"</button>
       if not score.longest_chain {
-        <button on.click={state.watch(answer)}>"Watch the answer"</button>
+        <button on.click={state.watch(answer.first)}>"Watch the answer"</button>
       }
     </div>
   </div>
 }
 
-fn chain_verdict(answer: Chain) -> Text {
-  (best_drop, longest) = (answer.dropped().shape.label(), answer.move_count())
+fn chain_verdict(answer: Attempt) -> Text {
+  (best_drop, longest) = (answer.plan().label(), answer.move_count())
   winner = state.seen.winning_try()
     else return "Dropping {best_drop} would have done it, in {longest} moves"
   if winner.move_count() == longest { return "{longest} moves, the longest chain there was" }

@@ -66,7 +66,7 @@ pub fn graft_pool(pool: Pool, twin: Pool) -> Pool {
   Pool { ..pool, crabs: graft_crabs(pool.crabs, twin.crabs) }
 }
 
-fn graft_chain(chain: Chain, twin: Chain) -> Chain {
+pub fn graft_chain(chain: Chain, twin: Chain) -> Chain {
   vacancies = List.filled_by(chain.vacancies.size, step => {
     graft_vacancy(chain.vacancies[step], twin.vacancies[step])
   })

@@ -1,5 +1,6 @@
 // The final task: the shy crab wants a shell that another crab is living in.
-import ./pool { Chain, Pool }
+import ./attempt { Attempt, Plan }
+import ./pool { Pool }
 import ./secret { Secret }
 import ./shell { Shape, Shell, all_shapes }
 
@@ -8,23 +9,23 @@ pub type Quest {
   // The rank of the crab whose shell is wanted.
   pub readonly owner: Size,
   // A drop that works, by as long a chain as any does.
-  pub readonly answer: Secret<Shape>,
+  pub readonly answer: Secret<Plan>,
   // How many drops work.
   answer_count: Secret<Size>,
 }
   claim @owner < @pool.shy_rank()
   claim @pool.shy_crab().wish == :one_shell(@pool.crabs[@owner].home.id)
   // The task can always be done.
-  claim delivers(@pool.offer(@answer.open()), @pool.crabs[@owner].home)
+  claim delivers(Attempt(@pool, @answer.open()), @pool.crabs[@owner].home)
   // No drop does it by a longer chain.
   claim every shape: Shape {
-    chain = @pool.offer(shape)
-    if delivers(chain, @pool.crabs[@owner].home) {
-      chain.move_count() <= @pool.offer(@answer.open()).move_count()
+    tried = Attempt(@pool, Plan { first: shape })
+    if delivers(tried, @pool.crabs[@owner].home) {
+      tried.move_count() <= Attempt(@pool, @answer.open()).move_count()
     }
   }
 
-fn delivers(chain: Chain, wanted: Shell) -> Bool { chain.after.shy_crab().home == wanted }
+fn delivers(tried: Attempt, wanted: Shell) -> Bool { tried.after().shy_crab().home == wanted }
 
 // The pool once the shy crab has picked the shell that `owner` lives in.
 fn wishing_for(pool: Pool, owner: Size) -> Pool {
@@ -33,16 +34,16 @@ fn wishing_for(pool: Pool, owner: Size) -> Pool {
   pool.with_wish(pool.shy_rank(), :one_shell(pool.crabs[owner].home.id))
 }
 
-// Whether dropping `shape` would bring the shy crab that shell, if she picked it.
-spec fn passes_down(pool: Pool, owner: Size, shape: Shape) -> Bool {
+// Whether this plan would bring the shy crab that shell, if she picked it.
+spec fn passes_down(pool: Pool, owner: Size, plan: Plan) -> Bool {
   hopeful = wishing_for(pool, owner)
-  hopeful.offer(shape) returns _ and delivers(hopeful.offer(shape), pool.crabs[owner].home)
+  Attempt(hopeful, plan) returns _ and delivers(Attempt(hopeful, plan), pool.crabs[owner].home)
 }
 
 // Whether there's any shell that one drop could pass down to the shy crab.
 pub spec fn has_a_task(pool: Pool) -> Bool {
   any owner in 0..pool.shy_rank() {
-    any shape: Shape { passes_down(pool, owner, shape) }
+    any first: Shape { passes_down(pool, owner, Plan { first }) }
   }
 }
 
@@ -51,7 +52,7 @@ pub spec fn has_a_task(pool: Pool) -> Bool {
 spec fn is_unbeaten(best: Quest?, pool: Pool, count: Int) -> Bool {
   every owner in 0..count {
     every shape: Shape {
-      if passes_down(pool, owner, shape) {
+      if passes_down(pool, owner, Plan { first: shape }) {
         best is some(quest)
           and wishing_for(pool, owner).offer(shape).move_count() <= quest.longest_chain()
       }
@@ -90,14 +91,15 @@ fn for_shell_of(pool: Pool, owner: Size) -> Quest? {
       and quest.owner == owner
       and passes_down(pool, owner, quest.answer.open())
   } else {
-    every shape: Shape { not passes_down(pool, owner, shape) }
+    every shape: Shape { not passes_down(pool, owner, Plan { first: shape }) }
   }
 
   prove every shape: Shape { all_shapes.has(shape) } by { shell.is_listed(shape) }
   wanted = pool.crabs[owner].home
   hopeful = wishing_for(pool, owner)
-  answers = all_shapes.filter(shape => delivers(hopeful.offer(shape), wanted))
-  answer = try answers.max_by(shape => hopeful.offer(shape).move_count())
+  plans = all_shapes.map(first => Plan { first })
+  answers = plans.filter(plan => delivers(Attempt(hopeful, plan), wanted))
+  answer = try answers.max_by(plan => Attempt(hopeful, plan).move_count())
   Quest { pool: hopeful, owner, answer: Secret(answer), answer_count: Secret(answers.size) }
 }
 
@@ -115,12 +117,12 @@ pub fn Quest.wanted(self) -> Shell {
   @pool.crabs[@owner].home
 }
 
-pub fn Quest.longest_chain(self) -> Size { @pool.offer(@answer.open()).move_count() }
+pub fn Quest.longest_chain(self) -> Int { Attempt(@pool, @answer.open()).move_count() }
 
-pub fn Quest.is_done_by(self, chain: Chain) -> Bool {
-  claim result == (chain.after.crabs.last()?.home == @wanted())
+pub fn Quest.is_done_by(self, tried: Attempt) -> Bool {
+  claim result == (tried.after().crabs.last()?.home == @wanted())
 
-  delivers(chain, @wanted())
+  delivers(tried, @wanted())
 }
 
 // Whatever is dropped, the shy crab doesn't take it, or end up in it.

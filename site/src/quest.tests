@@ -5,13 +5,13 @@ test "the shy crab asks for the shell at the end of the longest chain" {
   quest = Quest.build(ladder()) else panic("the ladder has a chain")
   expect quest.owner == 2 and quest.wanted().shape == shape("1 heavy slit")
   expect quest.longest_chain() == 4
-  expect quest.pool.offer(quest.answer.open()).movers() == [0, 1, 2, 3]
+  expect quest.pool.offer(quest.answer.open().first).movers() == [0, 1, 2, 3]
 }
 
 test "a shorter chain does the task too, and an idle drop doesn't" {
   quest = Quest.build(ladder()) else panic("the ladder has a chain")
-  expect quest.is_done_by(quest.pool.offer(shape("2 light oval")))
-  expect not quest.is_done_by(quest.pool.offer(shape("9 light slit")))
+  expect quest.is_done_by(Attempt(quest.pool, Plan { first: shape("2 light oval") }))
+  expect not quest.is_done_by(Attempt(quest.pool, Plan { first: shape("9 light slit") }))
 }
 
 test "dropping a copy of the wanted shell doesn't tempt the shy crab" {
@@ -27,7 +27,7 @@ test "a shell that a higher crab would snatch isn't asked for" {
 test "between chains of one length, the one with fewer answers is asked for" {
   pool = pool_of([("8 heavy round", "6 light slit"), ("2 light oval", "2 light slit")])
   quest = Quest.build(pool) else panic("both crabs can be moved")
-  expect quest.owner == 1 and quest.answer.open() == shape("2 light oval")
+  expect quest.owner == 1 and quest.answer.open() == Plan { first: shape("2 light oval") }
 }
 
 test "there's no task in a pool where every crab is perfectly housed" {
@@ -46,8 +46,8 @@ test "there's a task whenever a drop frees a shell, and no drop beats its chain"
   if chain.leftover() == chain.dropped() { return }
   quest = Quest.build(pool) else panic("a task was missed")
   expect quest.longest_chain() > chain.move_count()
-  attempt = quest.pool.offer(dropped)
-  if quest.is_done_by(attempt) { expect attempt.move_count() <= quest.longest_chain() }
+  tried = Attempt(quest.pool, Plan { first: dropped })
+  if quest.is_done_by(tried) { expect tried.move_count() <= quest.longest_chain() }
 }
 
 pub fn graft_quest(quest: Quest, twin: Quest) -> Quest {

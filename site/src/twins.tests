@@ -12,7 +12,7 @@ import ./pool { Pool, Resident }
 import ./shell { Shape, all_shapes }
 
 // All that a player is meant to know. Adding to this lets the page give that much more away.
-data Look { homes: List<Text>, clues: List<List<Clue>>, task: (Size, Size, Size)? }
+data Look { homes: List<Text>, clues: List<List<Clue>>, task: (Size, Int, Size)? }
 
 fn look_of(played: Game) -> Look {
   Look {
@@ -76,7 +76,7 @@ fn twin_pairs(dealt: Deal, level: Level, moves: [Move]) -> List<(Game, Game)> {
   pairs
 }
 
-fn answer_of(played: Game) -> Shape? { played.quest?.answer.open() }
+fn answer_of(played: Game) -> Shape? { played.quest?.answer.open().first }
 
 // The ideals and the answer, which a twin has to differ in if it's to show anything.
 fn secrets_of(played: Game) -> List<Shape> {

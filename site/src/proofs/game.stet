@@ -17,10 +17,13 @@ pub proof fn truth_is_never_crossed_out(played: Game, rank: Size, ideal: Shape) 
     study_keeps_tastes(played, count, rank, ideal)
   }
 
-  prove every chain in played.tries {
-    lives_by(chain.vacancies[0].crabs, rank, ideal) and lives_by(chain.after.crabs, rank, ideal)
+  prove every tried in played.tries {
+    every chain in tried.chains() {
+      lives_by(chain.vacancies[0].crabs, rank, ideal) and lives_by(chain.after.crabs, rank, ideal)
+    }
   } by {
-    chain_keeps_tastes(chain, rank, ideal)
+    chain_keeps_tastes(tried.first, rank, ideal)
+    chain_keeps_tastes(tried.latest(), rank, ideal)
   }
 
   prove every chain in played.chains() {
