@@ -34,7 +34,7 @@ pub type Game {
   claim if @quest is some(quest) { quest.is_set_in(@pool_after(@experiments.size - @undone)) }
   // A drop is undone only if it left a pool with no task in it.
   claim every turn in @experiments.size - @undone..@experiments.size {
-    not has_a_task(@experiments[turn].after)
+    not has_a_task(@experiments[turn].after, 1)
   }
   // The first drop of the study lands in the pool as dealt, and each other in the pool that the one
   // before left.
@@ -170,7 +170,7 @@ fn Game.set_quest(edit self) {
 
   for last in reverse 0..@experiments.size {
     // Every later drop left a pool with no task in it.
-    invariant every turn in last..@experiments.size { not has_a_task(@experiments[turn].after) }
+    invariant every turn in last..@experiments.size { not has_a_task(@experiments[turn].after, 1) }
 
     quest = Quest.build(@experiments[last].after) else continue
     @quest = quest

@@ -1,5 +1,5 @@
 // The final task: the shy crab wants a shell that another crab is living in.
-import ./attempt { Attempt, Plan }
+import ./attempt { Attempt, DropCount, Plan }
 import ./pool { Pool }
 import ./secret { Secret }
 import ./shell { Shape, Shell, all_shapes }
@@ -8,20 +8,24 @@ pub type Quest {
   pub readonly pool: Pool,
   // The rank of the crab whose shell is wanted.
   pub readonly owner: Size,
-  // A drop that works, by as long a chain as any does.
+  // How many drops a try has.
+  pub readonly drop_count: DropCount,
+  // A plan that works, in as many moves as any does.
   pub readonly answer: Secret<Plan>,
-  // How many drops work.
+  // How many plans work.
   answer_count: Secret<Size>,
 }
   claim @owner < @pool.shy_rank()
   claim @pool.shy_crab().wish == :one_shell(@pool.crabs[@owner].home.id)
-  // The task can always be done.
+  // The task can always be done in the drops that a try has.
+  claim @answer.open().drop_count() == @drop_count
   claim delivers(Attempt(@pool, @answer.open()), @pool.crabs[@owner].home)
-  // No drop does it by a longer chain.
-  claim every shape: Shape {
-    tried = Attempt(@pool, Plan { first: shape })
-    if delivers(tried, @pool.crabs[@owner].home) {
-      tried.move_count() <= Attempt(@pool, @answer.open()).move_count()
+  // It can never be done in fewer, and no try does it in more moves than the answer.
+  claim every plan: Plan {
+    tried = Attempt(@pool, plan)
+    if plan.drop_count() <= @drop_count and delivers(tried, @pool.crabs[@owner].home) {
+      plan.drop_count() == @drop_count
+        and tried.move_count() <= Attempt(@pool, @answer.open()).move_count()
     }
   }
 
@@ -40,40 +44,47 @@ spec fn passes_down(pool: Pool, owner: Size, plan: Plan) -> Bool {
   Attempt(hopeful, plan) returns _ and delivers(Attempt(hopeful, plan), pool.crabs[owner].home)
 }
 
-// Whether there's any shell that one drop could pass down to the shy crab.
-pub spec fn has_a_task(pool: Pool) -> Bool {
+// Whether this plan has that many drops and would pass the shell down, and no shorter plan would.
+spec fn solves(pool: Pool, owner: Size, drop_count: DropCount, plan: Plan) -> Bool {
+  plan.drop_count() == drop_count
+    and passes_down(pool, owner, plan)
+    and (drop_count == 1 or every first: Shape { not passes_down(pool, owner, Plan { first }) })
+}
+
+// Whether there's any shell that takes just that many drops to pass down to the shy crab.
+pub spec fn has_a_task(pool: Pool, drop_count: DropCount) -> Bool {
   any owner in 0..pool.shy_rank() {
-    any first: Shape { passes_down(pool, owner, Plan { first }) }
+    any plan: Plan { solves(pool, owner, drop_count, plan) }
   }
 }
 
-// Whether every drop that passes down the shell of one of the first `count` crabs does so by a
-// chain that's no longer than the one in `best`.
-spec fn is_unbeaten(best: Quest?, pool: Pool, count: Int) -> Bool {
+// Whether every plan that passes down the shell of one of the first `count` crabs does so in no
+// more moves than the one in `best`.
+spec fn is_unbeaten(best: Quest?, pool: Pool, drop_count: DropCount, count: Int) -> Bool {
   every owner in 0..count {
-    every shape: Shape {
-      if passes_down(pool, owner, Plan { first: shape }) {
+    every plan: Plan {
+      if solves(pool, owner, drop_count, plan) {
         best is some(quest)
-          and wishing_for(pool, owner).offer(shape).move_count() <= quest.longest_chain()
+          and Attempt(wishing_for(pool, owner), plan).move_count() <= quest.longest_chain()
       }
     }
   }
 }
 
-// Of all the shells that one drop could pass down to the shy crab, this picks the one with the
-// longest chain, and then the fewest answers. It returns none if no drop would free any shell.
-pub fn Quest.build(pool: Pool) -> Quest? {
-  claim if result is some(quest) { quest.is_set_in(pool) }
-  claim (result is not none) == has_a_task(pool)
+// Of all the shells that take just that many drops to pass down to the shy crab, this picks the one
+// with the most moves, then the fewest answers, and then the highest-ranking owner.
+pub fn Quest.build(pool: Pool, drop_count: DropCount = 1) -> Quest? {
+  claim if result is some(quest) { quest.is_set_in(pool) and quest.drop_count == drop_count }
+  claim (result is not none) == has_a_task(pool, drop_count)
 
-  // Whichever shell she had picked, no drop would bring it by a longer chain.
-  claim is_unbeaten(result, pool, pool.shy_rank())
+  // Whichever of those shells she had picked, no plan would bring it in more moves.
+  claim is_unbeaten(result, pool, drop_count, pool.shy_rank())
 
   var best: Quest? = none
   for owner in 0..pool.shy_rank() {
-    invariant is_unbeaten(best, pool, owner)
+    invariant is_unbeaten(best, pool, drop_count, owner)
 
-    quest = for_shell_of(pool, owner) else continue
+    quest = for_shell_of(pool, owner, drop_count) else continue
     if best is some(rival) and rival.difficulty() >= quest.difficulty() { continue }
     best = quest
   }
@@ -83,24 +94,52 @@ pub fn Quest.build(pool: Pool) -> Quest? {
 
 fn Quest.difficulty(self) -> (Int, Int) { (@longest_chain(), -Int(@answer_count.open())) }
 
-fn for_shell_of(pool: Pool, owner: Size) -> Quest? {
+fn for_shell_of(pool: Pool, owner: Size, drop_count: DropCount) -> Quest? {
   require owner < pool.shy_rank()
 
   claim if result is some(quest) {
     quest.pool == wishing_for(pool, owner)
       and quest.owner == owner
-      and passes_down(pool, owner, quest.answer.open())
+      and quest.drop_count == drop_count
+      and solves(pool, owner, drop_count, quest.answer.open())
   } else {
-    every shape: Shape { not passes_down(pool, owner, Plan { first: shape }) }
+    every plan: Plan { not solves(pool, owner, drop_count, plan) }
+  }
+
+  wanted = pool.crabs[owner].home
+  hopeful = wishing_for(pool, owner)
+  if drop_count == 2 and not plans_that_deliver(hopeful, wanted, 1).is_empty() { return none }
+  answers = plans_that_deliver(hopeful, wanted, drop_count)
+  answer = try answers.max_by(plan => Attempt(hopeful, plan).move_count())
+  Quest {
+    pool: hopeful,
+    owner,
+    drop_count,
+    answer: Secret(answer),
+    answer_count: Secret(answers.size),
+  }
+}
+
+fn plans_that_deliver(hopeful: Pool, wanted: Shell, drop_count: DropCount) -> List<Plan> {
+  claim every plan: Plan {
+    result.has(plan)
+      == (plan.drop_count() == drop_count and delivers(Attempt(hopeful, plan), wanted))
   }
 
   prove every shape: Shape { all_shapes.has(shape) } by { shell.is_listed(shape) }
-  wanted = pool.crabs[owner].home
-  hopeful = wishing_for(pool, owner)
-  plans = all_shapes.map(first => Plan { first })
-  answers = plans.filter(plan => delivers(Attempt(hopeful, plan), wanted))
-  answer = try answers.max_by(plan => Attempt(hopeful, plan).move_count())
-  Quest { pool: hopeful, owner, answer: Secret(answer), answer_count: Secret(answers.size) }
+  if drop_count == 1 {
+    return last_drops(hopeful, wanted).map(first => Plan { first })
+  }
+
+  // There are 6,561 pairs for each shell, so a first drop is played just once for all of its own.
+  all_shapes.flat_map(first => {
+    last_drops(hopeful.offer(first).after, wanted).map(second => Plan { first, second })
+  })
+}
+
+// The drops that would leave the shy crab in the shell that she wants.
+fn last_drops(pool: Pool, wanted: Shell) -> List<Shape> {
+  all_shapes.filter(shape => pool.offer(shape).after.shy_crab().home == wanted)
 }
 
 // Whether every crab has the shell that it has in `pool`, and all but the shy one the same tastes.
@@ -117,6 +156,7 @@ pub fn Quest.wanted(self) -> Shell {
   @pool.crabs[@owner].home
 }
 
+// The most moves in which a try can do the task, counting both chains if it has two.
 pub fn Quest.longest_chain(self) -> Int { Attempt(@pool, @answer.open()).move_count() }
 
 pub fn Quest.is_done_by(self, tried: Attempt) -> Bool {

@@ -1,4 +1,5 @@
-import ./helpers { ladder, pool_of, shape }
+import ./deal { Deal, Level, PoolNumber }
+import ./helpers { ladder, pool_of, shape, true_ideal }
 import ./pool { Resident, graft_pool }
 
 test "the shy crab asks for the shell at the end of the longest chain" {
@@ -48,6 +49,105 @@ test "there's a task whenever a drop frees a shell, and no drop beats its chain"
   expect quest.longest_chain() > chain.move_count()
   tried = Attempt(quest.pool, Plan { first: dropped })
   if quest.is_done_by(tried) { expect tried.move_count() <= quest.longest_chain() }
+}
+
+// The owner's rank and shell, the moves for a star, and how many pairs work.
+fn summary(quest: Quest?) -> (Size, Text, Int, Size)? {
+  quest.map(set => {
+    (set.owner, set.wanted().shape.label(), set.longest_chain(), set.answer_count.open())
+  })
+}
+
+test "a task of two drops is for a shell that no single drop could bring" {
+  first = Quest.build(Deal(:shallows, 1).pool, drop_count: 2) else panic("it has such a shell")
+  expect (first.owner, first.wanted().shape.label(), first.longest_chain())
+    == (0, "2 heavy slit", 7)
+  reef = Quest.build(Deal(:reef, 7).pool, drop_count: 2) else panic("it has such a shell")
+  expect (reef.owner, reef.wanted().shape.label(), reef.longest_chain()) == (0, "4 light oval", 14)
+
+  // Here one drop could bring any of them.
+  expect Quest.build(Deal(:shallows, 2).pool, drop_count: 2) is none
+}
+
+test "a tie between two such shells goes to the fewest pairs, and then to the higher rank" {
+  nine = Deal(:shallows, 9).pool
+  expect summary(for_shell_of(nine, 0, 2)).map(each => (each.2, each.3)) == some((7, 35))
+  expect summary(Quest.build(nine, drop_count: 2)) == some((2, "4 heavy round", 7, 20))
+
+  tied = Deal(:shallows, 2076).pool
+  for owner in [1, 2] {
+    expect summary(for_shell_of(tied, owner, 2)).map(each => (each.2, each.3)) == some((8, 151))
+  }
+
+  expect Quest.build(tied, drop_count: 2)?.owner == 1
+}
+
+// The ticket's rule, on bare numbers, sharing nothing with the code but the shapes' fields. A shell
+// is known by the rank of the crab that was dealt it, and any other by -1.
+data Model { ideals: List<Shape>, homes: List<(Int, Shape)>, is_pip_home: Bool = false }
+
+fn model_misfit(ideal: Shape, offered: Shape) -> Int {
+  sizes = max(ideal.size, offered.size) - min(ideal.size, offered.size)
+  weights = (Int(ideal.weight) - Int(offered.weight)).abs()
+  openings = (Int(ideal.opening) - Int(offered.opening)).abs()
+  if sizes > 2 { 1000 } else { sizes + weights + openings }
+}
+
+// Returns the number of moves.
+fn Model.drop(edit self, dropped: Shape, wanted: Int) -> Int {
+  var vacant = (-1, dropped), rank = 0, moves = 0
+  loop {
+    if rank == @ideals.size {
+      if vacant.0 != wanted { return moves }
+      @is_pip_home = true
+      vacant = (-1, Shape { size: 1, weight: :light, opening: :round })
+    } else if model_misfit(@ideals[rank], vacant.1) < model_misfit(@ideals[rank], @homes[rank].1) {
+      vacant = replace(edit @homes[rank], vacant)
+    } else {
+      rank += 1
+      continue
+    }
+
+    rank = 0
+    moves += 1
+  }
+}
+
+fn model_pick(dealt: Model) -> (Size, Text, Int, Size)? {
+  var candidates = List<(Size, Text, Int, Size)>()
+  for owner in 0..dealt.ideals.size {
+    var is_easy = false, totals = List<Int>()
+    for first in all_shapes {
+      for second in all_shapes {
+        var model = copy dealt
+        moves = model.drop(first, owner)
+        if model.is_pip_home { is_easy = true }
+        total = moves + model.drop(second, owner)
+        if model.is_pip_home { totals.push(total) }
+      }
+    }
+
+    most = totals.max() else continue
+    if not is_easy {
+      candidates.push((owner, dealt.homes[owner].1.label(), most, totals.size))
+    }
+  }
+
+  candidates.sorted_by(each => (-each.2, each.3, each.0)).first()
+}
+
+test "the task of two drops is the one that a plain model picks" (
+  level: Level,
+  number: PoolNumber,
+) {
+  set_time_limit(120s)
+  pool = Deal(level, number).pool
+  model = Model {
+    ideals: List.filled_by(level.crab_count, rank => true_ideal(pool, rank)),
+    homes: List.filled_by(level.crab_count, rank => (Int(rank), pool.crabs[rank].home.shape)),
+  }
+
+  expect summary(Quest.build(pool, drop_count: 2)) == model_pick(model)
 }
 
 pub fn graft_quest(quest: Quest, twin: Quest) -> Quest {
