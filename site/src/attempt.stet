@@ -29,6 +29,12 @@ pub fn Attempt.new(pool: Pool, plan: Plan) -> Attempt {
   Attempt { first, second }
 }
 
+pub fn Attempt.drop_second(edit self, shape: Shape) {
+  claim @first == old @first and @second == @first.after.offer(shape)
+
+  @second = @first.after.offer(shape)
+}
+
 pub fn Attempt.plan(self) -> Plan {
   Plan { first: @first.dropped().shape, second: @second?.dropped().shape }
 }

@@ -23,7 +23,7 @@ pub type PoolNumber = Int where 1 <= it <= last_number, "Pools are numbered from
 // A pool comes with a task that works in it, so the game can always be finished. That task would
 // say something about the crabs, so it's a secret unless it comes to be set.
 pub type Deal { pub readonly pool: Pool, pub readonly quest: Secret<Quest> }
-  claim @quest.open().is_set_in(@pool)
+  claim @quest.open().is_set_in(@pool) and @quest.open().drop_count == 1
   claim all_fit(@pool.crabs)
 
 pub fn Deal.from_pool(take pool: Pool) -> Deal? {

@@ -13,7 +13,7 @@ part proofs/game
 
 pub const max_tries = 3
 
-pub type Move = drop(Shape) | call_shy_crab
+pub type Move = drop(Shape) | call_shy_crab | wait_for_storm
 
 pub Move is Json
 
@@ -24,7 +24,8 @@ pub type Game {
   pub readonly shell_count: Size,
   pub readonly experiments: List<Chain> = [],
   pub readonly quest: Quest? = none,
-  // How many experiments a wave had to undo before the task could be set.
+  pub readonly had_storm: Bool = false,
+  // How many experiments were undone, by the storm or by a wave, before the task was set.
   pub readonly undone: Size = 0,
   pub readonly tries: List<Attempt> = [],
 }
@@ -32,22 +33,34 @@ pub type Game {
   // The task is set in the pool as the experiments left it, apart from any that were undone.
   claim @undone <= @experiments.size
   claim if @quest is some(quest) { quest.is_set_in(@pool_after(@experiments.size - @undone)) }
-  // A drop is undone only if it left a pool with no task in it.
-  claim every turn in @experiments.size - @undone..@experiments.size {
-    not has_a_task(@experiments[turn].after, 1)
+  // The storm undoes every drop. Otherwise one is undone only if it left a pool with no task in it.
+  claim if @had_storm {
+    @undone == @experiments.size
+  } else {
+    every turn in @experiments.size - @undone..@experiments.size {
+      not has_a_task(@experiments[turn].after, 1)
+    }
+  }
+  // A try has two drops just if there was a storm, and some shell takes two.
+  claim if @quest is some(quest) {
+    (quest.drop_count == 2) == (@had_storm and has_a_task(@deal.pool, 2))
   }
   // The first drop of the study lands in the pool as dealt, and each other in the pool that the one
   // before left.
   claim every turn, chain in @experiments {
     chain.starts_in(if turn == 0 { @deal.pool } else { @experiments[turn - 1].after })
   }
-  // Every try is played in the task's own pool, and none comes before the task or after a win.
+  // Every try starts in the task's own pool, and has no more drops than the task allows. None comes
+  // before the task, or before the last has failed.
   claim if @quest is some(quest) {
     every turn, tried in @tries {
-      tried.first.starts_in(quest.pool) and (turn == @tries.size - 1 or not quest.is_done_by(tried))
+      tried.first.starts_in(quest.pool)
+        and tried == Attempt(quest.pool, tried.plan())
+        and tried.drop_count() <= quest.drop_count
+        and (turn == @tries.size - 1 or quest.is_missed_by(tried))
     }
   } else {
-    @tries.is_empty() and @undone == 0
+    @tries.is_empty() and @undone == 0 and not @had_storm
   }
 
 pub fn Game.new(take deal: Deal, shell_count: Size) -> Game {
@@ -59,14 +72,28 @@ pub fn Game.new(take deal: Deal, shell_count: Size) -> Game {
 
 pub fn Game.stage(self) -> Stage {
   // The game is won just when the shy crab lives in the shell that she wants, and it's lost only
-  // after three tries.
+  // after three whole tries.
   claim (result == :studying) == (@quest is none)
   claim (result == :won) == (@quest is some(quest) and @pool().shy_crab().home == quest.wanted())
-  claim (result == :lost) == (result != :won and @tries.size == 3)
+  claim (result == :lost) == (result != :won and @tries.size == 3 and not @is_between_drops())
 
   quest = @quest else return :studying
   if @tries.any(tried => quest.is_done_by(tried)) { return :won }
-  if @tries.size == max_tries { :lost } else { :rehousing }
+  if @finished_tries() == max_tries { :lost } else { :rehousing }
+}
+
+// Whether the latest try has had one of its two drops.
+pub fn Game.is_between_drops(self) -> Bool {
+  claim result
+    == (@quest?.drop_count == 2 and @tries.last() is some(tried) and tried.second is none)
+
+  @quest is some(quest) and @tries.last() is some(tried) and tried.drop_count() < quest.drop_count
+}
+
+pub fn Game.finished_tries(self) -> Size {
+  claim result == @tries.size - (if @is_between_drops() { 1 } else { 0 })
+
+  @tries.size - (if @is_between_drops() { 1 } else { 0 })
 }
 
 pub fn Game.is_over(self) -> Bool {
@@ -76,15 +103,16 @@ pub fn Game.is_over(self) -> Bool {
   @stage() is :won | :lost
 }
 
+// Once the task is set this counts tries, including one that's between its drops.
 pub fn Game.shells_left(self) -> Size {
   claim if @quest is none { result + @experiments.size == @shell_count }
   claim if @quest is not none {
-    result == (if @stage() == :won { 0 } else { 3 - @tries.size })
+    result == (if @stage() == :won { 0 } else { 3 - @finished_tries() })
   }
 
   match @stage() {
     :studying => @shell_count - @experiments.size
-    :rehousing => max_tries - @tries.size
+    :rehousing => max_tries - @finished_tries()
     :won | :lost => 0
   }
 }
@@ -94,7 +122,7 @@ pub fn Game.pool(self) -> Pool {
   claim if @quest is none { result == (@experiments.last()?.after else @deal.pool) }
   claim if @quest is some(quest) {
     result
-      == if @tries.last() is some(latest) and quest.is_done_by(latest) {
+      == if @tries.last() is some(latest) and (quest.is_done_by(latest) or @is_between_drops()) {
         latest.after()
       } else {
         quest.pool
@@ -102,7 +130,11 @@ pub fn Game.pool(self) -> Pool {
   }
 
   quest = @quest else return @pool_after(@experiments.size)
-  @winning_try()?.after() else quest.pool
+  if @tries.last() is some(latest) and not quest.is_missed_by(latest) {
+    latest.after()
+  } else {
+    quest.pool
+  }
 }
 
 pub fn Game.winning_try(self) -> read Attempt? {
@@ -125,19 +157,28 @@ pub fn Game.play(edit self, move: Move) {
     if before.quest is none and before.experiments.size < before.shell_count {
       @experiments == before.experiments + [before.pool().offer(shape)] and @quest is none
     } else if before.stage() == :rehousing {
-      @tries == before.tries + [Attempt(before.pool(), Plan { first: shape })]
+      @tries.size == before.finished_tries() + 1
+        and @tries[..@tries.size - 1] == before.tries[..before.finished_tries()]
+        and @tries[@tries.size - 1].latest() == before.pool().offer(shape)
+        and @tries[@tries.size - 1].drop_count() == (if before.is_between_drops() { 2 } else { 1 })
+        and (not before.is_between_drops() or @tries.last()?.first == before.tries.last()?.first)
         and @quest == before.quest
         and @experiments == before.experiments
         and @undone == before.undone
+        and @had_storm == before.had_storm
     } else {
       self == before
     }
   }
 
-  // The shy crab always comes when she's called, with all three tries, and never changes her mind.
-  claim if move == :call_shy_crab {
+  // The shy crab always comes when she's called or after the storm, with all three tries, and never
+  // changes her mind.
+  claim if move is :call_shy_crab | :wait_for_storm {
     if before.quest is none {
-      @stage() == :rehousing and @shells_left() == 3 and @experiments == before.experiments
+      @stage() == :rehousing
+        and @shells_left() == 3
+        and @experiments == before.experiments
+        and @had_storm == (move == :wait_for_storm)
     } else {
       self == before
     }
@@ -145,20 +186,48 @@ pub fn Game.play(edit self, move: Move) {
 
   claim @deal == before.deal and @shell_count == before.shell_count
 
-  // A player with a try left can still win.
-  claim if before.stage() == :rehousing
-      and before.quest is some(quest)
-      and move == :drop(quest.answer.open().first) {
-    @stage() == :won
+  // A player with a whole try left can still win, by dropping the answer's shells in turn.
+  claim if before.stage() == :rehousing and before.quest is some(quest) and move is :drop(shape) {
+    answer = quest.answer.open()
+    if before.is_between_drops() {
+      if Plan { first: before.tries[before.tries.size - 1].plan().first, second: shape } == answer {
+        @stage() == :won
+      }
+    } else if shape == answer.first {
+      if answer.second is none {
+        @stage() == :won
+      } else {
+        @stage() == :rehousing and @is_between_drops()
+      }
+    }
   }
 
   match move {
     :drop(_) if @shells_left() == 0 => return
     :drop(shape) if @quest is none => @experiments.push(@pool().offer(shape))
+    :drop(shape) if @is_between_drops() => @tries[@tries.size - 1].drop_second(shape)
     :drop(shape) => @tries.push(Attempt(@pool(), Plan { first: shape }))
     :call_shy_crab if @quest is none => @set_quest()
+    :wait_for_storm if @quest is none => @set_storm_quest()
     else => return
   }
+}
+
+// The storm puts every crab back in the shell that it was dealt. If no shell takes two drops there,
+// the task is the one that came with the pool.
+fn Game.set_storm_quest(edit self) {
+  proved require @quest is none
+  claim @quest is not none
+  claim identical(self, Game {
+    ..old self,
+    quest: @quest,
+    had_storm: true,
+    undone: @experiments.size,
+  })
+
+  @quest = Quest.build(@deal.pool, drop_count: 2) else @deal.quest.open()
+  @had_storm = true
+  @undone = @experiments.size
 }
 
 // A player can house the crabs so well that no drop frees a shell. Then the latest drops are

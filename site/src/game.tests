@@ -93,6 +93,89 @@ test "any game can be won, on any try" (
   expect game.stage() == :won and game.pool().shy_crab().home == quest.wanted()
 }
 
+fn storm_game(number: PoolNumber, tries: [Str]) -> Game {
+  var game = Game(Deal(:shallows, number), 6)
+  game.play(:drop(shape("5 medium oval")))
+  game.play(:wait_for_storm)
+  for label in tries { game.play(:drop(shape(label))) }
+  game
+}
+
+const dealt_homes: List<Text> = [
+  "2 heavy slit", "6 medium slit", "5 medium slit", "3 light round", "1 light round",
+]
+
+test "the storm undoes the study and keeps its chains, and there's no calling Pip after it" {
+  var game = storm_game(1, [])
+  game.play(:call_shy_crab)
+  expect homes(game.pool()) == dealt_homes and game.undone == 1 and game.chains().size == 1
+  expect game.quest?.drop_count == 2 and game.shells_left() == 3
+}
+
+test "there's no storm once Pip has been called" {
+  var game = ladder_game(["8 heavy round", "call"])
+  game.play(:wait_for_storm)
+  expect not game.had_storm and game.undone == 0
+}
+
+test "a try's first drop stands until its second has failed, and then both are undone" {
+  between = storm_game(1, ["4 heavy oval"])
+  expect between.is_between_drops() and between.shells_left() == 3
+  expect homes(between.pool())[3] == "2 heavy slit"
+
+  failed = storm_game(1, ["4 heavy oval", "5 medium oval"])
+  expect not failed.is_between_drops() and failed.shells_left() == 2
+  expect homes(failed.pool()) == dealt_homes and failed.chains().size == 3
+}
+
+test "a drop that moves nobody counts, and the sixth loses the game" {
+  for count in 0..6 {
+    expect storm_game(1, List.filled(count, idle)).stage() == :rehousing
+  }
+
+  expect storm_game(1, List.filled(6, idle)).stage() == :lost
+  expect storm_game(1, List.filled(7, idle)).chains().size == 1 + 6
+}
+
+test "in a storm the stars go by tries, and by the moves of both chains" {
+  notes = notes_of(["4 heavy oval", "4 medium round", "6 heavy round", "3 medium slit"])
+  expect storm_game(1, ["3 medium slit", "4 heavy oval"]).score(notes)?.stars() == 3
+  expect storm_game(1, ["4 heavy oval", "3 medium slit"]).score(notes)
+    == Score { right_notes: 4, knew_everyone: true, first_try: true, longest_chain: false }
+  expect storm_game(1, [idle, idle, "3 medium slit", "4 heavy oval"]).score(notes)
+    == Score { right_notes: 4, knew_everyone: true, first_try: false, longest_chain: true }
+}
+
+test "if no shell takes two drops, the storm's task is the pool's own, and a try is one drop" {
+  game = storm_game(2, [idle, "6 medium oval"])
+  expect game.had_storm and game.quest?.drop_count == 1 and game.quest?.longest_chain() == 6
+  expect game.stage() == :won and game.tries.size == 2
+}
+
+test "any storm can be won on the last try, and never in fewer drops than a try has" (
+  level: Level,
+  number: PoolNumber,
+  drops: List<Shape>,
+  miss: Shape,
+) {
+  dealt = Deal(level, number)
+  var game = Game(dealt, level.shell_count)
+  for dropped in drops { game.play(:drop(dropped)) }
+  game.play(:wait_for_storm)
+  expect homes(game.pool()) == homes(dealt.pool)
+
+  quest = game.quest else panic("the storm has come")
+  for _ in 0..2 * quest.drop_count { game.play(:drop(miss)) }
+  if game.is_over() { return }
+  game.play(:drop(quest.answer.open().first))
+  if quest.answer.open().second is some(second) {
+    expect game.stage() == :rehousing
+    game.play(:drop(second))
+  }
+
+  expect game.stage() == :won and game.pool().shy_crab().home == quest.wanted()
+}
+
 // A save holds only the moves, so the task that follows a study must never change either. Every
 // other game here drops the crabs' ideals, which can house them so well that drops are undone.
 test "a study leads to the task that it always has" {

@@ -165,6 +165,11 @@ pub fn Quest.is_done_by(self, tried: Attempt) -> Bool {
   delivers(tried, @wanted())
 }
 
+// Whether the try has had all its drops, and the shy crab isn't home.
+pub fn Quest.is_missed_by(self, tried: Attempt) -> Bool {
+  tried.drop_count() == @drop_count and not @is_done_by(tried)
+}
+
 // Whatever is dropped, the shy crab doesn't take it, or end up in it.
 pub proof fn comes_secondhand(quest: Quest, shape: Shape) {
   spec chain = quest.pool.offer(shape)

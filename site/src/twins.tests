@@ -4,6 +4,7 @@
 // by something that has been left in the open. These tests look for that in the whole of a game,
 // including any field that's added later, and whether or not the page shows it yet.
 import random { Rng }
+import ./attempt { Plan }
 import ./clue { Clue }
 import ./deal { Deal, Level }
 import ./game { Game, Move, graft_game }
@@ -12,13 +13,15 @@ import ./pool { Pool, Resident }
 import ./shell { Shape, all_shapes }
 
 // All that a player is meant to know. Adding to this lets the page give that much more away.
-data Look { homes: List<Text>, clues: List<List<Clue>>, task: (Size, Int, Size)? }
+data Look { homes: List<Text>, clues: List<List<Clue>>, task: (Size, Int, Int, Size)? }
 
 fn look_of(played: Game) -> Look {
   Look {
     homes: homes(played.pool()),
     clues: List.filled_by(played.pool().crabs.size, rank => clue.gather(played.chains(), rank)),
-    task: played.quest.map(quest => (quest.owner, quest.longest_chain(), played.undone)),
+    task: played.quest.map(
+      quest => (quest.owner, Int(quest.drop_count), quest.longest_chain(), played.undone)
+    ),
   }
 }
 
@@ -76,16 +79,17 @@ fn twin_pairs(dealt: Deal, level: Level, moves: [Move]) -> List<(Game, Game)> {
   pairs
 }
 
-fn answer_of(played: Game) -> Shape? { played.quest?.answer.open().first }
+fn answer_of(played: Game) -> Plan? { played.quest?.answer.open() }
 
 // The ideals and the answer, which a twin has to differ in if it's to show anything.
 fn secrets_of(played: Game) -> List<Shape> {
   crabs = played.pool()
   ideals = List.filled_by(crabs.shy_rank(), rank => true_ideal(crabs, rank))
-  if answer_of(played) is some(answer) { ideals + [answer] } else { ideals }
+  answer = answer_of(played) else return ideals
+  ideals + [answer.first, answer.second else answer.first]
 }
 
-type Point = in_the_study | at_the_task | after_misses
+type Point = in_the_study | at_the_task | after_misses | in_a_storm
 
 fn any_drops(edit rng: Rng, count: Size) -> List<Move> {
   List.filled_by(count, _ => Move.drop(all_shapes[rng.below(81)]))
@@ -103,6 +107,7 @@ fn moves_until(point: Point, dealt: Deal, round: Size, edit rng: Rng) -> List<Mo
     :in_the_study => study
     :at_the_task => study + [:call_shy_crab]
     :after_misses => study + [:call_shy_crab] + any_drops(edit rng, 1 + round % 2)
+    :in_a_storm => study + [:wait_for_storm] + any_drops(edit rng, round % 4)
   }
 }
 
@@ -121,7 +126,7 @@ test "a game that's given its twin's secrets is that twin, in every field" {
   }
 
   // Each part of each secret differed between some twins, so a copy of it would have shown.
-  for at in 0..level.crab_count + (if point == :in_the_study { 0 } else { 1 }) {
+  for at in 0..level.crab_count + (if point == :in_the_study { 0 } else { 2 }) {
     expect secrets.any(((a, b)) => a[at].size != b[at].size)
     expect secrets.any(((a, b)) => a[at].weight != b[at].weight)
     expect secrets.any(((a, b)) => a[at].opening != b[at].opening)
