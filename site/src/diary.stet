@@ -1,14 +1,14 @@
 // Every chain so far, newest first, drawn as the shells that fell vacant in turn.
 import icons { Icon }
 import ./art { ShellIcon }
+import ./attempt { Attempt }
 import ./cast
 import ./pool { Chain }
+import ./quest { Quest }
 import ./state
 import ./storyboard
 
 pub view Diary() {
-  live experiment_count = state.seen.experiments.size
-
   <section class="paper diary" aria-label="Diary">
     <h2>"Diary"</h2>
     if state.seen.chains().is_empty() {
@@ -16,28 +16,64 @@ pub view Diary() {
         "Each chain is written down here, so there’s no need to memorize it."
       </p>
     }
-    for index, tried in reverse state.seen.tries key index {
-      chain = tried.first
-      <Entry title="Try {index + 1}" chain={chain} is_undone={storyboard.is_failed_try(chain)}/>
+    if state.seen.quest is some(quest) {
+      for index, tried in reverse state.seen.tries key index {
+        <Try title="Try {index + 1}" quest={quest} tried={tried}/>
+      }
     }
     for index, chain in reverse state.seen.experiments key index {
-      is_undone = index >= @experiment_count - state.seen.undone
-      <Entry title="Drop {index + 1}" chain={chain} is_undone={is_undone}/>
+      <Entry
+        title="Drop {index + 1}"
+        chain={chain}
+        undone_by={what_undid(index)}
+        on.replay={state.watch(storyboard.shots(chain))}
+      />
     }
   </section>
 }
 
-view Entry(title: Str, chain: Chain, is_undone: Bool) {
+fn what_undid(turn: Size) -> Str? {
+  if state.seen.had_storm { return "the storm" }
+  is_undone = turn >= state.seen.experiments.size - state.seen.undone
+  if is_undone and state.seen.experiments[turn].move_count() > 0 { "a wave" } else { none }
+}
+
+view Try(title: Str, quest: Quest, tried: Attempt) {
+  live undone_by: Str? = if storyboard.ends_in_a_wave(quest, tried) { "a wave" } else { none }
+
+  if tried.second is some(second) {
+    <Entry
+      title="{title}, second drop"
+      chain={second}
+      undone_by={@undone_by}
+      on.replay={state.watch(storyboard.latest_shots(quest, tried))}
+    />
+  }
+  <Entry
+    title={if quest.drop_count == 2 { "{title}, first drop" } else { title }}
+    chain={tried.first}
+    undone_by={@undone_by}
+    on.replay={state.watch(
+      if tried.second is none {
+        storyboard.latest_shots(quest, tried)
+      } else {
+        storyboard.shots(tried.first)
+      }
+    )}
+  />
+}
+
+view Entry(title: Str, chain: Chain, undone_by: Str?, on.replay) {
   <article>
     <header>
       <h3>
         {title}
         <small>
           " · {chain.move_count().with_noun("move", "moves")}"
-          if is_undone and chain.move_count() > 0 { ", undone by a wave" }
+          if undone_by is some(cause) { ", undone by {cause}" }
         </small>
       </h3>
-      <button class="small ghost" aria-label="Replay {title}" on.click={state.watch(chain)}>
+      <button class="small ghost" aria-label="Replay {title}" on.click={on.replay()}>
         <Icon name={icons.rotate_ccw}/>
         "Replay"
       </button>

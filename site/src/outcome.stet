@@ -5,6 +5,7 @@ import ./art { Portrait }
 import ./game { Score }
 import ./new_pool
 import ./state
+import ./storyboard
 
 // `answer` is the try that does the task in the most moves.
 pub view Outcome(answer: Attempt, score: Score) {
@@ -33,7 +34,9 @@ pub view Outcome(answer: Attempt, score: Score) {
       <button class="primary" on.click={new_pool.propose()}>"Play another"</button>
       <button on.click={new_pool.share(score.stars())}>"Share"</button>
       if not score.longest_chain {
-        <button on.click={state.watch(answer.first)}>"Watch the answer"</button>
+        <button on.click={state.watch(answer.chains().flat_map(storyboard.shots))}>
+          "Watch the answer"
+        </button>
       }
     </div>
   </div>
@@ -43,8 +46,17 @@ fn chain_verdict(answer: Attempt) -> Text {
   (best_drop, longest) = (answer.plan().label(), answer.move_count())
   winner = state.seen.winning_try()
     else return "Dropping {best_drop} would have done it, in {longest} moves"
-  if winner.move_count() == longest { return "{longest} moves, the longest chain there was" }
-  "{winner.move_count()} moves, but dropping {best_drop} makes {longest}"
+  if winner.move_count() < longest {
+    return "{winner.move_count()} moves, but dropping {best_drop} makes {longest}"
+  }
+
+  best = if answer.drop_count() == 2 {
+    "the most that any pair makes"
+  } else {
+    "the longest chain there was"
+  }
+
+  "{longest} moves, {best}"
 }
 
 view Star(is_earned: Bool, children: view()) {

@@ -6,8 +6,11 @@
 //     2. Otto  wants 4 medium round, and starts in 6 medium slit.
 //     3. Juno  wants 6 heavy round,  and starts in 5 medium slit.
 //     4. Bruno wants 3 medium slit,  and starts in 3 light round.
+import json
 import test_tabs { BrowserTab, css, open_blank_tab }
-import ./helpers { shape }
+import ./game { Move }
+import ./helpers { notes_of, shape }
+import ./session { Session }
 
 pub const starting_homes: List<Text> = [
   "2 heavy slit", "6 medium slit", "5 medium slit", "3 light round", "1 light round",
@@ -60,6 +63,14 @@ pub fn reach_the_task(tab: BrowserTab) {
   write_right_notes(tab)
   tab.click("Call Pip")
   tab.click("End the study")
+}
+
+// The first pool with the right notes, after one shell and the storm. Pip asks for Mabel's 2 heavy
+// slit, in two drops.
+pub fn open_storm() -> BrowserTab {
+  moves: List<Move> = [:drop(shape("5 medium oval")), :wait_for_storm]
+  notes = notes_of(["4 heavy oval", "4 medium round", "6 heavy round", "3 medium slit"])
+  open_save(json.encode(Session { ..Session(:shallows, 1), moves, notes }))
 }
 
 // Reads the one picture of a shell inside `selector` back into a label, such as "5 light oval".

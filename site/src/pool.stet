@@ -43,6 +43,18 @@ pub fn Pool.shy_rank(self) -> Size { @crabs.size - 1 }
 
 pub fn Pool.shy_crab(self) -> read Crab { @crabs[@shy_rank()] }
 
+// The rank of whoever lives in the shell that the shy crab wants, once she has picked one.
+pub fn Pool.keeper(self) -> Size? {
+  claim if result is some(rank) {
+    rank < @crabs.size and @shy_crab().wish == :one_shell(@crabs[rank].home.id)
+  } else {
+    every crab in @crabs { @shy_crab().wish != :one_shell(crab.home.id) }
+  }
+
+  :one_shell(id) = @shy_crab().wish else return none
+  @crabs.find_where(crab => crab.home.id == id)
+}
+
 // The same pool, except that one crab has changed its mind.
 pub fn Pool.with_wish(self, rank: Size, wish: Wish) -> Pool {
   require rank < @crabs.size

@@ -48,22 +48,34 @@ fn call_pip() {
 }
 
 view Asking(quest: Quest) {
-  live owner = cast.at(quest.owner, quest.pool.shy_rank()).title
+  // The first of two drops can move the shell on to another crab.
+  live keeper = state.seen.pool().keeper() else panic("Pip’s shell has left the pool")
+  live owner = cast.at(@keeper, quest.pool.shy_rank()).title
 
   <div class="request">
     <h2>"Pip wants {@owner}’s shell"</h2>
     <p>
-      "She won’t touch any other. With one drop, get {@owner} to move out of it, and make sure "
-      "that nobody else wants it."
+      "She won’t touch any other. "
+      if quest.drop_count == 2 {
+        "It takes two drops in a row to bring it to her, and {@owner} lives in it now."
+      } else {
+        "With one drop, get {@owner} to move out of it, and make sure that nobody else wants it."
+      }
     </p>
-    if state.seen.undone > 0 {
+    if state.seen.had_storm {
+      <p class="rewound">"Each try starts with the crabs in the shells that they were dealt."</p>
+    } else if state.seen.undone > 0 {
       <p class="rewound">
         "No drop could free a shell in the pool that you left, so a wave undid your last "
         if state.seen.undone == 1 { "drop." } else { "{state.seen.undone} drops." }
       </p>
     }
     <p class="bonus">
-      "For a star, do it in a chain of {quest.longest_chain()} moves, counting Pip’s."
+      if quest.drop_count == 2 {
+        "For a star, do it in {quest.longest_chain()} moves, counting both chains and Pip’s move."
+      } else {
+        "For a star, do it in a chain of {quest.longest_chain()} moves, counting Pip’s."
+      }
     </p>
   </div>
   <figure>

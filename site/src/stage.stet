@@ -1,33 +1,37 @@
 // The pool, the line that says what's happening in it, and the controls.
 import ./cast
+import ./game
 import ./note
 import ./outcome { Outcome }
 import ./pool_view { PoolView }
 import ./staging
 import ./state
-import ./storyboard
 import ./workbench { Workbench }
 
 live scene = if state.playback is some(now) {
-  staging.during(now.chain, now.frame)
+  staging.scene_of(now.shot)
 } else {
   staging.at_rest(state.seen.pool().crabs)
 }
 
-live caption = if state.playback is some(now) {
-  storyboard.caption(now.chain, now.frame)
-} else {
-  prompt()
-}
+live caption = if state.playback is some(now) { now.shot.caption() } else { prompt() }
 
 fn prompt() -> Text {
   match state.seen.stage() {
     :studying => study_prompt()
+    :rehousing if state.seen.quest?.drop_count == 2 => pair_prompt()
     :rehousing if state.seen.tries.is_empty() => "Pip is out! Bring her the glowing shell."
     :rehousing => "That didn’t work. Check your notes against the new clues, and try again."
     :won => "Pip settles in. The notebook shows what everyone really wanted."
     :lost => "That was the last try. Pip will wait for another tide."
   }
+}
+
+fn pair_prompt() -> Text {
+  this_try = "Try {state.seen.finished_tries() + 1} of {game.max_tries}"
+  if state.seen.is_between_drops() { return "{this_try}: the second drop is next." }
+  news = if state.seen.tries.is_empty() { "Pip is out!" } else { "That didn’t work." }
+  "{news} {this_try}: the first drop is next."
 }
 
 fn study_prompt() -> Text {

@@ -4,7 +4,7 @@ import ./cast { Character }
 import ./crab { Crab, Reaction }
 import ./pool { Chain }
 import ./shell { Shell }
-import ./storyboard { Frame }
+import ./storyboard { Frame, Shot }
 
 pub data Spot { x: Int, y: Int, faces_left: Bool = false }
 
@@ -83,11 +83,14 @@ fn resting_mood(crab: Crab) -> Mood {
   }
 }
 
-pub fn during(chain: Chain, frame: Frame) -> Scene {
-  if frame.beat == :undone {
-    return Scene { ..at_rest(chain.vacancies[0].crabs), has_wave: true }
+pub fn scene_of(shot: Shot) -> Scene {
+  match shot {
+    :of_chain(chain, frame) => during(chain, frame)
+    :wave(pool) => Scene { ..at_rest(pool.crabs), has_wave: true }
   }
+}
 
+fn during(chain: Chain, frame: Frame) -> Scene {
   // Once the taker has moved in, the pool is as the next vacancy finds it.
   shown = chain.vacancies[if frame.beat == :swapped { frame.step + 1 } else { frame.step }]
   state: PropState = match frame.beat {

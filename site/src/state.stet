@@ -4,14 +4,13 @@ import ./address { Address }
 import ./deal { Deal }
 import ./game { Game, Move }
 import ./note { Note }
-import ./pool { Chain }
 import ./secret { Secret }
 import ./session { Session }
 import ./shell { Shape }
-import ./storyboard { Frame }
+import ./storyboard { Shot }
 
 // `began_at` is the game's progress when the chain started to play.
-pub data Playback { chain: Chain, frame: Frame, began_at: (Address, List<Move>) }
+pub data Playback { shot: Shot, began_at: (Address, List<Move>) }
 
 live saved =
   storage.slot("one-empty-shell", Session(:shallows, 1), on.outside_change: follow_other_tab())
@@ -37,6 +36,14 @@ pub live shows_hints = @saved.value.shows_hints
 
 live dealt = Deal(@level, @number)
 live moves = @saved.value.moves
+
+// The study's drops and the move that ended it. The storm's task takes a search to set, so these
+// aren't played again for each drop of a try.
+live study_moves = @moves[
+  ..@moves.find_where(move => move is not :drop(_)).map(at => at + 1) else @moves.size
+].list()
+
+live studied = replay_study(@study_moves.size)
 live played = replay(@moves.size)
 
 // This changes whenever the game moves on or is replaced, but not when a note does.
@@ -50,7 +57,13 @@ pub live solution = @seen.solution()
 pub live is_under_way =
   not @seen.is_over() and (not @moves.is_empty() or @notes.any(note => note != Note {}))
 
-pub live shells_left = @seen.shells_left() - (if @is_in_suspense { 1 } else { 0 })
+// Whether the next drop is the first of a try's two.
+pub live is_before_pair = @seen.quest?.drop_count == 2 and not @seen.is_between_drops()
+
+// A try is spent as its last shell is dropped.
+pub live shells_left =
+  @seen.shells_left() - (if @is_in_suspense and not @is_before_pair { 1 } else { 0 })
+
 pub live can_drop = @shells_left > 0 and @playback is none
 
 // The try that's playing may have ended the game, and then another tab can show the answers. The
@@ -62,12 +75,21 @@ pub live full_note_count = @notes.count(note => note.guess() is not none)
 pub live has_all_notes = @full_note_count == @notes.size
 pub live can_call = @played.stage() == :studying and @has_all_notes and @playback is none
 
-// This plays only moves that the player has made, so it can't be asked what another would do.
-fn replay(move_count: Size) -> Game {
+// These two play only moves that the player has made, so they can't be asked what another would do.
+fn replay_study(move_count: Size) -> Game {
   claim never uses Secret.open except [Deal.new, Game.play]
 
   var replayed = Game(@dealt, @level.shell_count)
-  for move in @moves[..move_count] { replayed.play(move) }
+  for move in @study_moves[..move_count] { replayed.play(move) }
+  replayed
+}
+
+fn replay(move_count: Size) -> Game {
+  claim never uses Secret.open except [Deal.new, Game.play]
+
+  if move_count < @study_moves.size { return replay_study(move_count) }
+  var replayed = copy @studied
+  for move in @moves[@study_moves.size..move_count] { replayed.play(move) }
   replayed
 }
 
@@ -110,9 +132,14 @@ pub fn set_hints(is_on: Bool) {
 pub fn drop_shell(shape: Shape) {
   if catch_up() or not @can_drop { return }
   @saved.change(it => it.moves.push(:drop(shape)))
-  chain = @played.chains().last() else return
+  shots = if @played.quest is some(quest) {
+    storyboard.latest_shots(quest, @played.tries.last() else return)
+  } else {
+    storyboard.shots(@played.experiments.last() else return)
+  }
+
   @is_in_suspense = true
-  play_back(chain)
+  play_back(shots)
 }
 
 pub fn call_shy_crab() {
@@ -121,19 +148,19 @@ pub fn call_shy_crab() {
 }
 
 // Shows a chain without playing it, so the game is left as it is.
-pub fn watch(chain: Chain) {
+pub fn watch(shots: List<Shot>) {
   @is_in_suspense = false
-  play_back(chain)
+  play_back(shots)
 }
 
-action play_back(chain: Chain) {
+action play_back(shots: List<Shot>) {
   restart if running
 
   Window.scroll_into_view("pool")
   began_at = copy @progress
-  for frame in storyboard.frames(chain) {
-    @playback = Playback { chain, frame, began_at }
-    await sleep(frame.beat.duration)
+  for shot in shots {
+    @playback = Playback { shot, began_at }
+    await sleep(shot.duration())
   }
 
   end_playback()

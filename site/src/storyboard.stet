@@ -1,8 +1,10 @@
 // Cuts a chain into the frames that the page plays, and says in words what each one shows.
+import ./attempt { Attempt }
 import ./cast
 import ./clue
 import ./crab { Reaction }
-import ./pool { Chain }
+import ./pool { Chain, Pool }
+import ./quest { Quest }
 import ./vacancy { Vacancy }
 
 pub table Beat | duration: Duration {
@@ -11,7 +13,6 @@ pub table Beat | duration: Duration {
   claimed      | 900ms
   swapped      | 1000ms
   washed_away  | 1300ms
-  undone       | 1800ms
 }
 
 // `step` counts the chain's vacancies.
@@ -28,14 +29,39 @@ pub fn frames(chain: Chain) -> List<Frame> {
     }
   }
 
-  if is_failed_try(chain) and chain.move_count() > 0 { list.push(Frame { step: 0, beat: :undone }) }
   list
 }
 
-// Whether the shy crab was hoping for a shell, and didn't get it.
-pub fn is_failed_try(chain: Chain) -> Bool {
-  shy_crab = chain.after.shy_crab()
-  shy_crab.wish is :one_shell(id) and shy_crab.home.id != id
+// All that the page can play is a list of these. A wave has the pool that it leaves behind.
+pub type Shot = of_chain(Chain, Frame) | wave(Pool)
+
+pub fn Shot.duration(self) -> Duration {
+  match self {
+    :of_chain(_, frame) => frame.beat.duration
+    :wave(_) => 1800ms
+  }
+}
+
+pub fn Shot.caption(self) -> Text {
+  match self {
+    :of_chain(chain, frame) => caption(chain, frame)
+    :wave(_) => "Pip didn’t get her shell. A wave puts everyone back."
+  }
+}
+
+pub fn shots(chain: Chain) -> List<Shot> { frames(chain).map(frame => Shot.of_chain(chain, frame)) }
+
+// The latest drop of a try, and then the wave if one follows.
+pub fn latest_shots(quest: Quest, tried: Attempt) -> List<Shot> {
+  var list = shots(tried.latest())
+  if ends_in_a_wave(quest, tried) { list.push(:wave(quest.pool)) }
+  list
+}
+
+// A lone drop that moved nobody leaves nothing to undo. A pair always gets its wave, which is how
+// the player sees that the try is over.
+pub fn ends_in_a_wave(quest: Quest, tried: Attempt) -> Bool {
+  quest.is_missed_by(tried) and (tried.drop_count() == 2 or tried.move_count() > 0)
 }
 
 pub fn reaction_at(chain: Chain, step: Size, rank: Size) -> Reaction {
@@ -71,7 +97,6 @@ pub fn caption(chain: Chain, frame: Frame) -> Text {
       "{name} moves in, and leaves behind {chain.vacancies[frame.step + 1].shell.shape.label()}."
     }
     :washed_away => "Nobody wants it, so the tide takes it."
-    :undone => "Pip didn’t get her shell. A wave puts everyone back."
   }
 }
 
