@@ -205,6 +205,23 @@ test "a study leads to the task that it always has" {
   expect (sum, rewound) == (2_399_286_087, 77)
 }
 
+// A save doesn't hold the storm's task either.
+test "a storm sets the task that it always has" {
+  set_time_limit(120s)
+  var sum: u32 = 0, pairs = 0
+  for level in Level.all {
+    for number in 1..=200 {
+      var game = Game(Deal(level, number), level.shell_count)
+      game.play(:wait_for_storm)
+      quest = game.quest else panic("the storm has come")
+      sum = crc32(sum, "{quest.owner} {quest.drop_count} {quest.longest_chain()}. ")
+      if quest.drop_count == 2 { pairs += 1 }
+    }
+  }
+
+  expect (sum, pairs) == (9_178_818, 531)
+}
+
 pub fn graft_game(game: Game, twin: Game) -> Game {
   Game {
     ..game,

@@ -49,6 +49,14 @@ pub view Help(on.close) {
       "You earn a star for perfect notes, one for doing it on the first try, and one for the "
       "longest chain."
     </p>
+    <h3>"4. Or wait for the storm"</h3>
+    <p>
+      "This is the harder ending. The storm puts every crab back in the shell that it was dealt, "
+      "and you keep your notes and clues. Pip then picks a shell that takes two drops in a row, so "
+      "each try is a pair, and the second lands in the pool that the first left. If she isn’t home "
+      "after both, a wave undoes them. You can plan both shells first, and the last star is for "
+      "the most moves in the two chains. If no shell takes two drops, a try is one."
+    </p>
     <footer><button class="primary" on.click={on.close()}>"Got it"</button></footer>
   </dialog.Dialog>
 }

@@ -2,7 +2,7 @@
 import json
 import test_tabs { BrowserTab, css, open_blank_tab, open_tab, wait }
 import ./game { Move }
-import ./helpers { shape }
+import ./helpers { notes_of, shape }
 import ./player { caption_shown, make }
 import ./session { Session }
 
@@ -57,10 +57,11 @@ fn open_reef() -> BrowserTab {
 }
 
 fn load(tab: BrowserTab, moves: [Move]) {
-  tab.store(:local, "one-empty-shell", json.encode(Session { ..Session(:reef, 13), moves }))
+  notes = notes_of(List.filled(7, crowd_pleaser))
+  tab.store(:local, "one-empty-shell", json.encode(Session { ..Session(:reef, 13), moves, notes }))
 }
 
-type Start = drop | drop_by_key | replay | answer
+type Start = drop | drop_by_key | replay | answer | storm
 
 fn start_chain(tab: BrowserTab, start: Start) {
   match start {
@@ -83,6 +84,11 @@ fn start_chain(tab: BrowserTab, start: Start) {
       miss = Move.drop(shape("1 heavy round"))
       load(tab, [:call_shy_crab, miss, miss, miss])
       tab.click("Watch the answer")
+    }
+    :storm => {
+      load(tab, [])
+      tab.click("Wait for the storm")
+      tab.click("End the study")
     }
   }
 }

@@ -31,7 +31,8 @@ pub action share(stars: Size) {
   skip if running
 
   link = "{window.origin}{window.location.pathname}?pool={state.pool_address.slug()}"
-  text = "One Empty Shell, {state.pool_address.title()}: {stars} of 3 stars. {link}"
+  weather = if state.seen.had_storm { " in a storm" } else { "" }
+  text = "One Empty Shell, {state.pool_address.title()}{weather}: {stars} of 3 stars. {link}"
   if await Clipboard.write(text) {
     toasts.show("Copied your result, with a link to this pool.", kind: :success)
   } else {

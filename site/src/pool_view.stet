@@ -22,6 +22,7 @@ pub view PoolView(scene: Scene, preview: Shape?) {
     // Speech comes last, so that nothing is drawn over it.
     for actor in scene.actors { <Speech actor={actor}/> }
     if scene.has_wave { <scenery.Wave/> }
+    if scene.has_storm { <scenery.Storm/> }
   </svg>
 }
 

@@ -1,4 +1,5 @@
 // The shy crab's corner of the page, which says what the player is working toward.
+import icons { Icon }
 import widgets/dialog
 import ./art { Portrait, ShellIcon }
 import ./cast
@@ -27,24 +28,52 @@ view Hiding() {
       }
     </p>
   </div>
-  <button class.primary={state.can_call} disabled={not state.can_call} on.click={await call_pip()}>
-    "Call Pip"
-  </button>
+  <div class="endings">
+    <button
+      class.primary={state.can_call}
+      disabled={not state.can_call}
+      on.click={await call_pip()}
+    >
+      "Call Pip"
+    </button>
+    <button
+      disabled={not state.can_call}
+      aria-describedby="storm-hint"
+      on.click={await wait_for_storm()}
+    >
+      <Icon name={icons.cloud_lightning}/>
+      "Wait for the storm"
+    </button>
+    <p id="storm-hint">
+      "The storm is the harder ending. It undoes the study’s moves, and Pip’s shell usually takes "
+      "two drops."
+    </p>
+  </div>
 }
 
 fn call_pip() {
-  spare = state.shells_left
-  if spare > 0 {
-    detail = "You still have {spare.with_noun("shell", "shells")} to study the crabs with."
-    asked_about = copy state.progress
-    is_sure = await dialog.confirm("End the study now?", detail, accept: "End the study")
-
-    // Another tab may have played on, or started another pool, while the question was open.
-    if not is_sure or state.progress != asked_about { return }
-  }
-
+  if not await is_study_finished() { return }
   state.call_shy_crab()
   Window.focus("quest")
+}
+
+// The focus goes to the pool and not to this panel, which on a phone would scroll the storm away.
+fn wait_for_storm() {
+  if not await is_study_finished() { return }
+  Window.focus("stage")
+  state.wait_for_storm()
+}
+
+// Asks the player, if there are shells to spare.
+fn is_study_finished() -> Bool {
+  spare = state.shells_left
+  if spare == 0 { return true }
+  detail = "You still have {spare.with_noun("shell", "shells")} to study the crabs with."
+  asked_about = copy state.progress
+  is_sure = await dialog.confirm("End the study now?", detail, accept: "End the study")
+
+  // Another tab may have played on, or started another pool, while the question was open.
+  is_sure and state.progress == asked_about
 }
 
 view Asking(quest: Quest) {

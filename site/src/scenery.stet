@@ -54,6 +54,25 @@ pub view Wave() {
   />
 }
 
+// The rain is drawn a tile too large, so that it can slide by a tile and start again.
+pub view Storm() {
+  <g class="storm">
+    <defs>
+      <pattern id="rain" width="90" height="120" patternUnits="userSpaceOnUse">
+        <path class="rain" d="M30 4l-21 28M78 30l-18 24M46 66l-24 32M84 88l-15 20"/>
+      </pattern>
+    </defs>
+    <rect class="gloom" width="960" height="600"/>
+    <rect class="downpour" y="-120" width="1050" height="720" fill="url(#rain)"/>
+    <path class="lightning" d="M640 40l-52 104h38l-46 108 104-140h-42l44-72z"/>
+    <g class="clouds">
+      for index in 0..8 {
+        <ellipse cx={index * 140} cy={index % 2 * 22} rx="110" ry="58"/>
+      }
+    </g>
+  </g>
+}
+
 view Rock(x: Int, y: Int, scale: F64) {
   <g transform="translate({x} {y}) scale({scale})">
     <path class="rock" d="M-70 0C-80-30-52-66-14-72S60-58 70-24C76-4 60 8 30 10S-62 14-70 0z"/>

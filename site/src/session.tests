@@ -51,6 +51,18 @@ test "a game that was saved as won opens with the same result" {
   ]
 }
 
+const storm_save = `{"level":"shallows","number":1,"shows_hints":true,"moves":[`
+  + `{"drop":{"size":5,"weight":"medium","opening":"oval"}},`
+  + `"wait_for_storm",`
+  + `{"drop":{"size":4,"weight":"heavy","opening":"oval"}}],`
+  + `"notes":[{},{},{},{}]}`
+
+test "a game that was saved between a storm's drops opens there" {
+  tab = open_save(storm_save)
+  expect tab.is_visible("Try 1 of 3: the second drop is next.")
+  expect homes_shown(tab)[3] == "2 heavy slit" and tab.is_visible("Pip wants Bruno’s shell")
+}
+
 // Gives `tab` the other's save without telling it, as if it had been frozen at the time.
 fn miss_save(tab: BrowserTab, other: BrowserTab) {
   tab.store(:local, "one-empty-shell", other.stored(:local, "one-empty-shell"), is_heard: false)
@@ -122,6 +134,7 @@ fn later_saves() -> List<Session> {
     Session { ..base, number: 2 },
     Session { ..base, moves: [:drop(shape("5 medium oval"))] },
     Session { ..base, moves: [:call_shy_crab] },
+    Session { ..base, moves: [:wait_for_storm] },
     Session { ..base, notes: base.notes.reversed() },
     Session { ..base, shows_hints: false },
   ]
@@ -133,6 +146,7 @@ const ways_to_save: List<List<Text>> = [
   ["Cross out what’s ruled out"],
   ["Drop it"],
   ["Call Pip", "End the study"],
+  ["Wait for the storm", "End the study"],
   ["New pool", "Wade in"],
 ]
 
@@ -176,14 +190,17 @@ test "a yes to ending one study doesn't end another that has taken its place" {
 }
 
 test "whatever is saved while the question is open, a yes ends just the study that it was about" {
+  set_time_limit(120s)
   (asked_about, later) = (ready_to_call(), each(later_saves()))
   tab = open_save(json.encode(asked_about))
-  tab.click("Call Pip")
+  (button, ending) =
+    each(("Call Pip", Move.call_shy_crab), ("Wait for the storm", Move.wait_for_storm))
+  tab.click(button)
   tab.store(:local, "one-empty-shell", json.encode(later))
   tab.click("End the study")
   is_same_study = (later.level, later.number, later.moves)
     == (asked_about.level, asked_about.number, asked_about.moves)
-  expected = if is_same_study { Session { ..later, moves: [:call_shy_crab] } } else { later }
+  expected = if is_same_study { Session { ..later, moves: [ending] } } else { later }
   expect tab.stored(:local, "one-empty-shell") == json.encode(expected)
 }
 

@@ -43,6 +43,7 @@ pub data Scene {
   vacant: Prop? = none,
   wanted_id: Int? = none,
   has_wave: Bool = false,
+  has_storm: Bool = false,
 }
 
 // The crabs go clockwise by rank, with the shy one at the lower right.
@@ -87,6 +88,8 @@ pub fn scene_of(shot: Shot) -> Scene {
   match shot {
     :of_chain(chain, frame) => during(chain, frame)
     :wave(pool) => Scene { ..at_rest(pool.crabs), has_wave: true }
+    :storm_gathers(pool) => Scene { ..at_rest(pool.crabs), has_storm: true }
+    :storm_breaks(pool) => Scene { ..at_rest(pool.crabs), has_wave: true, has_storm: true }
   }
 }
 

@@ -25,7 +25,8 @@ pub live shows_lost_save = @was_save_lost and not @is_notice_dismissed
 
 pub var playback: Playback? = none
 
-// A drop is saved at once, but its outcome is kept off the page until it has been watched.
+// A drop or a storm is saved at once, but its outcome is kept off the page until it has been
+// watched.
 pub var is_in_suspense = false
 
 pub live level = @saved.value.level
@@ -60,10 +61,9 @@ pub live is_under_way =
 // Whether the next drop is the first of a try's two.
 pub live is_before_pair = @seen.quest?.drop_count == 2 and not @seen.is_between_drops()
 
-// A try is spent as its last shell is dropped.
-pub live shells_left =
-  @seen.shells_left() - (if @is_in_suspense and not @is_before_pair { 1 } else { 0 })
-
+// A shell of the study is spent as it's dropped, and a try as its last shell is.
+live is_spending = @is_in_suspense and @moves.last() is some(:drop(_)) and not @is_before_pair
+pub live shells_left = @seen.shells_left() - (if @is_spending { 1 } else { 0 })
 pub live can_drop = @shells_left > 0 and @playback is none
 
 // The try that's playing may have ended the game, and then another tab can show the answers. The
@@ -145,6 +145,14 @@ pub fn drop_shell(shape: Shape) {
 pub fn call_shy_crab() {
   if catch_up() or not @can_call { return }
   @saved.change(it => it.moves.push(:call_shy_crab))
+}
+
+pub fn wait_for_storm() {
+  if catch_up() or not @can_call { return }
+  shots: List<Shot> = [:storm_gathers(@played.pool()), :storm_breaks(@dealt.pool)]
+  @saved.change(it => it.moves.push(:wait_for_storm))
+  @is_in_suspense = true
+  play_back(shots)
 }
 
 // Shows a chain without playing it, so the game is left as it is.

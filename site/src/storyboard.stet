@@ -32,13 +32,14 @@ pub fn frames(chain: Chain) -> List<Frame> {
   list
 }
 
-// All that the page can play is a list of these. A wave has the pool that it leaves behind.
-pub type Shot = of_chain(Chain, Frame) | wave(Pool)
+// All that the page can play is a list of these. Each has the pool that it shows.
+pub type Shot = of_chain(Chain, Frame) | wave(Pool) | storm_gathers(Pool) | storm_breaks(Pool)
 
 pub fn Shot.duration(self) -> Duration {
   match self {
     :of_chain(_, frame) => frame.beat.duration
-    :wave(_) => 1800ms
+    :wave(_) | :storm_gathers(_) => 1800ms
+    :storm_breaks(_) => 2600ms
   }
 }
 
@@ -46,6 +47,8 @@ pub fn Shot.caption(self) -> Text {
   match self {
     :of_chain(chain, frame) => caption(chain, frame)
     :wave(_) => "Pip didn’t get her shell. A wave puts everyone back."
+    :storm_gathers(_) => "The sky darkens. Here comes the storm!"
+    :storm_breaks(_) => "The storm puts every crab back in the shell that it was dealt."
   }
 }
 
