@@ -27,7 +27,7 @@ claim never uses Secret.open except [
   clue.at_step,               // What a crab did about one of those shells.
   quest.Quest.longest_chain,  // The task says how many moves earn a star.
   game.Game.solution,         // This is proved to be none until the game ends.
-  note.forecast_movers,       // This is proved not to depend on the crabs' tastes.
+  note.outlook,               // This is proved not to depend on the crabs' tastes.
   crab.imagined_reaction,     // This is given no secret.
 ]
 
@@ -36,7 +36,7 @@ claim never uses Secret.new except [
   deal.Deal.new,
   state.replay_study,
   state.replay,
-  note.forecast_movers,
+  note.outlook,
   crab.imagined_reaction,
 ]
 
@@ -44,7 +44,7 @@ claim never uses pool.Pool.with_wish except [
   deal.Deal.new,
   state.replay_study,
   state.replay,
-  note.forecast_movers,
+  note.outlook,
 ]
 
 // Nothing is saved until this tab has looked for a save that it missed, and found none.

@@ -1,5 +1,5 @@
 import test_tabs { css, open_tab }
-import ./player { drop_shell, reach_the_task, write_note }
+import ./player { drop_shell, open_storm, reach_the_task, write_note }
 
 with test_tabs
 
@@ -39,6 +39,11 @@ test "nor does one that starts at the final task" {
   tab = open_tab("/")
   reach_the_task(tab)
   tab.run_random_steps(100)
+}
+
+test "nor does one that starts in a storm" {
+  set_time_limit(120s)
+  open_storm().run_random_steps(100)
 }
 
 test "each shell is drawn with its own size, weight and opening" {

@@ -1,9 +1,11 @@
 // A chain plays in full view, on any screen.
 import json
 import test_tabs { BrowserTab, css, open_blank_tab, open_tab, wait }
+import ./bubbles { expect_clear_bubbles }
+import ./deal { PoolNumber }
 import ./game { Move }
 import ./helpers { notes_of, shape }
-import ./player { caption_shown, make }
+import ./player { caption_shown, drop_next, make, place_of, plan }
 import ./session { Session }
 
 with test_tabs
@@ -56,9 +58,13 @@ fn open_reef() -> BrowserTab {
   tab
 }
 
-fn load(tab: BrowserTab, moves: [Move]) {
+fn load(tab: BrowserTab, moves: [Move], number: PoolNumber = 13) {
   notes = notes_of(List.filled(7, crowd_pleaser))
-  tab.store(:local, "one-empty-shell", json.encode(Session { ..Session(:reef, 13), moves, notes }))
+  tab.store(:local, "one-empty-shell", json.encode(Session {
+    ..Session(:reef, number),
+    moves,
+    notes,
+  }))
 }
 
 type Start = drop | drop_by_key | replay | answer | storm
@@ -137,4 +143,60 @@ test "where there's room for the whole stage, the pool fills its width, and a dr
   before = tab.bounding_box(css(".pool"))
   tab.click("Drop it")
   expect before.width == pool_width and tab.bounding_box(css(".pool")) == before
+}
+
+test "in a storm on Reef, both chains play in full view, with no bubble over a neighbor" {
+  set_time_limit(120s)
+  screen = each(
+    Screen { width: 390, height: 700 },
+    Screen { width: 844, height: 390 },
+    Screen { width: 1440, height: 900 },
+  )
+  tab = open_reef()
+  tab.resize(screen.width, screen.height)
+  load(tab, [], number: 7)
+  pool_width = tab.bounding_box(css(".pool")).width
+  load(tab, [:wait_for_storm], number: 7)
+  expect tab.is_visible("Pip wants Mabel’s shell") and tab.has_text(css(".bonus"), " 14 moves")
+  expect tab.texts(css("figcaption")) == ["4 light oval"]
+  plan(tab, "3 light slit", "2 medium oval")
+
+  for keeper in ["sage", "pip"] {
+    drop_next(tab)
+    wait(1s)
+
+    // Each of the seven moves has an inspection before it, and so has the leftover.
+    for _ in 0..8 {
+      expect tab.has_text(css(".caption p"), "inspect")
+        or tab.has_text(css(".caption p"), "to look")
+      expect tab.bounding_box(css(".pool")).width == pool_width
+      expect_in_view(tab, screen)
+      expect_clear_bubbles(tab)
+      wait(4100ms)
+    }
+
+    expect place_of(tab, ".prop:has(.glow)") == place_of(tab, ".crab-{keeper}")
+  }
+
+  expect tab.texts(css(".diary h3"))
+    == ["Try 1, second drop · 7 moves", "Try 1, first drop · 7 moves"]
+  expect tab.has_text(css(".outcome h2"), "Pip is home!")
+}
+
+test "the plan and its forecast fit the stage, at any width" {
+  set_time_limit(120s)
+  tab = open_reef()
+  load(tab, [:wait_for_storm], number: 7)
+  plan(tab, "9 medium round", "9 medium round")
+  for _ in 0..2 {
+    for width in widths {
+      tab.resize(width, 700)
+      expect not tab.overflows_horizontally(
+        css(`html, .planner, .workbench, [role="tab"], .go button`)
+      )
+    }
+
+    drop_next(tab)
+    tab.click("Skip")
+  }
 }

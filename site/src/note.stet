@@ -1,6 +1,7 @@
-// The player's guesses, and the chain that they predict.
+// The player's guesses, and the chains that they predict.
 import json { Json }
-import ./pool { Chain, Pool }
+import ./attempt { Attempt, Plan }
+import ./pool { Pool }
 import ./secret { Secret }
 import ./shell { Opening, Shape, ShellSize, Weight }
 
@@ -19,16 +20,27 @@ pub fn Note.guess(self) -> Shape? {
   Shape { size: try @size, weight: try @weight, opening: try @opening }
 }
 
-// What a drop would do if the notes were right. Every crab but the shy one needs a full note, or
+// What a plan would do if the notes were right. Every crab but the shy one needs a full note, or
 // else its real tastes would leak into the answer.
-fn forecast(pool: Pool, notes: [Note], dropped: Shape) -> Chain? {
-  imagine(pool, notes)?.offer(dropped)
+fn forecast(pool: Pool, notes: [Note], plan: Plan) -> Attempt? {
+  Attempt(try imagine(pool, notes), plan)
+}
+
+// Who would move in each chain, and who would end up in the shell that the shy crab wants.
+pub data Outlook { first: List<Size>, second: List<Size>?, keeper: Size? }
+
+fn outlook_of(tried: Attempt) -> Outlook {
+  Outlook {
+    first: tried.first.movers(),
+    second: tried.second?.movers(),
+    keeper: tried.after().keeper(),
+  }
 }
 
 // The page gets only this much of a forecast, since comparing its imagined crabs with the real ones
 // would tell whether the notes are right.
-pub fn forecast_movers(pool: Pool, notes: [Note], dropped: Shape) -> List<Size>? {
-  forecast(pool, notes, dropped)?.movers()
+pub fn outlook(pool: Pool, notes: [Note], plan: Plan) -> Outlook? {
+  outlook_of(try forecast(pool, notes, plan))
 }
 
 // The pool as the notes describe it.
@@ -63,18 +75,25 @@ spec fn is_imagined(imagined: Pool, pool: Pool, notes: [Note], count: Int) -> Bo
 }
 
 // Two pools that look alike get the same forecast, whatever their crabs really want.
-pub proof fn forecast_keeps_secrets(a: Pool, b: Pool, notes: [Note], dropped: Shape) {
+pub proof fn forecast_keeps_secrets(a: Pool, b: Pool, notes: [Note], plan: Plan) {
   require a.crabs.size == b.crabs.size and a.next_id == b.next_id and a.shy_crab() == b.shy_crab()
   require every rank, crab in a.crabs { crab.home == b.crabs[rank].home }
-  claim forecast_movers(a, notes, dropped) == forecast_movers(b, notes, dropped)
+  claim outlook(a, notes, plan) == outlook(b, notes, plan)
 }
 
-// A player whose notes are right is shown the chain that the drop will really make.
-pub proof fn right_notes_foretell_the_chain(pool: Pool, notes: [Note], dropped: Shape) {
+// A player whose notes are right is shown the chains that the plan will really make.
+pub proof fn right_notes_foretell_the_chain(pool: Pool, notes: [Note], plan: Plan) {
   require pool.shy_rank() <= notes.size
   require every rank in 0..pool.shy_rank() {
     pool.crabs[rank].wish is :ideal(ideal) and notes[rank].guess() == ideal.open()
   }
 
-  claim forecast_movers(pool, notes, dropped) == pool.offer(dropped).movers()
+  spec first = pool.offer(plan.first)
+  claim outlook(pool, notes, plan)
+    == if plan.second is some(shape) {
+      second = first.after.offer(shape)
+      Outlook { first: first.movers(), second: second.movers(), keeper: second.after.keeper() }
+    } else {
+      Outlook { first: first.movers(), second: none, keeper: first.after.keeper() }
+    }
 }

@@ -30,10 +30,21 @@ pub fn make(tab: BrowserTab, label: Str) {
   tab.click(wanted.opening.name)
 }
 
+// The button has another label for each drop of a pair.
+pub fn drop_next(tab: BrowserTab) { tab.click(css(".go button")) }
+
+// Sets both shells of a try, and leaves the controls on the second.
+pub fn plan(tab: BrowserTab, first: Str, second: Str) {
+  for index, label in [first, second] {
+    tab.click(css(nth(`[role="tab"]`, index)))
+    make(tab, label)
+  }
+}
+
 // Drops a shell, and skips to the end of its chain.
 pub fn drop_shell(tab: BrowserTab, label: Str) {
   make(tab, label)
-  tab.click("Drop it")
+  drop_next(tab)
   tab.click("Skip")
 }
 

@@ -1,4 +1,4 @@
-.stage { overflow: hidden; outline: none; border-radius: 14px; background: var(--paper); box-shadow: 0 6px 18px #0003 }
+.stage { container-type: inline-size; overflow: hidden; outline: none; border-radius: 14px; background: var(--paper); box-shadow: 0 6px 18px #0003 }
 
 /* A short window has a smaller pool, which leaves room for the caption at its tallest. Scrolling to
    the pool brings that room into view too. */

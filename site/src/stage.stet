@@ -1,8 +1,7 @@
 // The pool, the line that says what's happening in it, and the controls.
-import ./cast
 import ./game
-import ./note
 import ./outcome { Outcome }
+import ./planner { Planner }
 import ./pool_view { PoolView }
 import ./staging
 import ./state
@@ -19,7 +18,7 @@ live caption = if state.playback is some(now) { now.shot.caption() } else { prom
 fn prompt() -> Text {
   match state.seen.stage() {
     :studying => study_prompt()
-    :rehousing if state.seen.quest?.drop_count == 2 => pair_prompt()
+    :rehousing if state.has_pairs => pair_prompt()
     :rehousing if state.seen.tries.is_empty() => "Pip is out! Bring her the glowing shell."
     :rehousing => "That didn’t work. Check your notes against the new clues, and try again."
     :won => "Pip settles in. The notebook shows what everyone really wanted."
@@ -46,23 +45,18 @@ fn study_prompt() -> Text {
   "{outcome} Note what you’ve learned, or try another shell."
 }
 
-// Who would move if the notes were right, once there's a note for every crab.
-fn forecast() -> Text? {
-  if not state.can_drop { return none }
-  movers = try note.forecast_movers(state.seen.pool(), state.notes, workbench.draft)
-  if movers.is_empty() { return "nobody moves" }
-  movers.map(rank => cast.at(rank, state.level.crab_count).title).join(" → ")
-}
-
 pub view Stage() {
   <section id="stage" class="stage" aria-label="Pool" tabindex="-1">
     <div id="pool" class="shore">
-      <PoolView scene={@scene} preview={if state.can_drop { workbench.draft } else { none }}/>
+      <PoolView scene={@scene} preview={if state.can_drop { workbench.next_shell } else { none }}/>
     </div>
     <div class="caption">
       <p role="status">{@caption}</p>
-      if forecast() is some(movers) {
-        <div class="forecast"><small>"If your notes are right"</small> <b>{movers}</b></div>
+      if not state.has_pairs and planner.outlook is some(outlook) {
+        <div class="forecast">
+          <small>"If your notes are right"</small>
+          <b>{planner.chain_of(outlook.first)}</b>
+        </div>
       }
       if state.playback is not none {
         <button class="small" on.click={state.skip_playback()}>"Skip"</button>
@@ -70,6 +64,8 @@ pub view Stage() {
     </div>
     if state.solution is some(solution) and state.seen.score(state.notes) is some(score) {
       <Outcome answer={solution.answer} score={score}/>
+    } else if state.has_pairs {
+      <Planner/>
     } else {
       <Workbench/>
     }

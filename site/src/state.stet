@@ -58,8 +58,9 @@ pub live solution = @seen.solution()
 pub live is_under_way =
   not @seen.is_over() and (not @moves.is_empty() or @notes.any(note => note != Note {}))
 
-// Whether the next drop is the first of a try's two.
-pub live is_before_pair = @seen.quest?.drop_count == 2 and not @seen.is_between_drops()
+// Whether a try is two drops, and whether the next drop is the first of those.
+pub live has_pairs = @seen.quest?.drop_count == 2
+pub live is_before_pair = @has_pairs and not @seen.is_between_drops()
 
 // A shell of the study is spent as it's dropped, and a try as its last shell is.
 live is_spending = @is_in_suspense and @moves.last() is some(:drop(_)) and not @is_before_pair

@@ -1,7 +1,7 @@
 // Tries of two drops, as the page plays them.
 import test_tabs { BrowserTab, css, open_tab, wait }
 import ./player {
-  caption_shown, drop_shell, homes_shown, make, open_storm, place_of, starting_homes,
+  caption_shown, drop_next, drop_shell, homes_shown, make, open_storm, place_of, starting_homes,
 }
 
 with test_tabs
@@ -42,10 +42,10 @@ test "between the drops, Pip's shell glows on its new keeper, after a reload and
 test "a wave undoes both drops, which the diary marks only once it has passed" {
   tab = open_storm()
   make(tab, "4 heavy oval")
-  tab.click("Drop it")
+  drop_next(tab)
   expect not captions_played(tab).has(wave)
   make(tab, "5 medium oval")
-  tab.click("Drop it")
+  drop_next(tab)
   wait(5s)
   expect caption_shown(tab) == wave and homes_shown(tab) == starting_homes
   expect diary_of(tab) == ["Try 1, first drop · 4 moves", study]
@@ -90,7 +90,7 @@ test "each drop has its own replay, in the pool that it landed in" {
 test "the notes are locked while either drop plays, and open between them" {
   tab = open_storm()
   for weight in ["light", "heavy"] {
-    tab.click("Drop it")
+    drop_next(tab)
     expect tab.is_disabled("Otto: {weight}")
     tab.click("Skip")
     tab.click("Otto: {weight}")
@@ -104,9 +104,10 @@ test "nothing outside the pool tells how either drop will end until it has been 
   tab = open_storm()
   if is_second { drop_shell(tab, "4 heavy oval") }
   make(tab, label)
-  outside = css(".desk, .diary, .workbench, .outcome, .ruled-out, .against")
+  outside =
+    css(".desk, .diary, .planner [role=tablist], .workbench, .outcome, .ruled-out, .against")
   before = tab.texts(outside)
-  tab.click("Drop it")
+  drop_next(tab)
   spent = if is_second { before.map(text => text.replace("3 tries", "2 tries")) } else { before }
   while tab.is_visible("Skip") {
     expect tab.texts(outside) == spent

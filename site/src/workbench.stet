@@ -1,13 +1,28 @@
 // The controls with which the player makes a shell and drops it.
 import ./art { ShellIcon }
-import ./shell { Opening, Shape, ShellSize, Weight }
+import ./shell { Opening, Shape, Weight }
 import ./state
 
-var size: ShellSize = 5
-var weight = Weight.medium
-var opening = Opening.oval
+// A try of two drops has a draft for each. Any other drop uses the first.
+pub type Turn = first | second
 
-pub live draft = Shape { size: @size, weight: @weight, opening: @opening }
+pub var drafts = [Shape { size: 5, weight: :medium, opening: :oval }; 2]
+var chosen = Turn.first
+
+live next: Turn = if state.seen.is_between_drops() { :second } else { :first }
+
+// The controls adjust this one, which needn't be the next to fall.
+pub live editing = if state.is_before_pair { @chosen } else { @next }
+live draft = @drafts[Int(@editing)]
+pub live next_shell = @drafts[Int(@next)]
+
+pub fn choose(turn: Turn) { @chosen = turn }
+
+task begin_each_try_at_its_first_shell {
+  restart on state.is_before_pair
+
+  @chosen = :first
+}
 
 live supply = if state.seen.stage() == :studying {
   state.shells_left.with_noun("shell", "shells")
@@ -16,10 +31,16 @@ live supply = if state.seen.stage() == :studying {
 }
 
 pub view Workbench() {
-  <form class="workbench" aria-label="Make a shell" on.submit={state.drop_shell(@draft)}>
+  <form class="workbench" aria-label="Make a shell" on.submit={state.drop_shell(@next_shell)}>
     <label class="size">
-      <span>"Size " <b>{@size}</b></span>
-      <input type="range" aria-label="Size" min="1" max={shell.largest_size} value={edit @size}/>
+      <span>"Size " <b>{@draft.size}</b></span>
+      <input
+        type="range"
+        aria-label="Size"
+        min="1"
+        max={shell.largest_size}
+        value={edit @drafts[Int(@editing)].size}
+      />
     </label>
     <fieldset>
       <legend>"Weight"</legend>
@@ -28,7 +49,7 @@ pub view Workbench() {
           group="weight"
           word={choice.name}
           shape={Shape { ..@draft, weight: choice }}
-          on.choose={@weight = choice}
+          on.choose={@drafts[Int(@editing)].weight = choice}
         />
       }
     </fieldset>
@@ -39,13 +60,15 @@ pub view Workbench() {
           group="opening"
           word={choice.name}
           shape={Shape { ..@draft, opening: choice }}
-          on.choose={@opening = choice}
+          on.choose={@drafts[Int(@editing)].opening = choice}
         />
       }
     </fieldset>
     <div class="go">
       // With aria-disabled, the button keeps the keyboard's focus while a chain plays out.
-      <button class="primary" aria-disabled={not state.can_drop}>"Drop it"</button>
+      <button class="primary" class.of-pair={state.has_pairs} aria-disabled={not state.can_drop}>
+        if state.has_pairs { "Drop the {@next.name}" } else { "Drop it" }
+      </button>
       <small class="shells-left">"{@supply} left"</small>
     </div>
   </form>

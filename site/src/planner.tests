@@ -1,0 +1,136 @@
+import test_tabs { BrowserTab, css, open_tab, wait }
+import ./player {
+  caption_shown, drop_shell, make, open_storm, plan, shells_drawn, write_note, write_right_notes,
+}
+
+with test_tabs
+
+fn forecast_shown(tab: BrowserTab) -> List<Text> { tab.texts(css(".forecast p")) }
+
+fn plan_shown(tab: BrowserTab) -> List<Text> { tab.texts(css(".planned b")) }
+
+// Drops the next shell, and returns who moved.
+fn let_fall(tab: BrowserTab, button: Str) -> Text {
+  tab.click(button)
+  tab.click("Skip")
+  takers = tab.texts(css(".diary article:first-of-type .taker"))
+  takers.map(text => text.replace(" took it", "")).join(" → ")
+}
+
+test "right notes foretell both chains, and that Pip gets her shell" {
+  tab = open_storm()
+  plan(tab, "3 medium slit", "4 heavy oval")
+  expect forecast_shown(tab) == [
+    "First: Otto → Juno → Bruno → Otto → Bruno",
+    "Second: Mabel → Pip",
+    "If your notes are right, Pip ends up in her shell.",
+  ]
+  expect let_fall(tab, "Drop the first") == "Otto → Juno → Bruno → Otto → Bruno"
+  expect caption_shown(tab) == "Try 1 of 3: the second drop is next."
+  expect let_fall(tab, "Drop the second") == "Mabel → Pip"
+  expect tab.texts(css(".outcome h2")) == ["Pip is home! 3 of 3 stars"]
+}
+
+test "a wrong note misleads the forecast, which starts from the real pool after the first drop" {
+  tab = open_storm()
+  write_note(tab, "Bruno", "3 light round")
+  plan(tab, "3 medium slit", "4 heavy oval")
+  expect forecast_shown(tab) == [
+    "First: Otto → Juno",
+    "Second: Mabel → Pip",
+    "If your notes are right, Pip ends up in her shell.",
+  ]
+  expect let_fall(tab, "Drop the first") == "Otto → Juno → Bruno → Otto → Bruno"
+  expect tab.texts(css(".preview text")) == ["4 heavy oval"] and tab.value("Size") == "4"
+  expect forecast_shown(tab)
+    == ["Second: Mabel → Pip → Bruno", "If your notes are right, Pip ends up in her shell."]
+  expect let_fall(tab, "Drop the second") == "Mabel → Pip"
+  expect tab.texts(css(".outcome h2")) == ["Pip is home! 2 of 3 stars"]
+}
+
+test "the forecast names another crab that would keep Pip's shell, and the second can be changed" {
+  tab = open_storm()
+  plan(tab, "4 heavy oval", "5 medium oval")
+  expect forecast_shown(tab) == [
+    "First: Mabel → Bruno → Otto → Juno",
+    "Second: nobody moves",
+    "If your notes are right, Bruno ends up in Pip’s shell.",
+  ]
+  _ = let_fall(tab, "Drop the first")
+  expect forecast_shown(tab)
+    == ["Second: nobody moves", "If your notes are right, Bruno ends up in Pip’s shell."]
+  make(tab, "3 medium slit")
+  expect forecast_shown(tab)
+    == ["Second: Bruno → Pip", "If your notes are right, Pip ends up in her shell."]
+  expect plan_shown(tab) == ["4 heavy oval", "3 medium slit"]
+  expect let_fall(tab, "Drop the second") == "Bruno → Pip"
+}
+
+test "either shell can be adjusted, and the one over the pool is always the next to fall" {
+  tab = open_storm()
+  plan(tab, "2 light slit", "8 heavy round")
+  expect tab.texts(css(".preview text")) == ["2 light slit"] and tab.is_checked("heavy")
+  tab.click(css(`[role="tab"]`, showing: "First"))
+  expect tab.value("Size") == "2" and tab.is_checked("light") and tab.is_checked("slit")
+  tab.click("oval")
+  expect plan_shown(tab) == ["2 light oval", "8 heavy round"]
+  expect shells_drawn(tab, `[role="tab"]`) == plan_shown(tab)
+}
+
+test "after a failed try the plan is still set, and the controls are on its first shell" {
+  tab = open_storm()
+  plan(tab, "4 heavy oval", "9 light slit")
+  for button in ["Drop the first", "Drop the second"] { _ = let_fall(tab, button) }
+  expect plan_shown(tab) == ["4 heavy oval", "9 light slit"] and tab.value("Size") == "4"
+}
+
+test "another tab's first drop takes the place of the one that's planned here" {
+  tab = open_storm()
+  plan(tab, "9 light slit", "3 medium slit")
+  drop_shell(open_tab("/"), "4 heavy oval")
+  expect tab.texts(css(".planned small")) == ["First shell, dropped", "Second shell"]
+  expect plan_shown(tab) == ["4 heavy oval", "3 medium slit"]
+  expect let_fall(tab, "Drop the second") == "Bruno → Pip"
+}
+
+test "a tab that missed the first drop doesn't spend the second on its own first shell" {
+  (tab, other) = (open_storm(), open_tab("/", browser: "other"))
+  other.store(:local, "one-empty-shell", tab.stored(:local, "one-empty-shell"))
+  drop_shell(other, "4 heavy oval")
+  tab.store(:local, "one-empty-shell", other.stored(:local, "one-empty-shell"), is_heard: false)
+  tab.click("Drop the first")
+  expect caption_shown(tab) == "Try 1 of 3: the second drop is next."
+}
+
+test "a storm can be waited for, planned and won by keyboard" {
+  tab = open_tab("/")
+  write_right_notes(tab)
+  tab.press_in("Wait for the storm", "enter")
+  tab.press_in("End the study", "enter")
+  tab.press("tab")
+  expect tab.is_focused("Skip")
+  tab.press("enter")
+
+  // From the pool, Tab goes to the two shells, and then through the controls.
+  tab.press("tab")
+  expect tab.is_focused(css(`[role="tab"]`, showing: "First"))
+  to_the_size(tab)
+  for key in ["left", "left", "tab", "tab", "left"] { tab.press(key) }
+  tab.press_in(css(`[role="tab"]`, showing: "First"), "right")
+  to_the_size(tab)
+  for key in ["left", "tab", "right", "tab", "tab"] { tab.press(key) }
+  expect plan_shown(tab) == ["3 medium slit", "4 heavy oval"]
+  for button in ["Drop the first", "Drop the second"] {
+    expect tab.is_focused(button)
+    tab.press("enter")
+    wait(30s)
+  }
+
+  expect tab.texts(css(".outcome h2")) == ["Pip is home! 3 of 3 stars"]
+}
+
+// The tabs' panel is a stop of its own.
+fn to_the_size(tab: BrowserTab) {
+  for _ in 0..2 { tab.press("tab") }
+  expect tab.is_focused("Size")
+}
