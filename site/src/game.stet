@@ -55,12 +55,19 @@ pub type Game {
   claim if @quest is some(quest) {
     every turn, tried in @tries {
       tried.first.starts_in(quest.pool)
-        and tried == Attempt(quest.pool, tried.plan())
+        and tried.first == quest.pool.offer(tried.first.dropped().shape)
         and tried.drop_count() <= quest.drop_count
         and (turn == @tries.size - 1 or quest.is_missed_by(tried))
     }
   } else {
     @tries.is_empty() and @undone == 0 and not @had_storm
+  }
+  // No try gets the shy crab home in fewer drops than it has, or loses her shell to the tide.
+  claim if @quest is some(quest) {
+    every tried in @tries {
+      (tried.drop_count() == quest.drop_count or not quest.is_done_by(tried))
+        and tried.after().keeper() is not none
+    }
   }
 
 pub fn Game.new(take deal: Deal, shell_count: Size) -> Game {
@@ -77,6 +84,9 @@ pub fn Game.stage(self) -> Stage {
   claim (result == :won) == (@quest is some(quest) and @pool().shy_crab().home == quest.wanted())
   claim (result == :lost) == (result != :won and @tries.size == 3 and not @is_between_drops())
 
+  // No try is won by the first of two drops.
+  claim if @is_between_drops() { result == :rehousing }
+
   quest = @quest else return :studying
   if @tries.any(tried => quest.is_done_by(tried)) { return :won }
   if @finished_tries() == max_tries { :lost } else { :rehousing }
@@ -91,8 +101,6 @@ pub fn Game.is_between_drops(self) -> Bool {
 }
 
 pub fn Game.finished_tries(self) -> Size {
-  claim result == @tries.size - (if @is_between_drops() { 1 } else { 0 })
-
   @tries.size - (if @is_between_drops() { 1 } else { 0 })
 }
 
@@ -119,6 +127,8 @@ pub fn Game.shells_left(self) -> Size {
 
 // The crabs as they are now. A failed try is undone, so that the task stays possible.
 pub fn Game.pool(self) -> Pool {
+  // Some crab always lives in the shell that the shy one wants.
+  claim if @quest is not none { result.keeper() is not none }
   claim if @quest is none { result == (@experiments.last()?.after else @deal.pool) }
   claim if @quest is some(quest) {
     result
@@ -184,6 +194,12 @@ pub fn Game.play(edit self, move: Move) {
     }
   }
 
+  // After the storm every crab is in the shell that it was dealt, and the task is the best there.
+  claim if move == :wait_for_storm and before.quest is none {
+    (every rank, dealt in @deal.pool.crabs { @pool().crabs[rank].home == dealt.home })
+      and @quest == (Quest.build(@deal.pool, drop_count: 2) else @deal.quest.open())
+  }
+
   claim @deal == before.deal and @shell_count == before.shell_count
 
   // A player with a whole try left can still win, by dropping the answer's shells in turn.
@@ -217,7 +233,7 @@ pub fn Game.play(edit self, move: Move) {
 // the task is the one that came with the pool.
 fn Game.set_storm_quest(edit self) {
   proved require @quest is none
-  claim @quest is not none
+  claim @quest == (Quest.build(@deal.pool, drop_count: 2) else @deal.quest.open())
   claim identical(self, Game {
     ..old self,
     quest: @quest,

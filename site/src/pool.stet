@@ -82,6 +82,9 @@ pub fn Pool.offer(self, shape: Shape) -> Chain {
   claim result.after.crabs.size == @crabs.size
   claim every rank, before in @crabs { stayed_or_gained(before, result.after.crabs[rank]) }
 
+  // The tide never takes the shell that the shy crab wants.
+  claim if @keeper() is not none { result.after.keeper() is not none }
+
   dropped = Shell { id: @next_id, shape }
   var vacancies = List<Vacancy>()
   var current = Vacancy(@crabs, dropped)
@@ -89,6 +92,11 @@ pub fn Pool.offer(self, shape: Shape) -> Chain {
     decreases vacancy.total_misfit(current.crabs)
     invariant current.shell.id <= @next_id and current.crabs.size == @crabs.size
     invariant every crab in current.crabs { crab.home.id <= @next_id }
+
+    invariant if @keeper() is some(rank) {
+      id = @crabs[rank].home.id
+      current.shell.id == id or any crab in current.crabs { crab.home.id == id }
+    }
 
     // The chain starts with the dropped shell, and each vacancy follows from the one before.
     invariant if vacancies.is_empty() {

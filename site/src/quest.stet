@@ -19,17 +19,20 @@ pub type Quest {
   claim @pool.shy_crab().wish == :one_shell(@pool.crabs[@owner].home.id)
   // The task can always be done in the drops that a try has.
   claim @answer.open().drop_count() == @drop_count
-  claim delivers(Attempt(@pool, @answer.open()), @pool.crabs[@owner].home)
+  claim brings(@pool, @pool.crabs[@owner].home, @answer.open())
   // It can never be done in fewer, and no try does it in more moves than the answer.
   claim every plan: Plan {
-    tried = Attempt(@pool, plan)
-    if plan.drop_count() <= @drop_count and delivers(tried, @pool.crabs[@owner].home) {
+    if plan.drop_count() <= @drop_count and brings(@pool, @pool.crabs[@owner].home, plan) {
       plan.drop_count() == @drop_count
-        and tried.move_count() <= Attempt(@pool, @answer.open()).move_count()
+        and Attempt(@pool, plan).move_count() <= Attempt(@pool, @answer.open()).move_count()
     }
   }
 
 fn delivers(tried: Attempt, wanted: Shell) -> Bool { tried.after().shy_crab().home == wanted }
+
+spec fn brings(hopeful: Pool, wanted: Shell, plan: Plan) -> Bool {
+  Attempt(hopeful, plan) returns _ and delivers(Attempt(hopeful, plan), wanted)
+}
 
 // The pool once the shy crab has picked the shell that `owner` lives in.
 fn wishing_for(pool: Pool, owner: Size) -> Pool {
@@ -40,8 +43,7 @@ fn wishing_for(pool: Pool, owner: Size) -> Pool {
 
 // Whether this plan would bring the shy crab that shell, if she picked it.
 spec fn passes_down(pool: Pool, owner: Size, plan: Plan) -> Bool {
-  hopeful = wishing_for(pool, owner)
-  Attempt(hopeful, plan) returns _ and delivers(Attempt(hopeful, plan), pool.crabs[owner].home)
+  brings(wishing_for(pool, owner), pool.crabs[owner].home, plan)
 }
 
 // Whether this plan has that many drops and would pass the shell down, and no shorter plan would.
@@ -121,25 +123,61 @@ fn for_shell_of(pool: Pool, owner: Size, drop_count: DropCount) -> Quest? {
 }
 
 fn plans_that_deliver(hopeful: Pool, wanted: Shell, drop_count: DropCount) -> List<Plan> {
+  claim every plan in result {
+    plan.drop_count() == drop_count and brings(hopeful, wanted, plan)
+  }
+
   claim every plan: Plan {
-    result.has(plan)
-      == (plan.drop_count() == drop_count and delivers(Attempt(hopeful, plan), wanted))
+    if plan.drop_count() == drop_count and brings(hopeful, wanted, plan) { result.has(plan) }
   }
 
   prove every shape: Shape { all_shapes.has(shape) } by { shell.is_listed(shape) }
-  if drop_count == 1 {
-    return last_drops(hopeful, wanted).map(first => Plan { first })
+  var plans = List<Plan>()
+  for at, first in all_shapes {
+    invariant every plan in plans {
+      plan.drop_count() == drop_count and brings(hopeful, wanted, plan)
+    }
+
+    invariant every plan: Plan {
+      if all_shapes[..at].has(plan.first)
+          and plan.drop_count() == drop_count
+          and brings(hopeful, wanted, plan) {
+        plans.has(plan)
+      }
+    }
+
+    plans.append(starting_with(first, hopeful, wanted, drop_count))
   }
 
-  // There are 6,561 pairs for each shell, so a first drop is played just once for all of its own.
-  all_shapes.flat_map(first => {
-    last_drops(hopeful.offer(first).after, wanted).map(second => Plan { first, second })
-  })
+  plans
 }
 
-// The drops that would leave the shy crab in the shell that she wants.
-fn last_drops(pool: Pool, wanted: Shell) -> List<Shape> {
-  all_shapes.filter(shape => pool.offer(shape).after.shy_crab().home == wanted)
+// There are 6,561 pairs for each shell, so a first drop is played just once for all of its own.
+fn starting_with(first: Shape, hopeful: Pool, wanted: Shell, drop_count: DropCount) -> List<Plan> {
+  claim every plan in result {
+    plan.drop_count() == drop_count and brings(hopeful, wanted, plan)
+  }
+
+  claim every plan: Plan {
+    if plan.first == first and plan.drop_count() == drop_count and brings(hopeful, wanted, plan) {
+      result.has(plan)
+    }
+  }
+
+  prove every shape: Shape { all_shapes.has(shape) } by { shell.is_listed(shape) }
+  between = hopeful.offer(first).after
+  if drop_count == 1 {
+    return if between.shy_crab().home == wanted { [Plan { first }] } else { [] }
+  }
+
+  seconds = all_shapes.filter(second => between.offer(second).after.shy_crab().home == wanted)
+  plans = seconds.map(second => Plan { first, second })
+  prove every second: Shape {
+    if brings(hopeful, wanted, Plan { first, second }) { seconds.has(second) }
+  }
+
+  prove every second in seconds { plans.has(Plan { first, second }) }
+  plans
 }
 
 // Whether every crab has the shell that it has in `pool`, and all but the shy one the same tastes.
