@@ -134,10 +134,6 @@ fn plans_that_deliver(hopeful: Pool, wanted: Shell, drop_count: DropCount) -> Li
   prove every shape: Shape { all_shapes.has(shape) } by { shell.is_listed(shape) }
   var plans = List<Plan>()
   for at, first in all_shapes {
-    invariant every plan in plans {
-      plan.drop_count() == drop_count and brings(hopeful, wanted, plan)
-    }
-
     invariant every plan: Plan {
       if all_shapes[..at].has(plan.first)
           and plan.drop_count() == drop_count
