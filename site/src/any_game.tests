@@ -10,6 +10,7 @@ import ./helpers { homes, true_ideal }
 import ./note { Note }
 import ./player { homes_shown, nth, open_save, shell_drawn, shells_drawn }
 import ./pool { Chain }
+import ./quest { Quest }
 import ./session { Session }
 import ./shell { Opening, Shape, Weight }
 
@@ -17,18 +18,22 @@ with test_tabs
 
 const names: List<Text> = ["Mabel", "Otto", "Juno", "Bruno", "Sage", "Coco", "Finn"]
 
-type Ending = still_studying | called | missed_once | won | lost
+type Ending = still_studying | called | missed_once | won | lost | between_drops | missed_a_pair
 
 // A win is on the second try, unless the first happens to work. A loss may turn out to be a win.
 fn moves_for(dealt: Deal, level: Level, study: [Shape], miss: Shape, ending: Ending) -> List<Move> {
   var moves = study.map(dropped => Move.drop(dropped))
   if ending == :still_studying { return moves }
-  moves.push(:call_shy_crab)
+  moves.push(
+    if ending is :between_drops | :missed_a_pair { :wait_for_storm } else { :call_shy_crab }
+  )
   quest = play(dealt, level, moves).quest else panic("the shy crab was called")
   tries: List<Shape> = match ending {
     :missed_once => [miss]
     :won => [miss, quest.answer.open().first]
     :lost => [miss, miss, miss]
+    :between_drops => [quest.answer.open().first]
+    :missed_a_pair => [quest.answer.open().first, miss]
     else => []
   }
 
@@ -43,12 +48,21 @@ fn play(dealt: Deal, level: Level, moves: [Move]) -> Game {
 
 fn any_shape(edit rng: Rng) -> Shape { shell.all_shapes[rng.below(81)] }
 
+// Not every pool has a shell that takes two drops.
+fn any_number(level: Level, ending: Ending, edit rng: Rng) -> PoolNumber {
+  loop {
+    number: PoolNumber = 1 + rng.below(deal.last_number)
+    if ending is not :between_drops | :missed_a_pair { return number }
+    if Quest.build(Deal(level, number).pool, drop_count: 2) is not none { return number }
+  }
+}
+
 // Reading a whole page back takes seconds, so this draws one game for each level and ending.
 test "the page shows a game as the rules have it, at any level and stage" {
   set_time_limit(120s)
   (level, ending) = (each(Level.all), each(Ending.all))
   var rng = random.stream(Int(ending), Int(level))
-  number: PoolNumber = 1 + rng.below(deal.last_number)
+  number = any_number(level, ending, edit rng)
   study = List.filled_by(2, _ => any_shape(edit rng))
   miss = any_shape(edit rng)
   guess = any_shape(edit rng)
@@ -68,13 +82,21 @@ test "the page shows a game as the rules have it, at any level and stage" {
   }
 
   if played.stage() == :rehousing and played.quest is some(quest) {
-    expect tab.is_visible("Pip wants {names[quest.owner]}’s shell")
-    expect shell_drawn(tab, ".quest figure") == homes(played.pool())[quest.owner]
-    expect tab.has_text(css(".bonus"), "a chain of {quest.longest_chain()} moves")
+    keeper = if played.is_between_drops() {
+      played.pool().crabs.find_where(crab => crab.home == quest.wanted()) else panic("it's gone")
+    } else {
+      quest.owner
+    }
+
+    expect tab.is_visible("Pip wants {names[keeper]}’s shell")
+    expect shell_drawn(tab, ".quest figure") == homes(played.pool())[keeper]
+    in_what = if quest.drop_count == 1 { "a chain of" } else { "do it in" }
+    expect tab.has_text(css(".bonus"), "{in_what} {quest.longest_chain()} moves")
   }
 
   ideals = List.filled_by(level.crab_count, rank => true_ideal(dealt.pool, rank).label())
   expect tab.texts(css(".truth b")) == if played.is_over() { ideals } else { [] }
+  if ending == :between_drops { expect played.is_between_drops() }
   if not played.is_over() { expect_no_unseen_shell(tab, played) }
 }
 
@@ -95,7 +117,7 @@ fn expect_card(tab: BrowserTab, played: Game, rank: Size, guess: Shape) {
   expect shell_drawn(tab, "{card} .portrait") == home.label()
 
   // A try that was undone, or a drop, still counts as evidence.
-  clues = clue.gather(played.experiments + played.tries.map(tried => tried.first), rank)
+  clues = clue.gather(played.experiments + played.tries.flat_map(tried => tried.chains()), rank)
   suspects = clue.suspects(home, clues)
   expect tab.texts(css("{card} .choice:not(.ruled-out)")) == choices_left(suspects)
   is_warned = tab.count(css("{card} .conflict")) == 1

@@ -205,7 +205,7 @@ test "whatever is saved while the question is open, a yes ends just the study th
 }
 
 // For each kind of chain, the moves that come before it and the button that starts it. These are a
-// drop of the study, a try, a last try, a replay and the answer.
+// drop of the study, a try, a last try, a replay, the answer, the storm and a second drop.
 fn ways_to_watch() -> List<(List<Move>, Text)> {
   (miss, call) = (Move.drop(shape("9 light slit")), Move.call_shy_crab)
   [
@@ -214,6 +214,8 @@ fn ways_to_watch() -> List<(List<Move>, Text)> {
     ([call, miss, miss], "Drop it"),
     ([:drop(shape("4 heavy oval"))], "Replay Drop 1"),
     ([call, miss, miss, miss], "Watch the answer"),
+    (List.filled(6, miss), "Wait for the storm"),
+    ([:wait_for_storm, miss], "Drop the second"),
   ]
 }
 
