@@ -32,7 +32,7 @@ The storm:
 - There are three tries. The second drop lands in the pool that the first left, and a drop that moves nobody counts. A try is among those that are left until its second shell has been dropped.
 - If Pip isn't home after the second drop, a wave undoes both, even if they moved nobody. The diary marks neither until that has been watched or skipped. Replaying the second drop shows the wave again, and replaying the first doesn't.
 - Notes are locked while either drop plays, and can be changed between them. A reload or another tab carries on from between them too.
-- Both shells can be set before a try, and each falls when the player says. The forecast gives both chains and who would end up in Pip's shell, from the notes alone. After the first drop it starts from the real pool. A plan stays set after a failed try, and isn't saved.
+- Both shells can be set before a try, and each falls when the player says. The forecast gives both chains and who would end up in Pip's shell, from the notes alone. After the first drop it starts from the real pool. A plan stays set after a failed try, and isn't saved. The shell that hovers over the pool is the next to fall, whichever is being adjusted.
 - The third star is for the most moves of any pair that brings Pip her shell. The shared text says "in a storm", even if a try was one drop, and its link is just to the pool.
 
 Where the brief was silent:
@@ -52,6 +52,7 @@ Where the brief was silent:
 - A drop, a replay or the storm scrolls the whole pool, its caption and Skip into view, in any window from 320 by 568, either way up. A window that's too short for them gets a smaller pool, whose words are still as large as on a phone that's 390 pixels wide. In such a window a toast, or the message that a save failed, can lie over the caption until it goes or is dismissed.
 - A link asks before it replaces a game in progress. It replaces a finished one without asking, even if its last try is still playing in another tab.
 - A save that can't be read gives way to a new game, with a notice that stays until it's dismissed. The old text stays where it is until the new game is first saved, so a reload before then shows the notice again. After that it's kept under "one-empty-shell.unread". A tab that already has a game when such text turns up goes on with that game, and so has no notice.
+- A save that has a storm in it can't be read by a version of the page from before storms.
 - A browser that's killed can lose the last minute of play.
 - Tabs share one game. A note or the switch for crossing out shows in every tab at once, and a chain that's playing goes on. A drop, a call to Pip, a storm or a new pool in another tab ends it.
 - If a tab has missed another's save, the next click that would save anything only brings it up to date. A yes to ending the study does nothing if another tab has played on since it was asked.
@@ -71,9 +72,11 @@ The game:
 
 - The first drop of the study lands in the pool as dealt, and each other in the pool that the one before left. A drop is played whenever there's a shell or a try left, and otherwise changes nothing.
 - Calling Pip always sets a task, in the pool that the study left, apart from any drops that were undone. A drop is undone only if it left a pool in which no drop could bring her any shell.
-- A task has a drop that does it, and no drop would do it by a longer chain. No other shell that Pip might have picked has a longer one either.
-- Every try is played in the task's own pool, so a player with a try left can still win. The game is won just when Pip lives in the shell that she picked, and lost just when three tries have failed.
-- In the task, Pip never takes the dropped shell as it lands, and never ends up in it.
+- The storm always sets a task too, with every crab in the shell that it was dealt. A try has two drops just if some crab's shell could be brought by two and not by one.
+- A task can be done in the drops that a try has, and never in fewer. No try does it in more moves than the star asks for, and one does it in that many. No other shell that takes as many drops could be brought in more moves.
+- Every try starts in the task's own pool, so a player with a whole try left can still win. A second drop lands in the pool that the first left, and some crab always lives in Pip's shell between drops.
+- The game is won just when Pip lives in the shell that she picked, and lost just when three whole tries have failed.
+- Pip never takes a try's first shell as it lands, or ends its chain in it. The only shell that she'll take is one that a crab lived in when the task was set.
 - Each star is earned just when its rule is met.
 
 Clues:
@@ -84,12 +87,12 @@ Clues:
 
 Notes:
 
-- If every note is right, the forecast names the crabs that the drop will really move, in order.
+- If every note is right, the forecast names the crabs that each planned drop will really move, in order, and the one that will end up in Pip's shell.
 
 Secrets:
 
-- A crab's ideal and the task's answer are each kept in a `Secret`. The compiler refuses any view, live value, handler or task that opens one, even indirectly, except through the seven functions that are listed at the top of app.stet.
-- Of those, the solution is proved to be withheld until the game ends, and the forecast to be the same whatever the crabs really want. A clue is proved to be just two shapes and what the crab did. The others deal the pool, play the saved moves, give the length of the task's chain, and work out what an imagined crab would do.
+- A crab's ideal and the task's answer are each kept in a `Secret`. The compiler refuses any view, live value, handler or task that opens one, even indirectly, except through the eight functions that are listed at the top of app.stet.
+- Of those, the solution is proved to be withheld until the game ends, and the forecast to be the same whatever the crabs really want. A clue is proved to be just two shapes and what the crab did. The others deal the pool, play the saved study and tries, give the moves for a star, and work out what an imagined crab would do.
 - No code can compare two secrets, or anything that holds one, without opening them.
 - The compiler's check stops at the listed functions. That dealing and playing leave nothing of a secret in the open is only tested.
 
@@ -99,23 +102,27 @@ Saving:
 
 ## What's only tested
 
-- Dealing. A checksum pins the crabs and the opening task of all 29,997 pools, and another pins the task that follows each of 600 studies. Each level's counts are pinned too, and two old saves are opened in the page. All that's proved of it is that each crab starts in a shell that it can live in, and that the pool has a task.
-- Which shell Pip picks when chains tie, and that she hides during the study.
+- Dealing. A checksum pins the crabs and the opening task of all 29,997 pools, another pins the task that follows each of 600 studies, and a third pins the storm's task in 600 pools. Each level's counts are pinned too, and three written-out saves are opened in the page. All that's proved of it is that each crab starts in a shell that it can live in, and that the pool has a task.
+- Which shell Pip picks when the moves tie, that a storm with no shell for two drops sets the task that calling her at once would, and that she hides during the study.
 - Adding the stars up.
 - That the notebook is given all of a game's chains, and crosses out just the sizes, weights and openings that are left with no suspect.
-- That two games that have looked the same differ only inside their secrets. For 270 games, twins.tests finds every other ideal for one crab that would have looked the same, and compares the two games in every field, including any that's added later. So it catches a part or a copy of an ideal or an answer, however the page might show it.
+- That two games that have looked the same differ only inside their secrets. For 360 games, 90 of them in a storm, twins.tests finds every other ideal for one crab that would have looked the same, and compares the two games in every field, including any that's added later. So it catches a part or a copy of an ideal or an answer, however the page might show it.
 - That such games show the same page. Two real pools are compared in the browser through a drop, by their words and the place and size of all that's drawn. Other unfinished games are checked to name no shell that the player hasn't met.
-- That the notes are locked from the moment that the last try is dropped, which the stars rely on.
+- That the notes are locked from the moment that the last shell is dropped, which the stars rely on.
 - That a chain's outcome stays off the rest of the page until it has been watched, and that the pool shows each reaction that counts as a clue.
-- That a chain plays in view, which is tried for each way of starting one in 55 sizes of window, and that another tab ends it only by changing the game.
+- That a chain or the storm plays in view, which is tried for a drop, a replay, the answer and the storm in 55 sizes of window, and for a pair on Reef in three. Also that another tab ends one only by changing the game.
+- That no bubble covers a neighbor. Every place in each level is checked against the longest words at their largest, and the real bubbles of four chains are measured in the browser.
+- That the forecast is given the shells on the workbench, and the real pool after the first drop.
 - All that the page shows and does, including saving, unreadable saves, reloads, two tabs, links and a phone's width. Each kind of picture of a shell is read back to its size, weight and opening. How the animations look isn't tested.
 
-The chains are also compared with a separate, plain model of the pool, and crossing out with playing a game again for each possible ideal.
+The chains and the storm's pick are also compared with separate, plain models, and crossing out with playing a game again for each possible ideal.
+
+No test checks the limit of a second. It was measured by hand in Reef #9165, whose storm has the most to search. The slowest click took 0.1 s and a reload 0.2 s, or 0.3 s and 0.8 s with the processor slowed four times.
 
 ## How a secret could still get out
 
 - By a plain field that depends on a secret only in games that the twins' test doesn't draw, or only if two crabs' ideals change together.
-- By a new way into a `Secret`: another entry in the list in app.stet, a second way to open one, or a change that has a listed function return more. Comparing the two real pools would notice that only before Pip is called, and not if it showed as just a color or an attribute. Their tasks differ, so after that the tests would notice only a whole shell that's named, or a change to Pip's panel.
+- By a new way into a `Secret`: another entry in the list in app.stet, a second way to open one, or a change that has a listed function return more. Comparing the two real pools would notice that only during the study, and not if it showed as just a color or an attribute. Their tasks differ, so after that the tests would notice only a whole shell that's named, or a change to Pip's panel.
 - By code that works the tastes out again from the pool's number, with no `Secret`. The same comparison is the only check on that. A player who reads the source can do it too.
 - By how long something takes, which nothing checks.
 
@@ -125,16 +132,16 @@ It's all in site/src, where a file's tests and styles sit beside it.
 
 | Files | What they have |
 |-|-|
-| shell, crab, vacancy, pool, quest | The brief's rules and their claims |
+| shell, crab, vacancy, pool, attempt, quest | The rules of chains, tries and the task, and their claims |
 | deal, game, session, address | Dealing, a game's stages, what's saved, and links |
 | clue, note | What the player can deduce and predict |
 | secret | The wrapper that keeps tastes and answers off the page |
 | proofs/game | The proof that crossing out keeps the truth |
-| storyboard, staging, cast | A chain as frames, captions and positions |
+| storyboard, staging, cast | A chain or the storm as frames, captions and positions |
 | state | The saved game, and the chain that's playing |
-| app, stage, workbench, notebook, diary, quest_panel, outcome, new_pool, help | The page |
+| app, stage, workbench, planner, notebook, diary, quest_panel, outcome, new_pool, help | The page |
 | pool_view, art, scenery | The SVG |
 
 Saves and links hold a pool's number and not its crabs, so a change to deal.stet would change the games that people have saved. If a checksum in deal.tests or game.tests fails, undo the change, and leave the checksum as it is.
 
-The page uses Stet's look, icons, dialogs and toasts. It leaves out extra/data_table, since the notebook is a form and the diary is a picture of chains, with nothing to sort or filter. It leaves out tabs, because deducing needs the pool and the notes in view together, and extra/undo, because the player can't take a drop back. The notice of a lost save is the look's alert and not a toast, which would stay over the caption and Skip on a short screen.
+The page uses Stet's look, icons, dialogs and toasts, and its tabs for a try's two shells. It leaves out extra/data_table, since the notebook is a form and the diary is a picture of chains, with nothing to sort or filter. The pool and the notes aren't in tabs, because deducing needs them in view together. It leaves out extra/undo, because the player can't take a drop back. The notice of a lost save is the look's alert and not a toast, which would stay over the caption and Skip on a short screen.

@@ -115,7 +115,8 @@ pub fn Game.is_over(self) -> Bool {
 pub fn Game.shells_left(self) -> Size {
   claim if @quest is none { result + @experiments.size == @shell_count }
   claim if @quest is not none {
-    result == (if @stage() == :won { 0 } else { 3 - @finished_tries() })
+    under_way = if @is_between_drops() { 1 } else { 0 }
+    result == (if @stage() == :won { 0 } else { 3 - @tries.size + under_way })
   }
 
   match @stage() {

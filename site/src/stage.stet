@@ -29,7 +29,12 @@ fn prompt() -> Text {
 fn pair_prompt() -> Text {
   this_try = "Try {state.seen.finished_tries() + 1} of {game.max_tries}"
   if state.seen.is_between_drops() { return "{this_try}: the second drop is next." }
-  news = if state.seen.tries.is_empty() { "Pip is out!" } else { "That didn’t work." }
+  news = if state.seen.tries.is_empty() {
+    "Pip wants the glowing shell."
+  } else {
+    "That didn’t work."
+  }
+
   "{news} {this_try}: the first drop is next."
 }
 

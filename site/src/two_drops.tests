@@ -24,7 +24,7 @@ const study = "Drop 1 · 4 moves, undone by the storm"
 
 test "between the drops, Pip's shell glows on its new keeper, after a reload and in another tab" {
   tab = open_storm()
-  expect caption_shown(tab) == "Pip is out! Try 1 of 3: the first drop is next."
+  expect caption_shown(tab) == "Pip wants the glowing shell. Try 1 of 3: the first drop is next."
   drop_shell(tab, "4 heavy oval")
   before = tab.texts(css(".desk, .diary, .caption p"))
   tab.reload()
