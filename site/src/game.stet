@@ -311,6 +311,10 @@ pub fn Game.score(self, notes: [Note]) -> Score? {
   solution = try @solution()
   var right_notes: Size = 0
   for rank, ideal in solution.ideals {
+    invariant right_notes <= rank
+    invariant (right_notes == rank)
+      == (every seen in 0..rank { notes[seen].guess() == solution.ideals[seen] })
+
     if notes[rank].guess() == ideal { right_notes += 1 }
   }
 
