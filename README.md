@@ -2,7 +2,7 @@
 
 A game of deduction in a rock pool. Drop a shell among hermit crabs, and read the chain of house swaps to learn each crab's hidden size and tastes. Then use what you know to rehouse Pip, a shy crab who takes a shell only secondhand.
 
-1. **Drop a shell** of any size, weight and opening. Watch who inspects it, who takes it and who inherits the leftovers. The diary keeps each chain, and can replay it.
+1. **Drop a shell** of any size, weight and opening. Watch who inspects it, who takes it and who inherits the leftovers. You can pause a chain or step through it, and the diary keeps each one to replay.
 2. **Note what each crab wants.** The notebook lists each crab's clues, and can cross out what they rule out. Once every crab has a note, the page shows what your notes predict for a drop.
 3. **Call Pip.** She picks a shell that another crab lives in, and you have three tries to pass it down to her with one drop.
 4. **Or wait for the storm,** which is the harder ending. It puts every crab back in the shell that it was dealt, and Pip picks a shell that takes two drops in a row.
@@ -35,6 +35,16 @@ The storm:
 - Both shells can be set before a try, and each falls when the player says. The forecast gives both chains and who would end up in Pip's shell, from the notes alone. After the first drop it starts from the real pool. A plan stays set after a failed try, and isn't saved. The shell that hovers over the pool is the next to fall, whichever is being adjusted.
 - The third star is for the most moves of any pair that brings Pip her shell. The shared text says "in a storm", even if a try was one drop, and its link is just to the pool.
 
+Pausing and stepping:
+
+- Pausing and stepping never change the game. The homes, clues, diary and stars come out as if the chain had just been watched.
+- Stepping shows the same captions as watching, in the same order, with none missed or repeated.
+- Pause and Next are offered wherever Skip is. Pause holds the caption and the crabs' words, and becomes Play, which gives that caption its whole time again and carries on. Next goes on one caption and leaves it paused, or ends the chain from the last.
+- A paused chain still counts as playing, and can be skipped. Every drop, replay, answer or storm starts unpaused. A pause belongs to its own tab, and isn't saved.
+- A count such as "Move 2 of 4" is beside the caption from the first move until the chain ends. A replay counts just its own chain, and the answer counts on through both of a pair. The wave and the storm have none.
+- **A new drop's count has no total until the tide takes the last shell,** so it reads "Move 2". The total would tell what the crabs haven't yet been seen to do, which the rule on secrets below forbids.
+- The focus stays on Pause, Play or Next until the chain ends, and pressing one brings the pool back into view. A replay moves the focus from the diary to the pool, so that Tab goes straight to them.
+
 Where the brief was silent:
 
 - A crab has one ideal shell, and prefers whichever is fewer steps from it, added up over size, weight and opening. It won't inspect or live in a shell that's more than two sizes from its own.
@@ -49,7 +59,7 @@ Where the brief was silent:
 - A pool's number always deals the same pool, and a save always opens as the same game.
 - While crabs inspect a shell, no speech bubble covers another crab's face, name or words.
 - No click or reload takes over a second.
-- A drop, a replay or the storm scrolls the whole pool, its caption and Skip into view, in any window from 320 by 568, either way up. A window that's too short for them gets a smaller pool, whose words are still as large as on a phone that's 390 pixels wide. In such a window a toast, or the message that a save failed, can lie over the caption until it goes or is dismissed.
+- A drop, a replay or the storm scrolls the whole pool, its caption, the count and the three buttons into view, in any window from 320 by 568, either way up. A window that's too short for them gets a smaller pool, whose words are still as large as on a phone that's 390 pixels wide. In such a window a toast, or the message that a save failed, can lie over the caption until it goes or is dismissed.
 - A link asks before it replaces a game in progress. It replaces a finished one without asking, even if its last try is still playing in another tab.
 - A save that can't be read gives way to a new game, with a notice that stays until it's dismissed. The old text stays where it is until the new game is first saved, so a reload before then shows the notice again. After that it's kept under "one-empty-shell.unread". A tab that already has a game when such text turns up goes on with that game, and so has no notice.
 - A save that has a storm in it can't be read by a version of the page from before storms.
