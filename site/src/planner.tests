@@ -107,8 +107,11 @@ test "a storm can be waited for, planned and won by keyboard" {
   write_right_notes(tab)
   tab.press_in("Wait for the storm", "enter")
   tab.press_in("End the study", "enter")
-  tab.press("tab")
-  expect tab.is_focused("Skip")
+  for button in ["Pause", "Next", "Skip"] {
+    tab.press("tab")
+    expect tab.is_focused(button)
+  }
+
   tab.press("enter")
 
   // From the pool, Tab goes to the two shells, and then through the controls.

@@ -7,7 +7,7 @@
 //     3. Juno  wants 6 heavy round,  and starts in 5 medium slit.
 //     4. Bruno wants 3 medium slit,  and starts in 3 light round.
 import json
-import test_tabs { BrowserTab, css, open_blank_tab }
+import test_tabs { BrowserTab, css, open_blank_tab, wait }
 import ./game { Move }
 import ./helpers { notes_of, shape }
 import ./session { Session }
@@ -51,6 +51,17 @@ pub fn drop_shell(tab: BrowserTab, label: Str) {
 pub fn homes_shown(tab: BrowserTab) -> List<Text> { tab.texts(css(".crab .home")) }
 
 pub fn caption_shown(tab: BrowserTab) -> Text { tab.texts(css(".caption p")).join("") }
+
+// Each caption in turn, until there's nothing more to skip.
+pub fn captions_played(tab: BrowserTab) -> List<Text> {
+  var captions = List<Text>()
+  while tab.is_visible("Skip") {
+    if captions.last() != caption_shown(tab) { captions.push(caption_shown(tab)) }
+    wait(850ms)
+  }
+
+  captions
+}
 
 pub fn write_note(tab: BrowserTab, name: Str, label: Str) {
   guess = shape(label)

@@ -2,19 +2,23 @@
 
 /* A short window has a smaller pool, which leaves room for the caption at its tallest. Scrolling to
    the pool brings that room into view too. */
-.shore { scroll-margin-block: 0.25rem 4.5rem; background: var(--sea) }
-.shore > :global(svg) { max-width: calc((100svh - 4.75rem) * 1.6); margin-inline: auto }
+.shore { --caption-room: 4.5rem; scroll-margin-block: 0.25rem var(--caption-room); background: var(--sea) }
+.shore > :global(svg) { max-width: calc((100svh - 0.25rem - var(--caption-room)) * 1.6); margin-inline: auto }
 
 .caption {
   display: flex;
   align-items: center;
   gap: 0.75rem;
   min-height: 3rem;
-  padding: 0.3rem 1rem;
+  padding: 0.1rem 1rem;
   border-bottom: 1px solid var(--paper-edge);
 }
 
-.caption p { flex: 1; margin: 0; font: 1.1rem/1.25 var(--font-heading) }
+.caption p { flex: 1; margin: 0; font: 1.1rem/1.2 var(--font-heading) }
+
+/* The buttons have one width, so that none moves when Pause becomes Play. */
+.controls { display: flex; align-items: center; justify-content: end; gap: 0.35rem }
+.controls button { flex: none; width: 3.5rem; padding-inline: 0 }
 
 .forecast { display: grid; max-width: 50%; color: var(--primary-text); line-height: 1.25; text-align: right }
 .forecast small { color: var(--pencil) }
@@ -24,4 +28,11 @@
   .caption { min-height: 4.4rem; padding-inline: 0.7rem }
   .caption p { font-size: 1rem }
   .forecast { font-size: 0.8rem }
+}
+
+/* An upright phone has no room for the buttons beside the caption, so they go under it. */
+@media (max-width: 34rem) {
+  .shore { --caption-room: 6.25rem }
+  .caption { flex-wrap: wrap; gap: 0 0.75rem; min-height: 5rem }
+  .controls { flex-basis: 100%; align-self: end; margin-bottom: 0.25rem }
 }

@@ -8,12 +8,12 @@ import ./state
 import ./workbench { Workbench }
 
 live scene = if state.playback is some(now) {
-  staging.scene_of(now.shot)
+  staging.scene_of(now.shot())
 } else {
   staging.at_rest(state.seen.pool().crabs)
 }
 
-live caption = if state.playback is some(now) { now.shot.caption() } else { prompt() }
+live caption = if state.playback is some(now) { now.shot().caption() } else { prompt() }
 
 fn prompt() -> Text {
   match state.seen.stage() {
@@ -63,9 +63,7 @@ pub view Stage() {
           <b>{planner.chain_of(outlook.first)}</b>
         </div>
       }
-      if state.playback is not none {
-        <button class="small" on.click={state.skip_playback()}>"Skip"</button>
-      }
+      if state.playback is not none { <PlaybackControls/> }
     </div>
     if state.solution is some(solution) and state.seen.score(state.notes) is some(score) {
       <Outcome answer={solution.answer} score={score}/>
@@ -75,4 +73,15 @@ pub view Stage() {
       <Workbench/>
     }
   </section>
+}
+
+view PlaybackControls() {
+  <div class="controls">
+    // Pause and Play are one button, so that it keeps the focus.
+    <button class="small" on.click={state.toggle_pause()}>
+      if state.is_paused { "Play" } else { "Pause" }
+    </button>
+    <button class="small" on.click={state.step_playback()}>"Next"</button>
+    <button class="small" on.click={state.skip_playback()}>"Skip"</button>
+  </div>
 }

@@ -4,13 +4,11 @@ import ./address { Address }
 import ./deal { Deal }
 import ./game { Game, Move }
 import ./note { Note }
+import ./playback { Playback }
 import ./secret { Secret }
 import ./session { Session }
 import ./shell { Shape }
 import ./storyboard { Shot }
-
-// `began_at` is the game's progress when the chain started to play.
-pub data Playback { shot: Shot, began_at: (Address, List<Move>) }
 
 live saved =
   storage.slot("one-empty-shell", Session(:shallows, 1), on.outside_change: follow_other_tab())
@@ -24,6 +22,10 @@ var is_notice_dismissed = false
 pub live shows_lost_save = @was_save_lost and not @is_notice_dismissed
 
 pub var playback: Playback? = none
+pub live is_paused = @playback is not none and not play_on.running
+
+// The game's progress when the latest chain started to play.
+var began_at: (Address, List<Move>)? = none
 
 // A drop or a storm is saved at once, but its outcome is kept off the page until it has been
 // watched.
@@ -113,7 +115,7 @@ fn catch_up() -> Bool {
 
 // A chain plays on through another tab's notes, and ends only if the game itself has changed.
 fn follow_other_tab() {
-  if @playback is some(now) and now.began_at != @progress { skip_playback() }
+  if @playback is not none and @began_at != @progress { skip_playback() }
 }
 
 pub fn dismiss_lost_save() { @is_notice_dismissed = true }
@@ -162,21 +164,40 @@ pub fn watch(shots: List<Shot>) {
   play_back(shots)
 }
 
-action play_back(shots: List<Shot>) {
+fn play_back(shots: List<Shot>) {
+  Window.scroll_into_view("pool")
+  @playback = Playback(shots)
+  @began_at = @progress
+  play_on()
+}
+
+// A chain is paused whenever this isn't running.
+action play_on() {
   restart if running
 
-  Window.scroll_into_view("pool")
-  began_at = copy @progress
-  for shot in shots {
-    @playback = Playback { shot, began_at }
-    await sleep(shot.duration())
+  loop {
+    duration = @playback?.shot().duration() else return
+    await sleep(duration)
+    advance()
   }
+}
 
-  end_playback()
+pub fn toggle_pause() {
+  if @is_paused { play_on() } else { play_on.stop() }
+}
+
+pub fn step_playback() {
+  play_on.stop()
+  advance()
 }
 
 pub fn skip_playback() {
-  play_back.stop()
+  play_on.stop()
+  end_playback()
+}
+
+fn advance() {
+  if edit @playback is some(now) and now.advance() { return }
   end_playback()
 }
 

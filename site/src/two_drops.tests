@@ -1,23 +1,13 @@
 // Tries of two drops, as the page plays them.
 import test_tabs { BrowserTab, css, open_tab, wait }
 import ./player {
-  caption_shown, drop_next, drop_shell, homes_shown, make, open_storm, place_of, starting_homes,
+  caption_shown, captions_played, drop_next, drop_shell, homes_shown, make, open_storm, place_of,
+  starting_homes,
 }
 
 with test_tabs
 
 fn diary_of(tab: BrowserTab) -> List<Text> { tab.texts(css(".diary h3")) }
-
-// Each caption in turn, until there's nothing more to skip.
-fn captions_played(tab: BrowserTab) -> List<Text> {
-  var captions = List<Text>()
-  while tab.is_visible("Skip") {
-    if captions.last() != caption_shown(tab) { captions.push(caption_shown(tab)) }
-    wait(850ms)
-  }
-
-  captions
-}
 
 const wave = "Pip didn’t get her shell. A wave puts everyone back."
 const study = "Drop 1 · 4 moves, undone by the storm"
