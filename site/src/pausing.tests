@@ -1,7 +1,8 @@
 // Pausing a chain, and stepping through it.
 import test_tabs { BrowserTab, css, open_tab, wait }
 import ./player {
-  caption_shown, captions_played, drop_next, drop_shell, make, open_storm, write_right_notes,
+  caption_shown, captions_played, count_shown, drop_next, drop_shell, make, open_storm,
+  reach_the_task, write_right_notes,
 }
 
 with test_tabs
@@ -28,12 +29,13 @@ test "Pause holds the caption and the crabs' words, Next steps, and Play carries
   wait(1s)
   tab.click("Pause")
   wait(1m)
-  expect caption_shown(tab) == inspection and tab.is_focused("Play")
+  expect caption_shown(tab) == inspection and count_shown(tab) == "" and tab.is_focused("Play")
   expect tab.texts(css(".speech .words")) == ["I want it!", "I want it!", "I want it!", "Too big"]
   tab.click("Next")
-  expect caption_shown(tab) == contest
+  expect caption_shown(tab) == contest and count_shown(tab) == ""
   tab.click("Next")
   expect caption_shown(tab) == "Mabel moves in, and leaves behind 2 heavy slit."
+  expect count_shown(tab) == "Move 1 of 4"
   tab.click("Play")
   expect tab.is_focused("Pause")
   expect captions_played(tab).size == 12
@@ -48,10 +50,12 @@ test "Next pauses a chain that was playing, and ends it from the last caption" {
   expect caption_shown(tab) == inspection and buttons_shown(tab) == ["Play", "Next", "Skip"]
   press_next(tab, 5)
   expect caption_shown(tab) == "Bruno moves in, and leaves behind 3 light round."
+  expect count_shown(tab) == "Move 2 of 4"
   press_next(tab, 8)
   expect caption_shown(tab) == "Nobody wants it, so the tide takes it." and tab.is_focused("Next")
+  expect count_shown(tab) == "Move 4 of 4"
   tab.click("Next")
-  expect buttons_shown(tab) == [] and tab.is_visible("5 shells left")
+  expect buttons_shown(tab) == [] and count_shown(tab) == "" and tab.is_visible("5 shells left")
 }
 
 test "Play gives a caption its whole time, however often it has been paused" {
@@ -113,10 +117,10 @@ test "the storm can be paused and stepped through" {
   write_right_notes(tab)
   for button in ["Wait for the storm", "End the study", "Pause"] { tab.click(button) }
   wait(1m)
-  expect caption_shown(tab) == "The sky darkens. Here comes the storm!"
+  expect caption_shown(tab) == "The sky darkens. Here comes the storm!" and count_shown(tab) == ""
   tab.click("Next")
   expect caption_shown(tab) == "The storm puts every crab back in the shell that it was dealt."
-  expect tab.is_visible("Pip is hiding")
+  expect tab.is_visible("Pip is hiding") and count_shown(tab) == ""
   tab.click("Next")
   expect tab.is_visible("Pip wants Mabel’s shell")
   expect tab.texts(css("figcaption")) == ["2 heavy slit"]
@@ -132,4 +136,66 @@ test "a winning try that's paused keeps the notes locked and the ending back" {
   expect tab.is_disabled("Otto: light") and tab.count(css(".outcome, .truth")) == 0
   tab.click("Next")
   expect tab.texts(css(".outcome h2")) == ["Pip is home! 3 of 3 stars"]
+}
+
+// Each caption in turn with its count, until the chain ends.
+fn step_through(tab: BrowserTab) -> List<(Text, Text)> {
+  var shown = List<(Text, Text)>()
+  while tab.is_visible("Next") {
+    shown.push((caption_shown(tab), count_shown(tab)))
+    tab.click("Next")
+  }
+
+  shown
+}
+
+fn counts_stepped(tab: BrowserTab) -> List<Text> { step_through(tab).map(each => each.1) }
+
+fn thrice(counts: [Str]) -> List<Text> { counts.flat_map(count => List.filled(3, "{count}")) }
+
+test "a new drop's count has no total until the tide comes, and its replay's always has" {
+  tab = open_tab("/")
+  tab.click("Drop it")
+  expect counts_stepped(tab)
+    == thrice(["", "Move 1", "Move 2", "Move 3"]) + ["Move 4", "Move 4", "Move 4 of 4"]
+
+  // This drop's moves aren't counted in the other's replay.
+  drop_shell(tab, "4 heavy oval")
+  tab.click("Replay Drop 1")
+  expect counts_stepped(tab)
+    == thrice(["", "Move 1 of 4", "Move 2 of 4", "Move 3 of 4", "Move 4 of 4"])
+}
+
+const wave = "Pip didn’t get her shell. A wave puts everyone back."
+
+test "the count goes when the wave comes" {
+  tab = open_tab("/")
+  reach_the_task(tab)
+  make(tab, "3 medium slit")
+  drop_next(tab)
+  new = step_through(tab)
+  tab.click("Replay Try 1")
+  for shown in [new, step_through(tab)] {
+    expect shown[shown.size - 2..].list()
+      == [("Nobody wants it, so the tide takes it.", "Move 1 of 1"), (wave, "")]
+  }
+}
+
+test "each drop of a pair counts its own moves, and the answer counts on through both" {
+  tab = open_storm()
+  drop_shell(tab, "4 heavy oval")
+  drop_shell(tab, "5 medium oval")
+  tab.click("Replay Try 1, first drop")
+  expect counts_stepped(tab).last() == "Move 4 of 4"
+  tab.click("Replay Try 1, second drop")
+  second = step_through(tab)
+  expect second.map(each => each.1) == ["", "", "", ""] and second[3].0 == wave
+
+  for _ in 0..4 { drop_shell(tab, "9 light slit") }
+  tab.click("Watch the answer")
+  answer = step_through(tab)
+  expect answer.has(("A new shell lands: 2 heavy oval.", "Move 5 of 7"))
+  moves = answer.filter(each => each.0.contains(" moves in, "))
+  expect moves.map(each => each.1) == List.filled_by(7, index => "Move {index + 1} of 7")
+  expect moves[5].0.starts_with("Mabel ") and moves[6].0.starts_with("Pip ")
 }

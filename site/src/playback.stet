@@ -27,3 +27,22 @@ pub fn Playback.advance(edit self) -> Bool {
   @at += 1
   true
 }
+
+pub data Tally { made: Int, total: Int? }
+
+fn moves_in(shots: [Shot]) -> Int { shots.count(shot => shot.beat() == :swapped) }
+
+// A new drop's total would tell what the crabs haven't yet been seen to do, so it waits for the
+// tide, when there are no more moves to come.
+pub fn Playback.tally(self, is_new: Bool) -> Tally? {
+  beat = try @shot().beat()
+  made = moves_in(@shots[..@at + 1])
+  if made == 0 { return none }
+  if not is_new { return Tally { made, total: moves_in(@shots) } }
+  Tally { made, total: if beat == :washed_away { made } else { none } }
+}
+
+pub fn Tally.label(self) -> Text {
+  total = @total else return "Move {@made}"
+  "Move {@made} of {total}"
+}

@@ -52,6 +52,9 @@ pub fn homes_shown(tab: BrowserTab) -> List<Text> { tab.texts(css(".crab .home")
 
 pub fn caption_shown(tab: BrowserTab) -> Text { tab.texts(css(".caption p")).join("") }
 
+// This is empty while there's no count.
+pub fn count_shown(tab: BrowserTab) -> Text { tab.texts(css(".tally")).join("") }
+
 // Each caption in turn, until there's nothing more to skip.
 pub fn captions_played(tab: BrowserTab) -> List<Text> {
   var captions = List<Text>()

@@ -19,6 +19,7 @@
 /* The buttons have one width, so that none moves when Pause becomes Play. */
 .controls { display: flex; align-items: center; justify-content: end; gap: 0.35rem }
 .controls button { flex: none; width: 3.5rem; padding-inline: 0 }
+.tally { margin-inline-end: auto; padding-inline-end: 0.3rem; color: var(--primary-text); font-weight: 700; white-space: nowrap }
 
 .forecast { display: grid; max-width: 50%; color: var(--primary-text); line-height: 1.25; text-align: right }
 .forecast small { color: var(--pencil) }

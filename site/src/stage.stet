@@ -77,6 +77,9 @@ pub view Stage() {
 
 view PlaybackControls() {
   <div class="controls">
+    if state.playback?.tally(is_new: state.is_in_suspense) is some(tally) {
+      <small class="tally">{tally.label()}</small>
+    }
     // Pause and Play are one button, so that it keeps the focus.
     <button class="small" on.click={state.toggle_pause()}>
       if state.is_paused { "Play" } else { "Pause" }

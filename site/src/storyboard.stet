@@ -35,6 +35,12 @@ pub fn frames(chain: Chain) -> List<Frame> {
 // All that the page can play is a list of these. Each has the pool that it shows.
 pub type Shot = of_chain(Chain, Frame) | wave(Pool) | storm_gathers(Pool) | storm_breaks(Pool)
 
+// The wave and the storm have none.
+pub fn Shot.beat(self) -> Beat? {
+  :of_chain(_, frame) = self else return none
+  frame.beat
+}
+
 pub fn Shot.duration(self) -> Duration {
   match self {
     :of_chain(_, frame) => frame.beat.duration

@@ -5,7 +5,7 @@ import test_tabs { BrowserTab, css, open_blank_tab, wait }
 import ./deal { Deal, PoolNumber }
 import ./helpers { notes_of, true_ideal }
 import ./note { Note }
-import ./player { make }
+import ./player { caption_shown, count_shown, make }
 import ./session { Session }
 
 with test_tabs
@@ -55,4 +55,24 @@ test "two pools that have looked the same show the same page, though one's notes
     for page in [tab, twin] { page.click(target) }
     expect_same_page(tab, twin)
   }
+}
+
+test "the count doesn't tell apart two chains that have looked the same, though one is longer" {
+  set_time_limit(120s)
+  notes = List.filled(4, Note {})
+  (tab, twin) = (open_twin(6650, notes), open_twin(9475, notes))
+  for page in [tab, twin] {
+    make(page, "3 medium oval")
+    page.click("Drop it")
+  }
+
+  for _ in 0..3 {
+    for page in [tab, twin] { page.click("Next") }
+    expect_same_page(tab, twin)
+  }
+
+  expect caption_shown(tab).starts_with("Mabel moves in") and count_shown(tab) == "Move 1"
+  for page in [tab, twin] { page.click("Skip") }
+  expect tab.texts(css(".diary h3")) == ["Drop 1 · 4 moves"]
+  expect twin.texts(css(".diary h3")) == ["Drop 1 · 3 moves"]
 }
