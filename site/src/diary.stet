@@ -64,6 +64,12 @@ view Try(title: Str, quest: Quest, tried: Attempt) {
 }
 
 view Entry(title: Str, chain: Chain, undone_by: Str?, on.replay) {
+  // The whole notebook lies between here and Pause, which is one Tab from the stage.
+  fn replay() {
+    Window.focus("stage")
+    on.replay()
+  }
+
   <article>
     <header>
       <h3>
@@ -73,7 +79,7 @@ view Entry(title: Str, chain: Chain, undone_by: Str?, on.replay) {
           if undone_by is some(cause) { ", undone by {cause}" }
         </small>
       </h3>
-      <button class="small ghost" aria-label="Replay {title}" on.click={on.replay()}>
+      <button class="small ghost" aria-label="Replay {title}" on.click={replay()}>
         <Icon name={icons.rotate_ccw}/>
         "Replay"
       </button>

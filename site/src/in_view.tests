@@ -5,7 +5,7 @@ import ./bubbles { expect_clear_bubbles }
 import ./deal { PoolNumber }
 import ./game { Move }
 import ./helpers { notes_of, shape }
-import ./player { caption_shown, drop_next, make, place_of, plan }
+import ./player { caption_shown, count_shown, drop_next, make, place_of, plan }
 import ./session { Session }
 
 with test_tabs
@@ -13,11 +13,14 @@ with test_tabs
 data Screen { width: Int, height: Int }
 
 fn expect_in_view(tab: BrowserTab, screen: Screen) {
-  for box in tab.bounding_boxes(css(".pool, .crab, .speech, .caption, .caption :is(p, button)")) {
+  for box in tab.bounding_boxes(
+    css(".pool, .crab, .speech, .caption, .caption :is(p, button, .tally)")
+  ) {
     expect box.x >= 0.0 and box.x + box.width <= F64(screen.width)
     expect box.y >= 0.0 and box.y + box.height <= F64(screen.height)
   }
 
+  expect tab.count(css(".caption button")) == 3
   expect tab.is_visible("Skip") and not tab.overflows_horizontally(css("html"))
 }
 
@@ -199,4 +202,61 @@ test "the plan and its forecast fit the stage, at any width" {
     drop_next(tab)
     tab.click("Skip")
   }
+}
+
+test "a long chain can be stepped through by keyboard, in full view, and no control moves" {
+  set_time_limit(120s)
+  (width, height) = each((320, 568), (545, 568), (568, 320), (641, 448), (1440, 900))
+  tab = open_reef()
+  tab.resize(width, height)
+  load(tab, [:wait_for_storm, :drop(shape("3 light slit"))], number: 7)
+  tab.press_in("Replay Try 1, first drop", "enter")
+  for key in ["tab", "enter"] { tab.press(key) }
+  expect tab.is_focused("Play")
+  tab.press("tab")
+  controls = css(".caption button, .workbench")
+  places = tab.bounding_boxes(controls)
+  var shown = List<(Text, Text)>()
+  while tab.is_visible("Next") {
+    expect_in_view(tab, Screen { width, height })
+    expect tab.is_focused("Next") and tab.bounding_boxes(controls) == places
+    shown.push((caption_shown(tab), count_shown(tab)))
+    tab.press(if shown.size % 2 == 0 { "enter" } else { "space" })
+  }
+
+  expect shown.size == 24
+  expect shown[21] == ("Coco moves in, and leaves behind 7 light round.", "Move 7 of 7")
+}
+
+test "Pause, Play and Next each bring back a pool that was scrolled away" {
+  set_time_limit(120s)
+  screen = each(Screen { width: 320, height: 568 }, Screen { width: 568, height: 320 })
+  tab = open_reef()
+  tab.resize(screen.width, screen.height)
+  tab.click("Drop it")
+  for button in ["Pause", "Play", "Next"] {
+    tab.focus(button)
+    tab.scroll_by(css(".caption"), 0.0, 200.0)
+    expect tab.bounding_box(css(".pool")).y < 0.0
+    tab.press("enter")
+    expect_in_view(tab, screen)
+  }
+}
+
+test "the longest count fits beside buttons that are sized for a finger" {
+  set_time_limit(120s)
+  screen = each(Screen { width: 320, height: 568 }, Screen { width: 568, height: 320 })
+  tab = open_blank_tab()
+  tab.add_touch_screen()
+  tab.set_reduced_motion(true)
+  tab.resize(screen.width, screen.height)
+  tab.visit("/")
+  load(tab, [Move.wait_for_storm] + List.filled(6, Move.drop(shape("1 heavy round"))), number: 7)
+  tab.tap("Watch the answer")
+  tab.tap("Pause")
+  place = tab.bounding_box("Next")
+  while count_shown(tab) != "Move 14 of 14" { tab.tap("Next") }
+  expect_in_view(tab, screen)
+  expect tab.bounding_box("Next") == place
+  expect tab.bounding_box(css(".tally")).x >= tab.bounding_box(css(".caption p")).x
 }

@@ -33,7 +33,7 @@
 
 /* An upright phone has no room for the buttons beside the caption, so they go under it. */
 @media (max-width: 34rem) {
-  .shore { --caption-room: 6.25rem }
-  .caption { flex-wrap: wrap; gap: 0 0.75rem; min-height: 5rem }
+  .shore { --caption-room: 6.5rem }
+  .caption { flex-wrap: wrap; gap: 0 0.75rem; min-height: 5.25rem }
   .controls { flex-basis: 100%; align-self: end; margin-bottom: 0.25rem }
 }

@@ -164,8 +164,11 @@ pub fn watch(shots: List<Shot>) {
   play_back(shots)
 }
 
+// The way to a chain's buttons, above all by keyboard, may have scrolled the pool away.
+fn show_pool() { Window.scroll_into_view("pool") }
+
 fn play_back(shots: List<Shot>) {
-  Window.scroll_into_view("pool")
+  show_pool()
   @playback = Playback(shots)
   @began_at = @progress
   play_on()
@@ -183,10 +186,12 @@ action play_on() {
 }
 
 pub fn toggle_pause() {
+  show_pool()
   if @is_paused { play_on() } else { play_on.stop() }
 }
 
 pub fn step_playback() {
+  show_pool()
   play_on.stop()
   advance()
 }
