@@ -1,9 +1,14 @@
 // Pausing a chain, and stepping through it.
+import json
+import random
 import test_tabs { BrowserTab, css, open_tab, wait }
+import ./game { Move }
+import ./helpers { notes_of, shape }
 import ./player {
   caption_shown, captions_played, count_shown, drop_next, drop_shell, make, open_storm,
   reach_the_task, write_right_notes,
 }
+import ./session { Session }
 
 with test_tabs
 
@@ -198,4 +203,66 @@ test "each drop of a pair counts its own moves, and the answer counts on through
   moves = answer.filter(each => each.0.contains(" moves in, "))
   expect moves.map(each => each.1) == List.filled_by(7, index => "Move {index + 1} of 7")
   expect moves[5].0.starts_with("Mabel ") and moves[6].0.starts_with("Pip ")
+}
+
+// For each kind of chain, the moves that come before it and the button that starts it. These are a
+// drop of the study, a replay, the storm, a try that fails, a pair's first drop, a second that
+// wins, one that loses the game, and the answer.
+fn kinds_of_chain() -> List<(List<Move>, Text)> {
+  (miss, storm) = (Move.drop(shape("9 light slit")), Move.wait_for_storm)
+  [
+    ([], "Drop it"),
+    ([:drop(shape("5 medium oval"))], "Replay Drop 1"),
+    ([Move.drop(shape("5 medium oval"))] + List.filled(5, miss), "Wait for the storm"),
+    ([:drop(shape("5 medium oval")), :call_shy_crab], "Drop it"),
+    ([storm], "Drop the first"),
+    ([storm, :drop(shape("3 medium slit"))], "Drop the second"),
+    ([storm] + List.filled(5, miss), "Drop the second"),
+    ([storm] + List.filled(6, miss), "Watch the answer"),
+  ]
+}
+
+fn start_in(browser: Str, moves: [Move], button: Str) -> BrowserTab {
+  tab = open_tab("/", browser: browser)
+  notes = notes_of(["4 heavy oval", "4 medium round", "6 heavy round", "3 medium slit"])
+  tab.store(:local, "one-empty-shell", json.encode(Session {
+    ..Session(:shallows, 1),
+    moves,
+    notes,
+  }))
+
+  if button.starts_with("Drop") { make(tab, "4 heavy oval") }
+  tab.click(button)
+  tab
+}
+
+// Like `captions_played`, but with presses at random. No wait is as long as a caption.
+fn captions_meddled_with(tab: BrowserTab, seed: Int) -> List<Text> {
+  var rng = random.stream(seed, 0), captions = List<Text>()
+  while tab.is_visible("Skip") {
+    if captions.last() != caption_shown(tab) { captions.push(caption_shown(tab)) }
+    match rng.below(4) {
+      0 => tab.click("Next")
+      1 => tab.click(buttons_shown(tab)[0])
+      else => wait(850ms)
+    }
+  }
+
+  captions
+}
+
+test "any chain shows the same captions and leaves the same game, watched, stepped or both" {
+  set_time_limit(120s)
+  (moves, button) = each(kinds_of_chain())
+  watched = start_in("watched", moves, button)
+  captions = captions_played(watched)
+  stepped = start_in("stepped", moves, button)
+  expect step_through(stepped).map(each => each.0) == captions
+  mixed = start_in("mixed", moves, button)
+  expect captions_meddled_with(mixed, captions.size) == captions
+  wait(5s)
+  for tab in [stepped, mixed] {
+    expect tab.screen() == watched.screen()
+    expect tab.stored(:local, "one-empty-shell") == watched.stored(:local, "one-empty-shell")
+  }
 }
