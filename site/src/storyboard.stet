@@ -19,8 +19,12 @@ pub table Beat | duration: Duration {
 pub data Frame { step: Size, beat: Beat }
 
 pub fn frames(chain: Chain) -> List<Frame> {
+  claim result.count(frame => frame.beat == :swapped) == chain.move_count()
+
   var list: List<Frame> = [Frame { step: 0, beat: :lands }]
   for step, vacancy in chain.vacancies {
+    invariant list.count(frame => frame.beat == :swapped) == min(step, chain.move_count())
+
     list.push(Frame { step, beat: :inspected })
     if vacancy.taker is none {
       list.push(Frame { step, beat: :washed_away })
@@ -41,6 +45,8 @@ pub fn Shot.beat(self) -> Beat? {
   frame.beat
 }
 
+pub fn Shot.is_move(self) -> Bool { @beat() == :swapped }
+
 pub fn Shot.duration(self) -> Duration {
   match self {
     :of_chain(_, frame) => frame.beat.duration
@@ -58,7 +64,12 @@ pub fn Shot.caption(self) -> Text {
   }
 }
 
-pub fn shots(chain: Chain) -> List<Shot> { frames(chain).map(frame => Shot.of_chain(chain, frame)) }
+pub fn shots(chain: Chain) -> List<Shot> {
+  // The count beside the caption comes to the moves that the diary and the star go by.
+  claim result.count(Shot.is_move) == chain.move_count()
+
+  frames(chain).map(frame => Shot.of_chain(chain, frame))
+}
 
 // The latest drop of a try, and then the wave if one follows.
 pub fn latest_shots(quest: Quest, tried: Attempt) -> List<Shot> {
