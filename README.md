@@ -99,6 +99,12 @@ Notes:
 
 - If every note is right, the forecast names the crabs that each planned drop will really move, in order, and the one that will end up in Pip's shell.
 
+Stepping:
+
+- A chain starts at its first caption, and each step goes on by just one, until the last. That the clock and Next each take one such step is only tested.
+- The count is the moves that have been shown so far, and there's none before the first, or in the wave or the storm. A replay's or the answer's total is all the moves that it shows, and a chain shows as many as it made.
+- Two new drops that have gone alike so far have the same count, whatever is still to come. That the page knows a new drop from a replay, and gives its total with the tide, is only tested.
+
 Secrets:
 
 - A crab's ideal and the task's answer are each kept in a `Secret`. The compiler refuses any view, live value, handler or task that opens one, even indirectly, except through the eight functions that are listed at the top of app.stet.
@@ -117,10 +123,12 @@ Saving:
 - Adding the stars up.
 - That the notebook is given all of a game's chains, and crosses out just the sizes, weights and openings that are left with no suspect.
 - That two games that have looked the same differ only inside their secrets. For 360 games, 90 of them in a storm, twins.tests finds every other ideal for one crab that would have looked the same, and compares the two games in every field, including any that's added later. So it catches a part or a copy of an ideal or an answer, however the page might show it.
-- That such games show the same page. Two real pools are compared in the browser through a drop, by their words and the place and size of all that's drawn. Other unfinished games are checked to name no shell that the player hasn't met.
+- That such games show the same page. Two real pools are compared in the browser through a drop, by their words and the place and size of all that's drawn, and up to the first move of a drop that makes a longer chain in one of them. Other unfinished games are checked to name no shell that the player hasn't met.
 - That the notes are locked from the moment that the last shell is dropped, which the stars rely on.
 - That a chain's outcome stays off the rest of the page until it has been watched, and that the pool shows each reaction that counts as a clue.
 - That a chain or the storm plays in view, which is tried for a drop, a replay, the answer and the storm in 55 sizes of window, and for a pair on Reef in three. Also that another tab ends one only by changing the game.
+- That pausing and stepping change neither the captions nor the game. Eight kinds of chain are each watched, stepped through and played with random presses, and must give the same captions, page and save.
+- That the count and the buttons stay in view, and Next keeps the focus, which is tried on Reef by keyboard in five sizes of window. The count is also tried by touch in two.
 - That no bubble covers a neighbor. Every place in each level is checked against the longest words at their largest, and the real bubbles of four chains are measured in the browser.
 - That the forecast is given the shells on the workbench, and the real pool after the first drop.
 - All that the page shows and does, including saving, unreadable saves, reloads, two tabs, links and a phone's width. Each kind of picture of a shell is read back to its size, weight and opening. How the animations look isn't tested.
@@ -148,6 +156,7 @@ It's all in site/src, where a file's tests and styles sit beside it.
 | secret | The wrapper that keeps tastes and answers off the page |
 | proofs/game | The proof that crossing out keeps the truth |
 | storyboard, staging, cast | A chain or the storm as frames, captions and positions |
+| playback | How far a chain has got, and its count of moves |
 | state | The saved game, and the chain that's playing |
 | app, stage, workbench, planner, notebook, diary, quest_panel, outcome, new_pool, help | The page |
 | pool_view, art, scenery | The SVG |

@@ -243,7 +243,7 @@ test "Pause, Play and Next each bring back a pool that was scrolled away" {
   }
 }
 
-test "the longest count fits beside buttons that are sized for a finger" {
+test "a two-figure count fits beside buttons that are sized for a finger" {
   set_time_limit(120s)
   screen = each(Screen { width: 320, height: 568 }, Screen { width: 568, height: 320 })
   tab = open_blank_tab()
