@@ -69,52 +69,55 @@ Where the brief was silent:
 
 ## What's proved
 
-These hold for every pool and every game. Apart from those on secrets and saving, the proofs are about the rules' files. They're about calls that return, so they don't rule out a panic.
+These hold for every pool and every game, though they don't rule out a panic. Apart from those on secrets and saving, they're about what the rules work out. That the page gives the rules the right game, and shows their answers in the right words and pictures, is only tested.
 
 Chains:
 
-- No shell holds two crabs, at any step of a chain. A crab has exactly one because its type has room for just one.
-- A crab other than Pip prefers a shell just when it's within two sizes of its ideal, and fewer steps from that than its home is.
+- No shell holds two crabs, at any step of a chain. Each crab has exactly one, since the code has no way to give it none or two.
+- A crab other than Pip prefers a shell just when the shell is within two sizes of the crab's ideal, and fewer steps from that ideal than its home is.
 - Each vacancy goes to the highest-ranking crab that strictly prefers it, and to nobody only if none does. That crab's old shell is the next vacancy, and nothing else changes.
 - Every chain ends, and each crab ends it in its old shell or in one that it prefers.
 
 The game:
 
 - The first drop of the study lands in the pool as dealt, and each other in the pool that the one before left. A drop is played whenever there's a shell or a try left, and otherwise changes nothing.
-- Calling Pip always sets a task, in the pool that the study left, apart from any drops that were undone. A drop is undone only if it left a pool in which no drop could bring her any shell.
+- Calling Pip always sets a task, in the pool that the study left. The study's latest drops are undone first only if each left a pool in which no drop could bring her any shell.
 - The storm always sets a task too, with every crab in the shell that it was dealt. A try has two drops just if some crab's shell could be brought by two and not by one.
-- A task can be done in the drops that a try has, and never in fewer. No try does it in more moves than the star asks for, and one does it in that many. No other shell that takes as many drops could be brought in more moves.
+- A task can be done in the drops that a try has, and never in fewer.
+- The star for the longest chain asks for the most moves in which the task can be done. No other shell that takes as many drops would allow more.
 - Every try starts in the task's own pool, so a player with a whole try left can still win. A second drop lands in the pool that the first left, and some crab always lives in Pip's shell between drops.
 - The game is won just when Pip lives in the shell that she picked, and lost just when three whole tries have failed.
-- Pip never takes a try's first shell as it lands, or ends its chain in it. The only shell that she'll take is one that a crab lived in when the task was set.
+- Pip gets her shell only secondhand. She takes none but the one that she picked, which another crab lived in when the task was set.
 - Each star is earned just when its rule is met.
 
 Clues:
 
 - A crab's grumble is true, and names the first thing that's worse than at home.
 - Gathering a crab's clues from some chains loses none and makes none up.
-- An ideal is ruled out just when it's too far in size from the crab's home or from a home in its clues, or when a crab with that ideal would have done something else. A crab's real ideal is never ruled out.
+- An ideal is ruled out just when a crab with that ideal couldn't have lived in this crab's homes, or would have reacted differently to some shell. A crab's real ideal is never ruled out.
 
 Notes:
 
-- If every note is right, the forecast names the crabs that each planned drop will really move, in order, and the one that will end up in Pip's shell.
+- If every note is right, the forecast goes by the chains that the planned drops will really make, and gives the crab that will end up in Pip's shell. That it lists those chains' movers correctly, and in order, is only tested.
 
 Stepping:
 
-- A chain starts at its first caption, and each step goes on by just one, until the last. That the clock and Next each take one such step is only tested.
-- The count is the moves that have been shown so far, and there's none before the first, or in the wave or the storm. A replay's or the answer's total is all the moves that it shows, and a chain shows as many as it made.
+- A chain starts at its first caption, and each step goes on by just one, until the last. That the clock and Next each take one such step, and that the captions tell the chain in the right order, is only tested.
+- The count is the number of moves shown so far. There's no count before the first move, or in the wave or the storm.
+- A chain shows as many moves as it made, and the total of a replay or the answer is all the moves that it shows.
 - Two new drops that have gone alike so far have the same count, whatever is still to come. That the page knows a new drop from a replay, and gives its total with the tide, is only tested.
 
 Secrets:
 
-- A crab's ideal and the task's answer are each kept in a `Secret`. The compiler refuses any view, live value, handler or task that opens one, even indirectly, except through the eight functions that are listed at the top of app.stet.
-- Of those, the solution is proved to be withheld until the game ends, and the forecast to be the same whatever the crabs really want. A clue is proved to be just two shapes and what the crab did. The others deal the pool, play the saved study and tries, give the moves for a star, and work out what an imagined crab would do.
+- The page can't read a crab's ideal or the task's answer, except through eight functions that are listed at the top of app.stet. Each is kept in a `Secret`, and the compiler refuses any other way of opening one.
+- For three of the eight, it's proved how much they tell. The answers are withheld until the game's last shell has been dropped, the forecast is the same whatever the crabs really want, and a clue is just two shells and what the crab did. That the answers then wait until the last chain has been watched or skipped is only tested.
+- The other five deal the pool, play the saved study, play the saved tries, give the moves for a star, and work out what an imagined crab would do. That dealing and playing leave nothing of a secret in the open is only tested.
 - No code can compare two secrets, or anything that holds one, without opening them.
-- The compiler's check stops at the listed functions. That dealing and playing leave nothing of a secret in the open is only tested.
 
 Saving:
 
-- No handler or task saves anything until it has called `catch_up` and been told that no save was missed. That `catch_up` notices every missed save is only tested. A browser has no lock on its storage, so if two tabs save within a few milliseconds, one change can still be lost.
+- A tab saves nothing until it has looked for another tab's save that it missed, and found none.
+- That it finds every such save isn't proved, and **it doesn't once a save of its own has failed.** That can lose a game, as REVIEWS.md shows. One change can also be lost if two tabs save within a few milliseconds.
 
 ## What's only tested
 
