@@ -54,3 +54,58 @@ All of it was on the built page, in Chromium.
 - Stepping through three chains on Reef in 17 sizes of window, by mouse and by touch. The pool, caption, count and buttons stayed in view. None of 5,338 bubbles in other pools covered a neighbor or was cut off.
 - Odd links and pool numbers, saves with extra, illegal or unreadable moves, blocked and cleared storage, Back after another tab's drop, the focus as a chain ends, dark mode and reduced motion.
 - The storm in Reef #9165, where the slowest click and a reload each took under half a second.
+
+## 2027-01-09, a second review, at 03dab97
+
+This looked where the review above didn't, and found two more bugs. Both were seen on the built page, in Chromium. The program wasn't changed, so the bug above is still open too.
+
+### Bug: Pip's panel gives an instruction that can't be followed, or that costs a star
+
+1. Open Shallows #2, write any notes, and call Pip before any drop.
+2. Her panel says "With one drop, get Otto to move out of it, and make sure that nobody else wants it."
+3. Try each of the 81 shells as the first try.
+
+Right: some drop does what the panel says. It's the page's statement of the goal, and the help says "It can always be done."
+
+Seen: none does. Eleven shells win, and with each of them Juno wants Otto's shell and moves into it. Pip gets it only because Juno moves out again later in the chain. With 5 medium oval, the caption is "Juno wants it, and outranks Pip." So a player with perfect notes who goes by the panel rejects every drop that works.
+
+- **It can happen after a study.** In Shallows #345, drop 8 medium slit, 2 heavy oval and 6 light round, and call Pip. Only 3 heavy round wins, and Juno takes Pip's shell on the way.
+- **Elsewhere it costs the third star.** In Shallows #1, with Pip called at once, the panel asks for 6 moves. Every win that obeys it makes 3, and each win of 6 has Juno take Pip's shell first.
+
+Those three pools were tried on the page with all 81 shells. A scratch test then counted the cases in all 29,997 pools, using the game's own rules. They're common if Pip is called early, and rare after a whole study.
+
+| Pip is called | No win obeys the panel | Obeying it costs the star |
+|-|-|-|
+| before any drop | 5,547 pools | 10,061 more |
+| after one fixed, varied study that uses every shell | 53 pools | 55 more |
+
+### Bug: pressing Enter twice on "New pool" erases the game in progress
+
+1. In Shallows #1, drop 5 medium oval and 4 heavy oval, and write some notes.
+2. Put the focus on "New pool", and press Enter twice, about a tenth of a second apart.
+
+Right: the game is still there. No written rule covers this, but the player never chose "Wade in", and had no time to read "This ends your game in Shallows #1." The same two presses on "Call Pip" or "Wait for the storm" change nothing, and neither does holding Enter on "New pool".
+
+Seen: a random pool starts, and the drops and notes are gone from the save, with no way to get them back. That happened at every gap that was tried, from under 0.1 s to 0.6 s. When a link asks before it replaces a game, a single Enter says yes.
+
+### For the owner to decide
+
+README.md names this gap, and it was seen.
+
+- **A tab from before storms can undo a storm in a newer tab, with no notice in either.** With a build of 784ab4b still open, wait for the storm in a new tab and drop its first shell. One note in the old tab then puts both back in the study. The storm's save is kept under "one-empty-shell.unread", where a player wouldn't find it.
+
+These aren't named.
+
+- **Enter on the size, a weight or an opening drops a shell.** With the focus on "heavy" while "medium" is chosen, Enter spends a shell on 5 medium oval. That's how forms work, but a drop can't be taken back.
+- **Larger text cuts Skip off in a narrow window,** once a replay's count shows. With the browser's font size at 20 pixels, two thirds of it is hidden at 320 by 568. At 24, all of it is, and over half at 390 by 664. README.md's "any window from 320 by 568" held at the usual 16.
+- **Turning a phone on its side during a paused chain** can leave the caption and buttons partly below the screen. Next brings them back.
+
+### What else was tried, and held
+
+- Back and Forward, with and without the browser's page cache, across a link to another pool and another tab's notes. No old note came back, and a paused winning try stayed paused with its ending hidden.
+- The pace of a replay by the real clock, a tab frozen in the middle of a chain, and closing and reopening the browser between a storm's drops.
+- Full storage with just one tab, through a storm, and full storage with an unreadable save. Once there was room, the next drop saved everything and the old text was kept.
+- A note or the switch clicked in a tab that had missed a save. The controls went back to what was saved.
+- Double clicks and taps on "Wait for the storm", with the page scrolled so that "End the study" opens under the finger. Enter held, and Enter or Space pressed twice, on "Call Pip", the storm, the help, "Drop it" and Replay.
+- Sharing from a plain http address that had a path, a query and a fragment, and pasting the result.
+- The first eight captions of three chains on Reef, in 14 windows from 320 by 568 to 3840 by 2000, with and without a touch screen.
