@@ -1,8 +1,16 @@
 // A tab whose save failed goes on following the others.
+import json
+import random
 import test_tabs { BrowserTab, css, open_tab }
-import ./player { drop_shell, reach_the_task }
+import ./deal { PoolNumber }
+import ./helpers { notes_of, shape }
+import ./player { drop_next, drop_shell, reach_the_task }
+import ./session { Session }
 
 with test_tabs
+
+const save_key = "one-empty-shell"
+const failure = "Your changes couldn't be saved on this device."
 
 fn drop_unsaved(tab: BrowserTab, label: Str) {
   tab.set_storage_full(true)
@@ -53,4 +61,77 @@ test "if no other tab saves, an unsaved drop is saved once there's room" {
   for either in [tab, other] {
     expect either.is_visible("3 shells left") and either.is_checked("Mabel: size 4")
   }
+}
+
+test "a tab that has given up its unsaved play says so again if its next save fails" {
+  (tab, other) = (open_tab("/"), open_tab("/"))
+  drop_unsaved(tab, "5 medium oval")
+  other.click("Otto: size 4")
+  tab.set_storage_full(true)
+  tab.click("Mabel: size 4")
+  expect tab.is_visible(failure) and tab.is_checked("Otto: size 4")
+}
+
+type Step = note | switch | drop | skip | call | storm | new_pool | heard_save | missed_save
+
+fn click_if_possible(tab: BrowserTab, target: Str) {
+  if tab.is_visible(target) and tab.is_enabled(target) { tab.click(target) }
+}
+
+// Each step is given a pool's number of its own, so that no two of them save the same game.
+fn perform(tab: BrowserTab, step: Step, number: PoolNumber) {
+  match step {
+    :note => click_if_possible(tab, "Otto: size {1 + number % 9}")
+    :switch => tab.click("Cross out what’s ruled out")
+    :drop => click_if_possible(tab, css(".go button"))
+    :skip => click_if_possible(tab, "Skip")
+    :call | :storm => {
+      click_if_possible(tab, if step == :call { "Call Pip" } else { "Wait for the storm" })
+      click_if_possible(tab, "End the study")
+    }
+    :new_pool => {
+      tab.click("New pool")
+      tab.type("Pool number", "{number}")
+      tab.click("Wade in")
+      click_if_possible(tab, "Cancel")
+    }
+    :heard_save | :missed_save => {
+      notes = notes_of(List.filled(4, "5 medium oval"))
+      theirs = json.encode(Session { ..Session(:shallows, number), notes })
+      tab.store(:local, save_key, theirs, is_heard: step == :heard_save)
+    }
+  }
+}
+
+test "whichever saves fail, a tab plays and follows like one whose saves all work" {
+  set_time_limit(120s)
+  var rng = random.stream(each(0..8), 0)
+  (tab, roomy) = (open_tab("/"), open_tab("/", browser: "roomy"))
+  for number in 2..52 {
+    is_full = rng.below(4) > 0
+    tab.set_storage_full(is_full)
+    step = Step.all[rng.below(Step.all.size)]
+    (had, roomy_had) = (tab.stored(:local, save_key), roomy.stored(:local, save_key))
+    for either in [tab, roomy] { perform(either, step, number) }
+
+    // A save has all the play so far, and the player is told when that begins to go unsaved.
+    latest = roomy.stored(:local, save_key)
+    is_refused = is_full and step is not (:heard_save | :missed_save)
+    expect tab.stored(:local, save_key)
+      == (if is_refused or latest == roomy_had { had } else { latest })
+    expect tab.is_visible(failure) == (is_refused and had == roomy_had and latest != had)
+    click_if_possible(tab, "Dismiss")
+    expect tab.screen() == roomy.screen()
+  }
+}
+
+test "unsaved play outlasts storage that's cleared or can't be read, and is then saved" {
+  tab = open_tab("/")
+  tab.click("Otto: size 4")
+  drop_unsaved(tab, "5 medium oval")
+  text: Text? = each(none, some("not a game"))
+  tab.store(:local, save_key, text, is_heard: each(true, false))
+  play_on_and_reload(tab)
+  expect tab.is_visible("3 shells left") and tab.is_checked("Otto: size 4")
+  expect tab.stored(:local, "{save_key}.unread") == text
 }
