@@ -66,6 +66,8 @@ Where the brief was silent:
 - A browser that's killed can lose the last minute of play.
 - Tabs share one game. A note or the switch for crossing out shows in every tab at once, and a chain that's playing goes on. A drop, a call to Pip, a storm or a new pool in another tab ends it.
 - If a tab has missed another's save, the next click that would save anything only brings it up to date. A yes to ending the study does nothing if another tab has played on since it was asked.
+- A tab whose save failed says so, and goes on following the others. If another tab saves, the saved game wins and the unsaved play is given up, at once or at the next click that would save anything, which then does nothing else. From there the tab saves as usual.
+- If no other tab saves, it keeps its unsaved play, and saves all of it with its next change once there's room. Storage that was cleared, or text that can't be read, doesn't count as another tab's save.
 
 ## What's proved
 
@@ -117,7 +119,7 @@ Secrets:
 Saving:
 
 - A tab saves nothing until it has looked for another tab's save that it missed, and found none.
-- That it finds every such save isn't proved, and **it doesn't once a save of its own has failed.** That can lose a game, as REVIEWS.md shows. One change can also be lost if two tabs save within a few milliseconds.
+- That it finds every such save is only tested. One change can be lost if two tabs save within a few milliseconds.
 
 ## What's only tested
 
@@ -133,6 +135,7 @@ Saving:
 - That pausing and stepping change neither the captions nor the game. Eight kinds of chain are each watched, stepped through and played with random presses, and must give the same captions, page and save.
 - That the count and the buttons stay in view, and Next keeps the focus, which is tried on Reef by keyboard in five sizes of window. The count is also tried by touch in two.
 - That no bubble covers a neighbor. Every place in each level is checked against the longest words at their largest, and the real bubbles of four chains are measured in the browser.
+- That a failed save changes nothing but what's stored. In eight random runs of play, full storage and other tabs' saves, a tab must show the same page as one whose saves all work.
 - That the forecast is given the shells on the workbench, and the real pool after the first drop.
 - All that the page shows and does, including saving, unreadable saves, reloads, two tabs, links and a phone's width. Each kind of picture of a shell is read back to its size, weight and opening. How the animations look isn't tested.
 

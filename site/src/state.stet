@@ -10,11 +10,19 @@ import ./session { Session }
 import ./shell { Shape }
 import ./storyboard { Shot }
 
-live saved =
-  storage.slot("one-empty-shell", Session(:shallows, 1), on.outside_change: follow_other_tab())
+const save_key = "one-empty-shell"
+
+// A slot stops hearing other tabs once a save of its own has failed. So `saved` is only read, and
+// `writer` only written.
+live saved = storage.slot(save_key, Session(:shallows, 1), on.outside_change: follow_other_tab())
+live writer = storage.slot(save_key, Session(:shallows, 1))
+
+// This tab's game, for as long as it's ahead of the saved one.
+var unsaved: Session? = none
+live session = @unsaved else @saved.value
 
 // A tab that already has a game keeps it, so only one that doesn't loses anything to bad text.
-live is_save_lost = @saved.is_unreadable and @saved.found is none
+live is_save_lost = @saved.is_unreadable and @saved.found is none and @unsaved is none
 
 // The next save replaces that text, and the notice has to outlast it.
 var was_save_lost = @is_save_lost
@@ -31,14 +39,14 @@ var began_at: (Address, List<Move>)? = none
 // watched.
 pub var is_in_suspense = false
 
-pub live level = @saved.value.level
-live number = @saved.value.number
+pub live level = @session.level
+live number = @session.number
 pub live pool_address = Address { level: @level, number: @number }
-pub live notes = @saved.value.notes
-pub live shows_hints = @saved.value.shows_hints
+pub live notes = @session.notes
+pub live shows_hints = @session.shows_hints
 
 live dealt = Deal(@level, @number)
-live moves = @saved.value.moves
+live moves = @session.moves
 
 // The study's drops and the move that ended it. The storm's task takes a search to set, so these
 // aren't played again for each drop of a try.
@@ -100,21 +108,32 @@ fn replay(move_count: Size) -> Game {
 pub fn start(chosen: Address) -> Bool {
   if catch_up() { return false }
   skip_playback()
-  @saved.set(Session(chosen.level, chosen.number))
+  save(Session(chosen.level, chosen.number))
   true
 }
 
 // A tab that was frozen misses what the others save. This catches up, and returns true if anything
 // had changed, in which case the player's click was meant for a page that was out of date.
 fn catch_up() -> Bool {
-  shown = copy @saved.value
+  shown = copy @session
   @saved.read_again()
   if @is_save_lost { @was_save_lost = true }
-  shown != @saved.value
+  shown != @session
 }
 
-// A chain plays on through another tab's notes, and ends only if the game itself has changed.
+fn save(next: Session) {
+  @writer.set(next)
+  @saved.read_again()
+  @unsaved = if @writer.has_failed { next } else { none }
+}
+
+fn save_move(move: Move) { save(Session { ..@session, moves: @moves + [move] }) }
+
 fn follow_other_tab() {
+  // Another tab's game wins over unsaved play, but storage that was cleared has none.
+  if @saved.found is not none { @unsaved = none }
+
+  // A chain plays on through another tab's notes, and ends only if the game itself has changed.
   if @playback is not none and @began_at != @progress { skip_playback() }
 }
 
@@ -122,19 +141,21 @@ pub fn dismiss_lost_save() { @is_notice_dismissed = true }
 
 pub fn set_note(rank: Size, note: Note) {
   if catch_up() or not @can_note { return }
+  var next = copy @session
 
   // Another tab may just have started a pool with fewer crabs.
-  @saved.change(it => if rank < it.notes.size { it.notes[rank] = note })
+  if rank < next.notes.size { next.notes[rank] = note }
+  save(next)
 }
 
 pub fn set_hints(is_on: Bool) {
   if catch_up() { return }
-  @saved.change(it => it.shows_hints = is_on)
+  save(Session { ..@session, shows_hints: is_on })
 }
 
 pub fn drop_shell(shape: Shape) {
   if catch_up() or not @can_drop { return }
-  @saved.change(it => it.moves.push(:drop(shape)))
+  save_move(:drop(shape))
   shots = if @played.quest is some(quest) {
     storyboard.latest_shots(quest, @played.tries.last() else return)
   } else {
@@ -147,13 +168,13 @@ pub fn drop_shell(shape: Shape) {
 
 pub fn call_shy_crab() {
   if catch_up() or not @can_call { return }
-  @saved.change(it => it.moves.push(:call_shy_crab))
+  save_move(:call_shy_crab)
 }
 
 pub fn wait_for_storm() {
   if catch_up() or not @can_call { return }
   shots: List<Shot> = [:storm_gathers(@played.pool()), :storm_breaks(@dealt.pool)]
-  @saved.change(it => it.moves.push(:wait_for_storm))
+  save_move(:wait_for_storm)
   @is_in_suspense = true
   play_back(shots)
 }
