@@ -119,3 +119,45 @@ test "a shared link opens its pool for a friend, whatever address the game was p
   friend.visit(link.replace("https://page.test", ""))
   expect pool_name(friend) == "Shallows #1"
 }
+
+test "pressing a key again on New pool doesn't erase the game" {
+  (key, presses) = each(("enter", 2), ("space", 2), ("enter", 3))
+  tab = open_tab("/")
+  for label in ["5 medium oval", "4 heavy oval"] { drop_shell(tab, label) }
+  tab.click("Otto: size 4")
+  tab.focus("New pool")
+  for _ in 0..presses {
+    tab.press(key)
+    wait(100ms)
+  }
+
+  for _ in 0..2 {
+    expect pool_name(tab) == "Shallows #1" and tab.is_visible("4 shells left")
+    expect tab.is_checked("Otto: size 4")
+    tab.reload()
+  }
+
+  tab.press_in("New pool", key)
+  tab.type("Pool number", "8")
+  tab.press("enter")
+  expect pool_name(tab) == "Shallows #8"
+}
+
+test "Enter doesn't say yes to a link until the focus has been moved to Wade in" {
+  tab = open_tab("/")
+  drop_shell(tab, "5 medium oval")
+  tab.visit("/?pool=reef-9")
+  tab.press("enter")
+  expect pool_name(tab) == "Shallows #1" and tab.is_visible("5 shells left")
+  tab.visit("/?pool=reef-9")
+  tab.press_in("Wade in", "enter")
+  expect pool_name(tab) == "Reef #9"
+}
+
+test "with no game in progress, Enter starts the pool that's proposed" {
+  tab = open_tab("/")
+  tab.press_in("New pool", "enter")
+  number = tab.value("Pool number")
+  tab.press("enter")
+  expect pool_name(tab) == "Shallows #{number}" and tab.count(role(:dialog)) == 0
+}
