@@ -1,5 +1,8 @@
+import json
 import test_tabs { BrowserTab, css, open_tab, role, wait }
+import ./helpers { shape }
 import ./player { drop_shell, homes_shown, reach_the_task, starting_homes }
+import ./session { Session }
 
 with test_tabs
 
@@ -160,4 +163,44 @@ test "with no game in progress, Enter starts the pool that's proposed" {
   number = tab.value("Pool number")
   tab.press("enter")
   expect pool_name(tab) == "Shallows #{number}" and tab.count(role(:dialog)) == 0
+}
+
+type Opener = key | click | link
+
+// When the game that's at stake is saved, and whether this tab hears of it.
+type Arrival = earlier | heard | missed
+
+test "however a warning comes to be shown, Enter and Space keep its game until the focus is moved" {
+  set_time_limit(120s)
+  (opener, arrival, had_a_game) = (each(Opener.all), each(Arrival.all), each(false, true))
+
+  // With no game, a link doesn't ask.
+  if opener == :link and arrival != :earlier and not had_a_game { return }
+  at_stake = json.encode(Session { ..Session(:reef, 7), moves: [:drop(shape("5 medium oval"))] })
+  tab = open_tab("/")
+  if had_a_game { tab.click("Otto: size 4") }
+  if arrival == :earlier { tab.store(:local, "one-empty-shell", at_stake) }
+  match opener {
+    :key => tab.press_in("New pool", "enter")
+    :click => tab.click("New pool")
+    :link => tab.visit("/?pool=cove-9")
+  }
+
+  if arrival != :earlier {
+    // Someone who has gone to the number keeps the focus there, unless their own key finds the
+    // game.
+    tab.focus(each(if arrival == :heard { "Shallows" } else { "Pool number" }, "Wade in"))
+    tab.store(:local, "one-empty-shell", at_stake, is_heard: arrival == :heard)
+  }
+
+  for key in ["enter", "enter", "space", "enter"] {
+    tab.press(key)
+    expect tab.stored(:local, "one-empty-shell") == at_stake
+  }
+
+  expect tab.is_visible("This ends your game in Reef #7.")
+  for key in ["tab", "tab"] { tab.press(key) }
+  expect tab.is_focused("Wade in")
+  tab.press(if had_a_game { "space" } else { "enter" })
+  expect tab.count(role(:dialog)) == 0 and tab.count(css(".nothing-yet")) == 1
 }
