@@ -81,7 +81,10 @@ view Chooser(first: Address) {
       <small>"Anyone who picks the same level and number meets the same crabs."</small>
     </label>
     if state.is_under_way {
-      <p class="alert warning">"This ends your game in {state.pool_address.title()}."</p>
+      // Each new warning takes the focus, so that one key too many can't start a pool.
+      <p class="alert warning" key={state.pool_address.slug()} tabindex="-1" autofocus>
+        "This ends your game in {state.pool_address.title()}."
+      </p>
     }
     <footer>
       <button type="button" on.click={@proposed = none}>"Cancel"</button>
