@@ -146,6 +146,30 @@ test "a forecast tells Pip from the fifth crab of a larger pool" {
   expect tab.texts(css(".forecast b")) == ["Sage"]
 }
 
+fn instruction(owner: Str) -> Text {
+  "She won’t touch any other. With one drop, get {owner} to move out of it. Others may move in and "
+    + "out, and she takes it once nobody else wants it."
+}
+
+test "Pip's instruction allows for a win in which another crab has her shell first" {
+  tab = open_tab("/?pool=shallows-2")
+  write_right_notes(tab)
+  for button in ["Call Pip", "End the study"] { tab.click(button) }
+  expect tab.texts(css(".request p"))
+    == [instruction("Otto"), "For a star, do it in a chain of 6 moves, counting Pip’s."]
+  drop_shell(tab, "5 medium oval")
+  expect tab.texts(css(".taker"))
+    == ["Otto", "Juno", "Bruno", "Juno", "Pip", "Bruno"].map(name => "{name} took it")
+  expect tab.has_text(css(".outcome h2"), "Pip is home!")
+}
+
+test "a storm whose try is one drop has the same instruction" {
+  tab = open_tab("/?pool=shallows-3897")
+  write_right_notes(tab)
+  for button in ["Wait for the storm", "End the study", "Skip"] { tab.click(button) }
+  expect tab.texts(css(".request p")).first() == instruction("Otto")
+}
+
 // Returns all that Pip's panel says once she has been called, after one drop.
 fn task_after(tab: BrowserTab, dropped: Str) -> List<Text> {
   drop_shell(tab, dropped)
@@ -156,8 +180,7 @@ fn task_after(tab: BrowserTab, dropped: Str) -> List<Text> {
 }
 
 fn task_for(owner: Str, wanted: Str) -> Text {
-  "Pip wants {owner}’s shell She won’t touch any other. With one drop, get {owner} to move out of "
-    + "it, and make sure that nobody else wants it. For a star, do it in a chain of 2 moves, "
+  "Pip wants {owner}’s shell {instruction(owner)} For a star, do it in a chain of 2 moves, "
     + "counting Pip’s. {wanted}"
 }
 
