@@ -158,3 +158,28 @@ pub fn graft_quest(quest: Quest, twin: Quest) -> Quest {
     answer_count: Secret(twin.answer_count.open()),
   }
 }
+
+// This is Pip's panel, a clause at a time. If its words change, this has to say the same.
+fn obeys_the_panel(quest: Quest, dropped: Shape) -> Bool {
+  chain = quest.pool.offer(dropped)
+  has_owner_left = chain.movers().has(quest.owner)
+  is_left_to_her = chain.vacancies.any(vacancy => {
+    others = vacancy.crabs[..quest.pool.shy_rank()]
+    vacancy.shell == quest.wanted() and not others.any(crab => crab.prefers(vacancy.shell))
+  })
+
+  has_owner_left and is_left_to_her
+}
+
+test "a drop wins just when it does what Pip's panel says" (
+  level: Level,
+  number: PoolNumber,
+  studied: Shape?,
+) {
+  dealt = Deal(level, number).pool
+  pool = if studied is some(first) { dealt.offer(first).after } else { dealt }
+  quest = Quest.build(pool) else return
+  for first in all_shapes {
+    expect quest.is_done_by(Attempt(quest.pool, Plan { first })) == obeys_the_panel(quest, first)
+  }
+}
