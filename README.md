@@ -50,6 +50,7 @@ Where the brief was silent:
 - A crab has one ideal shell, and prefers whichever is fewer steps from it, added up over size, weight and opening. It won't inspect or live in a shell that's more than two sizes from its own.
 - A crab that turns a shell down names the first thing that's worse than at home: weight, then opening, then size. The tide takes the shell that nobody wants.
 - Pip ranks lowest. She wants nothing during the study, and afterward only the shell that she picked. She picks the one at the end of the longest chain, and then the one that the fewest drops would free. The better the study has housed everyone, the shorter that chain tends to be.
+- Other crabs may move into Pip's shell and out again before she gets it. Her panel says so whenever a try is one drop.
 - A failed try is undone, so that the task stays possible. Its clues are kept.
 - A player can house the crabs so well that no drop frees any shell, which the brief doesn't cover. Then the latest drops are undone until one does, and the page says so.
 - Notes can be changed until the game ends, except while one of a try's drops is playing. The stars go by the notes as they were when the last try was dropped. There's a star each for perfect notes, the first try and the longest chain. A pool that's played again earns stars too, though its answers have been shown.
@@ -126,6 +127,7 @@ Saving:
 
 - Dealing. A checksum pins the crabs and the opening task of all 29,997 pools, another pins the task that follows each of 600 studies, and a third pins the storm's task in 600 pools. Each level's counts are pinned too, and three written-out saves are opened in the page. All that's proved of it is that each crab starts in a shell that it can live in, and that the pool has a task.
 - Which shell Pip picks when the moves tie, that a storm with no shell for two drops sets the task that calling her at once would, and that she hides during the study.
+- That a single drop wins just when it does what Pip's panel says, which is tried with all 81 shells in generated pools.
 - Adding the stars up.
 - That the notebook is given all of a game's chains, and crosses out just the sizes, weights and openings that are left with no suspect.
 - That two games that have looked the same differ only inside their secrets. For 360 games, 90 of them in a storm, twins.tests finds every other ideal for one crab that would have looked the same, and compares the two games in every field, including any that's added later. So it catches a part or a copy of an ideal or an answer, however the page might show it.

@@ -88,7 +88,8 @@ view Asking(quest: Quest) {
       if quest.drop_count == 2 {
         "It takes two drops in a row to bring it to her, and {@owner} lives in it now."
       } else {
-        "With one drop, get {@owner} to move out of it, and make sure that nobody else wants it."
+        "With one drop, get {@owner} to move out of it. Others may move in and out, and she takes "
+        "it once nobody else wants it."
       }
     </p>
     if state.seen.had_storm {
