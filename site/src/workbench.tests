@@ -1,5 +1,9 @@
+import json
 import test_tabs { css, open_tab }
-import ./player { caption_shown, open_storm, plan }
+import ./game { Move }
+import ./helpers { shape }
+import ./player { caption_shown, open_save, open_storm, plan }
+import ./session { Session }
 
 with test_tabs
 
@@ -19,4 +23,39 @@ test "in a storm, Enter on a weight of the second shell drops neither" {
   tab.press_in("light", "enter")
   expect not tab.is_visible("Skip") and tab.is_visible("Drop the first")
   expect tab.texts(css(".planned b")) == ["3 medium slit", "4 heavy oval"]
+}
+
+// The moves that come before a drop of the study, a try, and each drop of a pair.
+fn before_each_kind_of_drop() -> List<List<Move>> {
+  [[], [:call_shy_crab], [:wait_for_storm], [:wait_for_storm, :drop(shape("9 light slit"))]]
+}
+
+type Press = click | tap | enter | space
+
+test "no key spends a shell on the way to the drop button, and any press of that spends one" {
+  set_time_limit(120s)
+  session = Session { ..Session(:shallows, 1), moves: each(before_each_kind_of_drop()) }
+  tab = open_save(json.encode(session))
+  button = css(".go button")
+  tab.focus(css(".stage"))
+  while not tab.is_focused(button) {
+    // Three presses of an arrow go round a row of choices.
+    for key in ["enter", "shift+enter", "ctrl+enter", "space", "right"].repeat(3) {
+      tab.press(key)
+      expect tab.stored(:local, "one-empty-shell") == json.encode(session)
+    }
+
+    tab.press("tab")
+  }
+
+  hovering = shape(tab.texts(css(".preview text")).join(""))
+  match each(Press.all) {
+    :click => tab.click(button)
+    :tap => tab.tap(button)
+    :enter => tab.press("enter")
+    :space => tab.press("space")
+  }
+
+  expect tab.stored(:local, "one-empty-shell")
+    == json.encode(Session { ..session, moves: session.moves + [:drop(hovering)] })
 }
