@@ -96,7 +96,7 @@ test "once any tab can show the answers, no control changes the game that was sa
   expect open_tab("/").count(css(".truth")) == 4
 
   // These are tried while the last chain plays, during a replay, and with the pool at rest.
-  tab.press_in("medium", "enter")
+  tab.press_in("Drop it", "enter")
   for next in ["Replay Drop 1", "Skip", "How to play"] {
     for note in ["Mabel: size 9", "Otto: light", "Juno: slit"] { click_if_enabled(tab, note) }
     expect tab.stored(:local, "one-empty-shell") == ended

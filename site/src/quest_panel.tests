@@ -30,7 +30,7 @@ test "when the shells run out, none can be dropped, and Pip comes without a ques
   tab = open_tab("/")
   for _ in 0..6 { drop_shell(tab, "9 light slit") }
   expect caption_shown(tab) == "Nobody moved. Finish your notes, and then call Pip."
-  tab.press_in("light", "enter")
+  tab.press_in("Drop it", "enter")
   expect not tab.is_visible("Skip") and tab.is_visible("0 shells left")
   write_right_notes(tab)
   tab.click("Call Pip")

@@ -58,7 +58,7 @@ test "a second press during a chain doesn't spend another shell" {
   tab = open_tab("/")
   expect tab.is_visible("6 shells left")
   tab.double_click("Drop it")
-  tab.press_in("medium", "enter")
+  tab.press_in("Drop it", "enter")
   wait(30s)
   expect tab.is_visible("5 shells left")
 }

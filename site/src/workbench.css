@@ -3,7 +3,6 @@
   grid-template-columns: minmax(6rem, 1fr) auto auto auto;
   align-items: start;
   gap: 0.6rem 1.1rem;
-  max-width: none;
   padding: 0.6rem 1rem 0.8rem;
 }
 

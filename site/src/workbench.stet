@@ -31,7 +31,8 @@ live supply = if state.seen.stage() == :studying {
 }
 
 pub view Workbench() {
-  <form class="workbench" aria-label="Make a shell" on.submit={state.drop_shell(@next_shell)}>
+  // In a real form, Enter on any control would drop the shell.
+  <div class="workbench" role="form" aria-label="Make a shell">
     <label class="size">
       <span>"Size " <b>{@draft.size}</b></span>
       <input
@@ -66,12 +67,17 @@ pub view Workbench() {
     </fieldset>
     <div class="go">
       // With aria-disabled, the button keeps the keyboard's focus while a chain plays out.
-      <button class="primary" class.of-pair={state.has_pairs} aria-disabled={not state.can_drop}>
+      <button
+        class="primary"
+        class.of-pair={state.has_pairs}
+        aria-disabled={not state.can_drop}
+        on.click={state.drop_shell(@next_shell)}
+      >
         if state.has_pairs { "Drop the {@next.name}" } else { "Drop it" }
       </button>
       <small class="shells-left">"{@supply} left"</small>
     </div>
-  </form>
+  </div>
 }
 
 // `shape` is the shell that choosing this would make.
