@@ -171,6 +171,20 @@ test "a new drop's count has no total until the tide comes, and its replay's alw
     == thrice(["", "Move 1 of 4", "Move 2 of 4", "Move 3 of 4", "Move 4 of 4"])
 }
 
+test "nor has a try's count a total, even once Pip has moved in" {
+  tab = open_tab("/")
+  write_right_notes(tab)
+  for button in ["Call Pip", "End the study"] { tab.click(button) }
+  make(tab, "6 heavy round")
+  drop_next(tab)
+  shown = step_through(tab)
+  expect shown.has(("Juno moves in, and leaves behind 5 medium slit.", "Move 2"))
+  expect shown.has(("Pip moves in, and leaves behind 1 light round.", "Move 6"))
+  expect shown.filter(each => each.1.contains(" of "))
+    == [("Nobody wants it, so the tide takes it.", "Move 6 of 6")]
+  expect tab.texts(css(".outcome h2")) == ["Pip is home! 3 of 3 stars"]
+}
+
 const wave = "Pip didn’t get her shell. A wave puts everyone back."
 
 test "the count goes when the wave comes" {
