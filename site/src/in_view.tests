@@ -260,3 +260,31 @@ test "a two-figure count fits beside buttons that are sized for a finger" {
   expect tab.bounding_box("Next") == place
   expect tab.bounding_box(css(".tally")).x >= tab.bounding_box(css(".caption p")).x
 }
+
+// A test can't set the browser's text size. The page is laid out in rems, so it's given a window
+// that's as many rems across and down as this one would be with such text.
+fn with_text_of(pixels: Int, screen: Screen) -> Screen {
+  Screen { width: screen.width * 16 / pixels, height: screen.height * 16 / pixels }
+}
+
+// The stage cuts off whatever sticks out of it.
+fn expect_whole_controls(tab: BrowserTab, screen: Screen) {
+  stage = tab.bounding_box(css(".stage"))
+  expect stage.x >= 0.0 and stage.x + stage.width <= F64(screen.width)
+  for box in tab.bounding_boxes(css(".tally, .caption button")) {
+    expect box.x >= stage.x and box.x + box.width <= stage.x + stage.width
+    expect box.y >= 0.0 and box.y + box.height <= F64(screen.height)
+  }
+
+  expect not tab.overflows_horizontally(css(".controls > *"))
+}
+
+test "with larger text on a phone, a replay's count and buttons are whole" {
+  phone = each(Screen { width: 320, height: 568 }, Screen { width: 390, height: 664 })
+  screen = with_text_of(each(20, 24), phone)
+  tab = open_tab("/")
+  tab.resize(screen.width, screen.height)
+  for button in ["Drop it", "Skip", "Replay Drop 1", "Next", "Next", "Next"] { tab.click(button) }
+  expect tab.texts(css(".tally, .caption button")) == ["Move 1 of 4", "Play", "Next", "Skip"]
+  expect_whole_controls(tab, screen)
+}
