@@ -288,3 +288,45 @@ test "with larger text on a phone, a replay's count and buttons are whole" {
   expect tab.texts(css(".tally, .caption button")) == ["Move 1 of 4", "Play", "Next", "Skip"]
   expect_whole_controls(tab, screen)
 }
+
+// The answer in this pool has 14 moves, and long captions.
+fn pause_a_long_answer(has_touch: Bool) -> BrowserTab {
+  tab = open_blank_tab()
+  if has_touch { tab.add_touch_screen() }
+  tab.set_reduced_motion(true)
+  tab.visit("/")
+  load(tab, [Move.wait_for_storm] + List.filled(6, Move.drop(shape("1 heavy round"))), number: 7)
+  for button in ["Watch the answer", "Pause"] { tab.click(button) }
+  tab
+}
+
+test "the widest count and the buttons are whole in any window, with text of up to 24 pixels" {
+  set_time_limit(120s)
+  tab = pause_a_long_answer(each(false, true))
+  while count_shown(tab) != "Move 14 of 14" { tab.click("Next") }
+
+  // Larger text makes a window narrower in rems, so those under 320 are tried closely.
+  narrow = List.filled_by(27, step => Screen { width: 213 + 4 * step, height: 378 })
+  for screen in narrow + every_screen().map(each => with_text_of(24, each)) {
+    tab.resize(screen.width, screen.height)
+    for button in ["Play", "Pause"] { tab.press_in(button, "enter") }
+    expect_whole_controls(tab, screen)
+  }
+}
+
+test "with the largest text on the smallest phone, the buttons stay whole, and none moves" {
+  set_time_limit(120s)
+  screen = with_text_of(24, Screen { width: 320, height: 568 })
+  tab = pause_a_long_answer(true)
+  tab.resize(screen.width, screen.height)
+
+  // The notebook is wider than this window, so the page may have been scrolled sideways.
+  tab.scroll_by(css(".caption"), 200.0, 0.0)
+  tab.tap("Next")
+  places = tab.bounding_boxes(css(".caption button"))
+  while tab.is_visible("Next") {
+    expect_whole_controls(tab, screen)
+    expect tab.bounding_boxes(css(".caption button")) == places
+    tab.tap("Next")
+  }
+}
