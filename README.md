@@ -61,6 +61,7 @@ Where the brief was silent:
 - While crabs inspect a shell, no speech bubble covers another crab's face, name or words.
 - No click or reload takes over a second.
 - A drop, a replay or the storm scrolls the whole pool, its caption, the count and the three buttons into view, in any window from 320 by 568, either way up. A window that's too short for them gets a smaller pool, whose words are still as large as on a phone that's 390 pixels wide. In such a window a toast, or the message that a save failed, can lie over the caption until it goes or is dismissed.
+- With the browser's text at up to 24 pixels, in any window from 320 wide, neither the count nor the three buttons are cut off at the side. Where they don't fit on one line, the count has its own.
 - Only the drop button spends a shell, by click, tap, Enter or Space. Enter on the size, a weight or an opening does nothing.
 - When the choice of pools warns that it will end a game, the warning has the focus, so Enter and Space start nothing until the player has moved on from it. A warning that comes later, or names another game, takes the focus too, unless it came from another tab while the focus was in the pool's number.
 - A link asks before it replaces a game in progress. It replaces a finished one without asking, even if its last try is still playing in another tab.

@@ -37,3 +37,17 @@
   .caption { flex-wrap: wrap; gap: 0 0.75rem; min-height: 5.25rem }
   .controls { flex-basis: 100%; align-self: end; margin-bottom: 0.25rem }
 }
+
+/* Only larger text makes a window this narrow in rems. The buttons give up some of their width. */
+@media (width < 20rem) {
+  .controls, .controls button { flex-shrink: 1; min-width: 0 }
+}
+
+/* Then the count takes a line of its own. There's room for it before it shows, so no button moves. */
+@container (width < 17.9rem) {
+  .shore { --caption-room: 9.25rem }
+  .caption { min-height: 9rem; align-content: space-between }
+  .controls { display: grid; grid-template: 1.4rem auto / repeat(3, minmax(0, 3.5rem)); row-gap: 0 }
+  .controls button { grid-row: 2; width: auto }
+  .tally { grid-column: 1 / -1 }
+}
