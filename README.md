@@ -139,6 +139,8 @@ Saving:
 - That a chain or the storm plays in view, which is tried for a drop, a replay, the answer and the storm in 55 sizes of window, and for a pair on Reef in three. Also that another tab ends one only by changing the game.
 - That pausing and stepping change neither the captions nor the game. Eight kinds of chain are each watched, stepped through and played with random presses, and must give the same captions, page and save.
 - That the count and the buttons stay in view, and Next keeps the focus, which is tried on Reef by keyboard in five sizes of window. The count is also tried by touch in two.
+- That larger text cuts off neither the count nor a button. A test can't set the browser's text size, so it uses a window that's as much smaller. Real text of 17 to 24 pixels was checked by hand.
+- That Enter and Space don't get past the warning that a game will end, however it came to be shown, and that no key on the stage's other controls spends a shell.
 - That no bubble covers a neighbor. Every place in each level is checked against the longest words at their largest, and the real bubbles of four chains are measured in the browser.
 - That a failed save changes nothing but what's stored. In eight random runs of play, full storage and other tabs' saves, a tab must show the same page as one whose saves all work.
 - That the forecast is given the shells on the workbench, and the real pool after the first drop.
