@@ -51,7 +51,7 @@ Where the brief was silent:
 - A crab that turns a shell down names the first thing that's worse than at home: weight, then opening, then size. The tide takes the shell that nobody wants.
 - Pip ranks lowest. She wants nothing during the study, and afterward only the shell that she picked. She picks the one at the end of the longest chain, and then the one that the fewest drops would free. The better the study has housed everyone, the shorter that chain tends to be.
 - Other crabs may move into Pip's shell and out again before she gets it. Her panel says so whenever a try is one drop.
-- A failed try is undone, so that the task stays possible. Its clues are kept.
+- A failed try is undone, so that the task stays possible. Its clues are kept. A failed try of one drop that moved nobody has no wave.
 - A player can house the crabs so well that no drop frees any shell, which the brief doesn't cover. Then the latest drops are undone until one does, and the page says so.
 - Notes can be changed until the game ends, except while one of a try's drops is playing. The stars go by the notes as they were when the last try was dropped. There's a star each for perfect notes, the first try and the longest chain. A pool that's played again earns stars too, though its answers have been shown.
 - The game ends in each tab once its last chain has been watched or skipped there. A tab that isn't playing that chain shows the ending at once.
@@ -72,6 +72,15 @@ Where the brief was silent:
 - If a tab has missed another's save, the next click that would save anything only brings it up to date. A yes to ending the study does nothing if another tab has played on since it was asked.
 - A tab whose save failed says so, and goes on following the others. If another tab saves, the saved game wins and the unsaved play is given up, at once or at the next click that would save anything, which then does nothing else. From there the tab saves as usual.
 - If no other tab saves, it keeps its unsaved play, and saves all of it with its next change once there's room. Storage that was cleared, or text that can't be read, doesn't count as another tab's save.
+
+## Known limits
+
+- Crossing out doesn't show with forced colors, as in Windows' high contrast.
+- Replay skips a new drop that's playing or paused, so that drop's outcome shows at once.
+- Turning a phone during a pause can push the buttons off the screen until Next is pressed.
+- Pip can ask for a shell just like her own, as she does after the storm in Shallows #3897.
+- A tab that still has the page from before storms can undo a storm, with no notice in either tab.
+- With 24-pixel text on a phone, the labels of the weights overlap, and at 320 pixels wide the page scrolls sideways.
 
 ## What's proved
 
