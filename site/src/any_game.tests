@@ -1,6 +1,5 @@
 // Opens the page on a randomly drawn game, and reads it back against the rules, which are proved.
 // The other page tests work their answers out by hand, but nearly all of them play the first pool.
-import json
 import random { Rng }
 import test_tabs { BrowserTab, css }
 import ./clue
@@ -8,10 +7,11 @@ import ./deal { Deal, Level, PoolNumber }
 import ./game { Game, Move }
 import ./helpers { homes, true_ideal }
 import ./note { Note }
-import ./player { homes_shown, nth, open_save, shell_drawn, shells_drawn }
+import ./player { homes_shown, nth, shell_drawn, shells_drawn }
 import ./pool { Chain }
 import ./quest { Quest }
 import ./session { Session }
+import ./setup { open_game }
 import ./shell { Opening, Shape, Weight }
 
 with test_tabs
@@ -71,7 +71,7 @@ test "the page shows a game as the rules have it, at any level and stage" {
   played = play(dealt, level, moves)
   note = Note { size: guess.size, weight: guess.weight, opening: guess.opening }
   notes = List.filled(level.crab_count, note)
-  tab = open_save(json.encode(Session { level, number, moves, notes, shows_hints: true }))
+  tab = open_game(Session { level, number, moves, notes, shows_hints: true })
 
   expect homes_shown(tab) == homes(played.pool())
   expect shells_drawn(tab, ".prop").sorted() == homes(played.pool()).sorted()

@@ -1,5 +1,6 @@
 import test_tabs { css, open_tab }
-import ./player { drop_shell, open_storm, reach_the_task, write_note }
+import ./player { drop_shell, reach_the_task, write_note }
+import ./setup { first_storm, open_game }
 
 with test_tabs
 
@@ -43,7 +44,7 @@ test "nor does one that starts at the final task" {
 
 test "nor does one that starts in a storm" {
   set_time_limit(120s)
-  open_storm().run_random_steps(100)
+  open_game(first_storm).run_random_steps(100)
 }
 
 test "each shell is drawn with its own size, weight and opening" {

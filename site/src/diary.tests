@@ -1,7 +1,6 @@
 import test_tabs { css, open_tab, wait }
-import ./player {
-  caption_shown, drop_shell, homes_shown, reach_the_task, shells_drawn, starting_homes,
-}
+import ./helpers { starting_homes }
+import ./player { caption_shown, drop_shell, homes_shown, reach_the_task, shells_drawn }
 
 with test_tabs
 

@@ -1,15 +1,12 @@
 // A tab whose save failed goes on following the others.
-import json
 import random
 import test_tabs { BrowserTab, css, open_tab }
 import ./deal { PoolNumber }
-import ./helpers { notes_of, shape }
-import ./player { drop_next, drop_shell, reach_the_task }
-import ./session { Session }
+import ./player { drop_shell, reach_the_task }
+import ./setup { noted_alike, save_key, saved_text, store_game, store_text }
 
 with test_tabs
 
-const save_key = "one-empty-shell"
 const failure = "Your changes couldn't be saved on this device."
 
 fn drop_unsaved(tab: BrowserTab, label: Str) {
@@ -96,9 +93,8 @@ fn perform(tab: BrowserTab, step: Step, number: PoolNumber) {
       click_if_possible(tab, "Cancel")
     }
     :heard_save | :missed_save => {
-      notes = notes_of(List.filled(4, "5 medium oval"))
-      theirs = json.encode(Session { ..Session(:shallows, number), notes })
-      tab.store(:local, save_key, theirs, is_heard: step == :heard_save)
+      theirs = noted_alike(:shallows, number, "5 medium oval")
+      store_game(tab, theirs, is_heard: step == :heard_save)
     }
   }
 }
@@ -111,14 +107,13 @@ test "whichever saves fail, a tab plays and follows like one whose saves all wor
     is_full = rng.below(4) > 0
     tab.set_storage_full(is_full)
     step = Step.all[rng.below(Step.all.size)]
-    (had, roomy_had) = (tab.stored(:local, save_key), roomy.stored(:local, save_key))
+    (had, roomy_had) = (saved_text(tab), saved_text(roomy))
     for either in [tab, roomy] { perform(either, step, number) }
 
     // A save has all the play so far, and the player is told when that begins to go unsaved.
-    latest = roomy.stored(:local, save_key)
+    latest = saved_text(roomy)
     is_refused = is_full and step is not (:heard_save | :missed_save)
-    expect tab.stored(:local, save_key)
-      == (if is_refused or latest == roomy_had { had } else { latest })
+    expect saved_text(tab) == (if is_refused or latest == roomy_had { had } else { latest })
     expect tab.is_visible(failure) == (is_refused and had == roomy_had and latest != had)
     click_if_possible(tab, "Dismiss")
     expect tab.screen() == roomy.screen()
@@ -130,7 +125,7 @@ test "unsaved play outlasts storage that's cleared or can't be read, and is then
   tab.click("Otto: size 4")
   drop_unsaved(tab, "5 medium oval")
   text: Text? = each(none, some("not a game"))
-  tab.store(:local, save_key, text, is_heard: each(true, false))
+  store_text(tab, text, is_heard: each(true, false))
   play_on_and_reload(tab)
   expect tab.is_visible("3 shells left") and tab.is_checked("Otto: size 4")
   expect tab.stored(:local, "{save_key}.unread") == text

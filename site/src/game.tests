@@ -1,7 +1,7 @@
 import crc { crc32 }
 import ./attempt { graft_attempt }
 import ./deal { Level, PoolNumber, graft_deal }
-import ./helpers { homes, ladder, notes_of, shape }
+import ./helpers { first_ideals, homes, ladder, notes_of, shape, starting_homes }
 import ./pool { graft_chains }
 import ./quest { graft_quest }
 
@@ -101,14 +101,10 @@ fn storm_game(number: PoolNumber, tries: [Str]) -> Game {
   game
 }
 
-const dealt_homes: List<Text> = [
-  "2 heavy slit", "6 medium slit", "5 medium slit", "3 light round", "1 light round",
-]
-
 test "the storm undoes the study and keeps its chains, and there's no calling Pip after it" {
   var game = storm_game(1, [])
   game.play(:call_shy_crab)
-  expect homes(game.pool()) == dealt_homes and game.undone == 1 and game.chains().size == 1
+  expect homes(game.pool()) == starting_homes and game.undone == 1 and game.chains().size == 1
   expect game.quest?.drop_count == 2 and game.shells_left() == 3
 }
 
@@ -125,7 +121,7 @@ test "a try's first drop stands until its second has failed, and then both are u
 
   failed = storm_game(1, ["4 heavy oval", "5 medium oval"])
   expect not failed.is_between_drops() and failed.shells_left() == 2
-  expect homes(failed.pool()) == dealt_homes and failed.chains().size == 3
+  expect homes(failed.pool()) == starting_homes and failed.chains().size == 3
 }
 
 test "a drop that moves nobody counts, and the sixth loses the game" {
@@ -138,7 +134,7 @@ test "a drop that moves nobody counts, and the sixth loses the game" {
 }
 
 test "in a storm the stars go by tries, and by the moves of both chains" {
-  notes = notes_of(["4 heavy oval", "4 medium round", "6 heavy round", "3 medium slit"])
+  notes = notes_of(first_ideals)
   expect storm_game(1, ["3 medium slit", "4 heavy oval"]).score(notes)?.stars() == 3
   expect storm_game(1, ["4 heavy oval", "3 medium slit"]).score(notes)
     == Score { right_notes: 4, knew_everyone: true, first_try: true, longest_chain: false }

@@ -4,6 +4,16 @@ import ./pool { Pool, Resident }
 import ./secret { Secret }
 import ./shell { Shape, Shell }
 
+// Most tests play Shallows #1. These are its crabs' ideals and homes, from Mabel down. Pip has a
+// home and no ideal.
+pub const first_ideals: List<Str> = [
+  "4 heavy oval", "4 medium round", "6 heavy round", "3 medium slit",
+]
+
+pub const starting_homes: List<Text> = [
+  "2 heavy slit", "6 medium slit", "5 medium slit", "3 light round", "1 light round",
+]
+
 // Reads a shape as the page writes it, such as "5 light oval".
 pub fn shape(label: Str) -> Shape {
   shell.all_shapes.first_where(each => each.label() == label) else panic("no shape is {label}")

@@ -1,12 +1,12 @@
 // A chain plays in full view, on any screen.
-import json
 import test_tabs { BrowserTab, css, open_blank_tab, open_tab, wait }
 import ./bubbles { expect_clear_bubbles }
 import ./deal { PoolNumber }
 import ./game { Move }
-import ./helpers { notes_of, shape }
+import ./helpers { shape }
 import ./player { caption_shown, count_shown, drop_next, make, place_of, plan }
 import ./session { Session }
+import ./setup { noted_alike, store_game }
 
 with test_tabs
 
@@ -52,6 +52,10 @@ fn every_screen() -> List<Screen> {
 // In Reef #13, every crab but Pip inspects this shell, so its caption is as long as they come.
 const crowd_pleaser = "5 light slit"
 
+fn reef(number: PoolNumber, moves: [Move]) -> Session {
+  noted_alike(:reef, number, crowd_pleaser, moves: moves)
+}
+
 // With less motion, nothing is measured while it's still growing or sliding.
 fn open_reef() -> BrowserTab {
   tab = open_blank_tab()
@@ -61,41 +65,32 @@ fn open_reef() -> BrowserTab {
   tab
 }
 
-fn load(tab: BrowserTab, moves: [Move], number: PoolNumber = 13) {
-  notes = notes_of(List.filled(7, crowd_pleaser))
-  tab.store(:local, "one-empty-shell", json.encode(Session {
-    ..Session(:reef, number),
-    moves,
-    notes,
-  }))
-}
-
 type Start = drop | drop_by_key | replay | answer | storm
 
 fn start_chain(tab: BrowserTab, start: Start) {
   match start {
     :drop => {
-      load(tab, [])
+      store_game(tab, reef(13, []))
       tab.click("Drop it")
     }
     // The controls keep the focus as the page is scrolled up, so the pool may be below the screen.
     :drop_by_key => {
-      load(tab, [])
+      store_game(tab, reef(13, []))
       tab.focus("Drop it")
       tab.scroll_by(css(".pool"), 0.0, -5000.0)
       tab.press("enter")
     }
     :replay => {
-      load(tab, [:drop(shape(crowd_pleaser))])
+      store_game(tab, reef(13, [:drop(shape(crowd_pleaser))]))
       tab.click("Replay Drop 1")
     }
     :answer => {
       miss = Move.drop(shape("1 heavy round"))
-      load(tab, [:call_shy_crab, miss, miss, miss])
+      store_game(tab, reef(13, [:call_shy_crab, miss, miss, miss]))
       tab.click("Watch the answer")
     }
     :storm => {
-      load(tab, [])
+      store_game(tab, reef(13, []))
       tab.click("Wait for the storm")
       tab.click("End the study")
     }
@@ -157,9 +152,9 @@ test "in a storm on Reef, both chains play in full view, with no bubble over a n
   )
   tab = open_reef()
   tab.resize(screen.width, screen.height)
-  load(tab, [], number: 7)
+  store_game(tab, reef(7, []))
   pool_width = tab.bounding_box(css(".pool")).width
-  load(tab, [:wait_for_storm], number: 7)
+  store_game(tab, reef(7, [:wait_for_storm]))
   expect tab.is_visible("Pip wants Mabel’s shell") and tab.has_text(css(".bonus"), " 14 moves")
   expect tab.texts(css("figcaption")) == ["4 light oval"]
   plan(tab, "3 light slit", "2 medium oval")
@@ -189,7 +184,7 @@ test "in a storm on Reef, both chains play in full view, with no bubble over a n
 test "the plan and its forecast fit the stage, at any width" {
   set_time_limit(120s)
   tab = open_reef()
-  load(tab, [:wait_for_storm], number: 7)
+  store_game(tab, reef(7, [:wait_for_storm]))
   plan(tab, "9 medium round", "9 medium round")
   for _ in 0..2 {
     for width in widths {
@@ -209,7 +204,7 @@ test "a long chain can be stepped through by keyboard, in full view, and no cont
   (width, height) = each((320, 568), (545, 568), (568, 320), (641, 448), (1440, 900))
   tab = open_reef()
   tab.resize(width, height)
-  load(tab, [:wait_for_storm, :drop(shape("3 light slit"))], number: 7)
+  store_game(tab, reef(7, [:wait_for_storm, :drop(shape("3 light slit"))]))
   tab.press_in("Replay Try 1, first drop", "enter")
   for key in ["tab", "enter"] { tab.press(key) }
   expect tab.is_focused("Play")
@@ -251,7 +246,10 @@ test "a two-figure count fits beside buttons that are sized for a finger" {
   tab.set_reduced_motion(true)
   tab.resize(screen.width, screen.height)
   tab.visit("/")
-  load(tab, [Move.wait_for_storm] + List.filled(6, Move.drop(shape("1 heavy round"))), number: 7)
+  store_game(
+    tab,
+    reef(7, [Move.wait_for_storm] + List.filled(6, Move.drop(shape("1 heavy round")))),
+  )
   tab.tap("Watch the answer")
   tab.tap("Pause")
   place = tab.bounding_box("Next")
@@ -295,7 +293,10 @@ fn pause_a_long_answer(has_touch: Bool) -> BrowserTab {
   if has_touch { tab.add_touch_screen() }
   tab.set_reduced_motion(true)
   tab.visit("/")
-  load(tab, [Move.wait_for_storm] + List.filled(6, Move.drop(shape("1 heavy round"))), number: 7)
+  store_game(
+    tab,
+    reef(7, [Move.wait_for_storm] + List.filled(6, Move.drop(shape("1 heavy round")))),
+  )
   for button in ["Watch the answer", "Pause"] { tab.click(button) }
   tab
 }

@@ -1,12 +1,13 @@
 import test_tabs { BrowserTab, css, open_blank_tab, open_tab, wait }
-import ./player { drop_shell, open_save }
+import ./player { drop_shell }
+import ./setup { open_text, save_key, store_text }
 
 with test_tabs
 
 const notice = "Your saved game couldn’t be read, so this is a new one."
 
 test "a save that can't be read gets a notice, which stays until it's dismissed" {
-  tab = open_save("not a game")
+  tab = open_text("not a game")
   expect tab.is_visible("Shallows #1") and tab.is_visible(notice)
   wait(1m)
   drop_shell(tab, "5 medium oval")
@@ -17,7 +18,7 @@ test "a save that can't be read gets a notice, which stays until it's dismissed"
 
 test "the notice stays when a link starts a pool, and a reload then has none" {
   tab = open_blank_tab()
-  tab.store(:local, "one-empty-shell", "not a game")
+  store_text(tab, "not a game")
   tab.visit("/?pool=cove-7")
   expect tab.is_visible("Cove #7") and tab.is_visible(notice)
   tab.reload()
@@ -47,7 +48,7 @@ type Meeting = on_opening | with_a_link | heard | missed
 // Has a tab come across this text in place of its save.
 fn meet(text: Str, meeting: Meeting) -> BrowserTab {
   tab = open_tab("/")
-  tab.store(:local, "one-empty-shell", text, is_heard: meeting == :heard)
+  store_text(tab, text, is_heard: meeting == :heard)
   match meeting {
     :on_opening => tab.reload()
     :with_a_link => tab.visit("/?pool=cove-7")
@@ -65,7 +66,7 @@ test "however a tab meets a save that it can't read, it says so once, and keeps 
   tab.click("Dismiss")
   tab.click("Bruno: size 3")
   expect tab.is_checked("Bruno: size 3") and not tab.is_visible(notice)
-  expect tab.stored(:local, "one-empty-shell.unread") == text
+  expect tab.stored(:local, "{save_key}.unread") == text
 }
 
 test "however a tab meets a save that it can read, it says nothing" {
@@ -75,15 +76,15 @@ test "however a tab meets a save that it can read, it says nothing" {
 test "a tab that's in a game goes on with it, and doesn't call it a new one" {
   tab = open_tab("/")
   drop_shell(tab, "5 medium oval")
-  tab.store(:local, "one-empty-shell", "not a game", is_heard: each(true, false))
+  store_text(tab, "not a game", is_heard: each(true, false))
   tab.click("Juno: size 6")
   expect tab.is_visible("5 shells left") and not tab.is_visible(notice)
-  expect tab.stored(:local, "one-empty-shell.unread") == "not a game"
+  expect tab.stored(:local, "{save_key}.unread") == "not a game"
 }
 
 test "the notice is on the first screen, and never covers a chain" {
   (width, height) = each((568, 320), (320, 568), (1280, 800))
-  tab = open_save("not a game")
+  tab = open_text("not a game")
   tab.resize(width, height)
   shown = tab.bounding_box(css("*", text: notice))
   expect shown.y >= 0.0 and shown.y + shown.height <= F64(height)

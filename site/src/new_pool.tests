@@ -1,8 +1,9 @@
 import json
 import test_tabs { BrowserTab, css, open_tab, role, wait }
-import ./helpers { shape }
-import ./player { drop_shell, homes_shown, reach_the_task, starting_homes }
+import ./helpers { shape, starting_homes }
+import ./player { drop_shell, homes_shown, reach_the_task }
 import ./session { Session }
+import ./setup { saved_text, store_text }
 
 with test_tabs
 
@@ -82,7 +83,7 @@ test "a broken link says so, and leaves the game playable" {
 test "a save whose notes don't match its level is set aside" {
   tab = open_tab("/")
   broken = `{"level":"reef","number":3,"moves":[],"notes":[],"shows_hints":true}`
-  tab.store(:local, "one-empty-shell", broken)
+  store_text(tab, broken)
   tab.reload()
   drop_shell(tab, "5 medium oval")
   expect pool_name(tab) == "Shallows #1" and tab.is_visible("5 shells left")
@@ -179,7 +180,7 @@ test "however a warning comes to be shown, Enter and Space keep its game until t
   at_stake = json.encode(Session { ..Session(:reef, 7), moves: [:drop(shape("5 medium oval"))] })
   tab = open_tab("/")
   if had_a_game { tab.click("Otto: size 4") }
-  if arrival == :earlier { tab.store(:local, "one-empty-shell", at_stake) }
+  if arrival == :earlier { store_text(tab, at_stake) }
   match opener {
     :key => tab.press_in("New pool", "enter")
     :click => tab.click("New pool")
@@ -190,12 +191,12 @@ test "however a warning comes to be shown, Enter and Space keep its game until t
     // Someone who has gone to the number keeps the focus there, unless their own key finds the
     // game.
     tab.focus(each(if arrival == :heard { "Shallows" } else { "Pool number" }, "Wade in"))
-    tab.store(:local, "one-empty-shell", at_stake, is_heard: arrival == :heard)
+    store_text(tab, at_stake, is_heard: arrival == :heard)
   }
 
   for key in ["enter", "enter", "space", "enter"] {
     tab.press(key)
-    expect tab.stored(:local, "one-empty-shell") == at_stake
+    expect saved_text(tab) == at_stake
   }
 
   expect tab.is_visible("This ends your game in Reef #7.")

@@ -2,6 +2,7 @@ import test_tabs { BrowserTab, css, open_tab, wait }
 import ./player {
   caption_shown, drop_shell, homes_shown, make, reach_the_task, shell_drawn, write_right_notes,
 }
+import ./setup { saved_text }
 
 with test_tabs
 
@@ -92,14 +93,14 @@ test "once any tab can show the answers, no control changes the game that was sa
   set_time_limit(120s)
   tab = open_tab("/")
   begin_last_try(tab, each(endings))
-  ended = tab.stored(:local, "one-empty-shell")
+  ended = saved_text(tab)
   expect open_tab("/").count(css(".truth")) == 4
 
   // These are tried while the last chain plays, during a replay, and with the pool at rest.
   tab.press_in("Drop it", "enter")
   for next in ["Replay Drop 1", "Skip", "How to play"] {
     for note in ["Mabel: size 9", "Otto: light", "Juno: slit"] { click_if_enabled(tab, note) }
-    expect tab.stored(:local, "one-empty-shell") == ended
+    expect saved_text(tab) == ended
     tab.click(next)
   }
 }

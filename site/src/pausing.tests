@@ -1,14 +1,13 @@
 // Pausing a chain, and stepping through it.
-import json
 import random
 import test_tabs { BrowserTab, css, open_tab, wait }
 import ./game { Move }
-import ./helpers { notes_of, shape }
+import ./helpers { shape }
 import ./player {
-  caption_shown, captions_played, count_shown, drop_next, drop_shell, make, open_storm,
-  reach_the_task, write_right_notes,
+  caption_shown, captions_played, count_shown, drop_next, drop_shell, make, reach_the_task,
+  write_right_notes,
 }
-import ./session { Session }
+import ./setup { first_pool, first_storm, open_game, saved_text }
 
 with test_tabs
 
@@ -80,7 +79,7 @@ test "Play gives a caption its whole time, however often it has been paused" {
 test "a paused chain still counts as playing, and its pause outlasts neither Skip nor a reload" {
   tab = replay_first_drop()
   tab.click("Pause")
-  saved = tab.stored(:local, "one-empty-shell")
+  saved = saved_text(tab)
   tab.press_in("Drop it", "enter")
   expect tab.is_visible("Play") and tab.is_visible("5 shells left")
   tab.click("Skip")
@@ -91,7 +90,7 @@ test "a paused chain still counts as playing, and its pause outlasts neither Ski
   tab.click("Pause")
   tab.reload()
   expect buttons_shown(tab) == [] and caption_shown(tab).starts_with("That made 4 moves.")
-  expect tab.stored(:local, "one-empty-shell") == saved
+  expect saved_text(tab) == saved
 }
 
 test "a replay that takes a paused chain's place starts from the top, unpaused" {
@@ -132,7 +131,7 @@ test "the storm can be paused and stepped through" {
 }
 
 test "a winning try that's paused keeps the notes locked and the ending back" {
-  tab = open_storm()
+  tab = open_game(first_storm)
   drop_shell(tab, "3 medium slit")
   make(tab, "4 heavy oval")
   drop_next(tab)
@@ -201,7 +200,7 @@ test "the count goes when the wave comes" {
 }
 
 test "each drop of a pair counts its own moves, and the answer counts on through both" {
-  tab = open_storm()
+  tab = open_game(first_storm)
   drop_shell(tab, "4 heavy oval")
   drop_shell(tab, "5 medium oval")
   tab.click("Replay Try 1, first drop")
@@ -237,14 +236,7 @@ fn kinds_of_chain() -> List<(List<Move>, Text)> {
 }
 
 fn start_in(browser: Str, moves: [Move], button: Str) -> BrowserTab {
-  tab = open_tab("/", browser: browser)
-  notes = notes_of(["4 heavy oval", "4 medium round", "6 heavy round", "3 medium slit"])
-  tab.store(:local, "one-empty-shell", json.encode(Session {
-    ..Session(:shallows, 1),
-    moves,
-    notes,
-  }))
-
+  tab = open_game(first_pool(moves), browser: browser)
   if button.starts_with("Drop") { make(tab, "4 heavy oval") }
   tab.click(button)
   tab
@@ -277,6 +269,6 @@ test "any chain shows the same captions and leaves the same game, watched, stepp
   wait(5s)
   for tab in [stepped, mixed] {
     expect tab.screen() == watched.screen()
-    expect tab.stored(:local, "one-empty-shell") == watched.stored(:local, "one-empty-shell")
+    expect saved_text(tab) == saved_text(watched)
   }
 }

@@ -1,7 +1,8 @@
 import test_tabs { BrowserTab, css, open_tab, wait }
 import ./player {
-  caption_shown, drop_shell, make, open_storm, plan, shells_drawn, write_note, write_right_notes,
+  caption_shown, drop_shell, make, plan, shells_drawn, write_note, write_right_notes,
 }
+import ./setup { first_storm, open_game, saved_text, store_text }
 
 with test_tabs
 
@@ -18,7 +19,7 @@ fn let_fall(tab: BrowserTab, button: Str) -> Text {
 }
 
 test "right notes foretell both chains, and that Pip gets her shell" {
-  tab = open_storm()
+  tab = open_game(first_storm)
   plan(tab, "3 medium slit", "4 heavy oval")
   expect forecast_shown(tab) == [
     "First: Otto → Juno → Bruno → Otto → Bruno",
@@ -32,7 +33,7 @@ test "right notes foretell both chains, and that Pip gets her shell" {
 }
 
 test "a wrong note misleads the forecast, which starts from the real pool after the first drop" {
-  tab = open_storm()
+  tab = open_game(first_storm)
   write_note(tab, "Bruno", "3 light round")
   plan(tab, "3 medium slit", "4 heavy oval")
   expect forecast_shown(tab) == [
@@ -49,7 +50,7 @@ test "a wrong note misleads the forecast, which starts from the real pool after 
 }
 
 test "the forecast names another crab that would keep Pip's shell, and the second can be changed" {
-  tab = open_storm()
+  tab = open_game(first_storm)
   plan(tab, "4 heavy oval", "5 medium oval")
   expect forecast_shown(tab) == [
     "First: Mabel → Bruno → Otto → Juno",
@@ -67,7 +68,7 @@ test "the forecast names another crab that would keep Pip's shell, and the secon
 }
 
 test "either shell can be adjusted, and the one over the pool is always the next to fall" {
-  tab = open_storm()
+  tab = open_game(first_storm)
   plan(tab, "2 light slit", "8 heavy round")
   expect tab.texts(css(".preview text")) == ["2 light slit"] and tab.is_checked("heavy")
   tab.click(css(`[role="tab"]`, showing: "First"))
@@ -78,14 +79,14 @@ test "either shell can be adjusted, and the one over the pool is always the next
 }
 
 test "after a failed try the plan is still set, and the controls are on its first shell" {
-  tab = open_storm()
+  tab = open_game(first_storm)
   plan(tab, "4 heavy oval", "9 light slit")
   for button in ["Drop the first", "Drop the second"] { _ = let_fall(tab, button) }
   expect plan_shown(tab) == ["4 heavy oval", "9 light slit"] and tab.value("Size") == "4"
 }
 
 test "another tab's first drop takes the place of the one that's planned here" {
-  tab = open_storm()
+  tab = open_game(first_storm)
   plan(tab, "9 light slit", "3 medium slit")
   drop_shell(open_tab("/"), "4 heavy oval")
   expect tab.texts(css(".planned small")) == ["First shell, dropped", "Second shell"]
@@ -94,10 +95,10 @@ test "another tab's first drop takes the place of the one that's planned here" {
 }
 
 test "a tab that missed the first drop doesn't spend the second on its own first shell" {
-  (tab, other) = (open_storm(), open_tab("/", browser: "other"))
-  other.store(:local, "one-empty-shell", tab.stored(:local, "one-empty-shell"))
+  (tab, other) = (open_game(first_storm), open_tab("/", browser: "other"))
+  store_text(other, saved_text(tab))
   drop_shell(other, "4 heavy oval")
-  tab.store(:local, "one-empty-shell", other.stored(:local, "one-empty-shell"), is_heard: false)
+  store_text(tab, saved_text(other), is_heard: false)
   tab.click("Drop the first")
   expect caption_shown(tab) == "Try 1 of 3: the second drop is next."
 }

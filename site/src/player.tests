@@ -1,27 +1,6 @@
-// The steps that the page tests share.
-//
-// Most of them play the first pool, whose secrets are these:
-//
-//     1. Mabel wants 4 heavy oval,   and starts in 2 heavy slit.
-//     2. Otto  wants 4 medium round, and starts in 6 medium slit.
-//     3. Juno  wants 6 heavy round,  and starts in 5 medium slit.
-//     4. Bruno wants 3 medium slit,  and starts in 3 light round.
-import json
-import test_tabs { BrowserTab, css, open_blank_tab, wait }
-import ./game { Move }
-import ./helpers { notes_of, shape }
-import ./session { Session }
-
-pub const starting_homes: List<Text> = [
-  "2 heavy slit", "6 medium slit", "5 medium slit", "3 light round", "1 light round",
-]
-
-pub fn open_save(text: Str) -> BrowserTab {
-  tab = open_blank_tab()
-  tab.store(:local, "one-empty-shell", text)
-  tab.visit("/")
-  tab
-}
+// The steps that the page tests take, and how they read the page back.
+import test_tabs { BrowserTab, css, wait }
+import ./helpers { first_ideals, shape }
 
 pub fn make(tab: BrowserTab, label: Str) {
   wanted = shape(label)
@@ -74,10 +53,7 @@ pub fn write_note(tab: BrowserTab, name: Str, label: Str) {
 }
 
 pub fn write_right_notes(tab: BrowserTab) {
-  write_note(tab, "Mabel", "4 heavy oval")
-  write_note(tab, "Otto", "4 medium round")
-  write_note(tab, "Juno", "6 heavy round")
-  write_note(tab, "Bruno", "3 medium slit")
+  for rank, name in ["Mabel", "Otto", "Juno", "Bruno"] { write_note(tab, name, first_ideals[rank]) }
 }
 
 // Studies the first pool with one shell, and calls Pip. The homes are then these, with their steps
@@ -88,14 +64,6 @@ pub fn reach_the_task(tab: BrowserTab) {
   write_right_notes(tab)
   tab.click("Call Pip")
   tab.click("End the study")
-}
-
-// The first pool with the right notes, after one shell and the storm. Pip asks for Mabel's 2 heavy
-// slit, in two drops.
-pub fn open_storm() -> BrowserTab {
-  moves: List<Move> = [:drop(shape("5 medium oval")), :wait_for_storm]
-  notes = notes_of(["4 heavy oval", "4 medium round", "6 heavy round", "3 medium slit"])
-  open_save(json.encode(Session { ..Session(:shallows, 1), moves, notes }))
 }
 
 // Reads the one picture of a shell inside `selector` back into a label, such as "5 light oval".

@@ -1,4 +1,5 @@
 import test_tabs { BrowserTab, css, open_tab, wait }
+import ./helpers { first_ideals }
 import ./player {
   caption_shown, drop_shell, homes_shown, make, place_of, reach_the_task, shell_drawn, write_note,
   write_right_notes,
@@ -96,10 +97,7 @@ test "Pip gets her shell secondhand, and the count of tries doesn't give that aw
 
 test "a pool with nothing left to want is wound back, and the page says so" {
   tab = open_tab("/")
-  for ideal in ["4 heavy oval", "4 medium round", "6 heavy round", "3 medium slit"] {
-    drop_shell(tab, ideal)
-  }
-
+  for ideal in first_ideals { drop_shell(tab, ideal) }
   write_right_notes(tab)
   tab.click("Call Pip")
   tab.click("End the study")
@@ -112,12 +110,8 @@ test "a pool with nothing left to want is wound back, and the page says so" {
 
 test "if several drops have to be undone, the page counts them and the diary marks each" {
   tab = open_tab("/")
-  for label in [
-    "4 heavy oval", "4 medium round", "6 heavy round", "3 medium slit", "9 light slit",
-  ] {
-    drop_shell(tab, label)
-  }
-
+  for ideal in first_ideals { drop_shell(tab, ideal) }
+  drop_shell(tab, "9 light slit")
   write_right_notes(tab)
   tab.click("Call Pip")
   tab.click("End the study")

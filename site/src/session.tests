@@ -1,9 +1,9 @@
 // These saves are written out as a browser holds them, so that a later version still has to open
 // each as the same game. They run the page's JavaScript, where deal.tests runs native code.
-import json
 import test_tabs { BrowserTab, css, open_blank_tab, open_tab, wait }
-import ./helpers { notes_of, shape }
-import ./player { drop_shell, homes_shown, open_save, reach_the_task, write_right_notes }
+import ./helpers { shape }
+import ./player { drop_shell, homes_shown, reach_the_task, write_right_notes }
+import ./setup { first_pool, open_game, open_text, saved_text, store_game, store_text }
 
 with test_tabs
 
@@ -18,7 +18,7 @@ const cove_save = `{"level":"cove","number":77,"shows_hints":false,"moves":[`
   + `"notes":[{"size":7,"weight":"medium","opening":"oval"},{"size":3},{},{},{},{}]}`
 
 test "a game that was saved at the task opens at the same task" {
-  tab = open_save(cove_save)
+  tab = open_text(cove_save)
   expect homes_shown(tab) == [
     "7 heavy slit", "8 light round", "6 light slit", "4 medium round", "9 heavy round",
     "9 light slit", "1 light round",
@@ -42,7 +42,7 @@ const reef_save = `{"level":"reef","number":9999,"shows_hints":true,"moves":[`
   + `"notes":[{"size":2,"weight":"light","opening":"oval"},{},{},{},{},{},{}]}`
 
 test "a game that was saved as won opens with the same result" {
-  tab = open_save(reef_save)
+  tab = open_text(reef_save)
   expect tab.texts(css(".outcome li"))
     == ["1 of 7 notes right", "Rehoused on try 2 of 3", "3 moves, the longest chain there was"]
   expect tab.texts(css(".truth b")) == [
@@ -58,14 +58,14 @@ const storm_save = `{"level":"shallows","number":1,"shows_hints":true,"moves":[`
   + `"notes":[{},{},{},{}]}`
 
 test "a game that was saved between a storm's drops opens there" {
-  tab = open_save(storm_save)
+  tab = open_text(storm_save)
   expect tab.is_visible("Try 1 of 3: the second drop is next.")
   expect homes_shown(tab)[3] == "2 heavy slit" and tab.is_visible("Pip wants Bruno’s shell")
 }
 
 // Gives `tab` the other's save without telling it, as if it had been frozen at the time.
 fn miss_save(tab: BrowserTab, other: BrowserTab) {
-  tab.store(:local, "one-empty-shell", other.stored(:local, "one-empty-shell"), is_heard: false)
+  store_text(tab, saved_text(other), is_heard: false)
 }
 
 test "a tab that missed the end of the game can't change a note" {
@@ -121,14 +121,11 @@ test "a tab that missed the start of a game warns before a new pool ends it" {
 }
 
 // A game in which every control can be used.
-fn ready_to_call() -> Session {
-  notes = notes_of(["4 heavy oval", "4 medium round", "6 heavy round", "3 medium slit"])
-  Session { ..Session(:shallows, 1), notes }
-}
+const ready_to_call = first_pool([])
 
 // That game, with each of its parts changed in turn.
 fn later_saves() -> List<Session> {
-  base = ready_to_call()
+  base = ready_to_call
   [
     Session(:cove, 1),
     Session { ..base, number: 2 },
@@ -153,10 +150,10 @@ const ways_to_save: List<List<Text>> = [
 test "whatever save a tab missed, its next click keeps that save, and shows it" {
   set_time_limit(120s)
   (missed, clicks) = (json.encode(each(later_saves())), each(ways_to_save))
-  tab = open_save(json.encode(ready_to_call()))
-  tab.store(:local, "one-empty-shell", missed, is_heard: false)
+  tab = open_game(ready_to_call)
+  store_text(tab, missed, is_heard: false)
   for target in clicks { tab.click(target) }
-  expect tab.stored(:local, "one-empty-shell") == missed
+  expect saved_text(tab) == missed
   tab.press("escape")
   expect tab.screen() == open_tab("/").screen()
 }
@@ -191,17 +188,17 @@ test "a yes to ending one study doesn't end another that has taken its place" {
 
 test "whatever is saved while the question is open, a yes ends just the study that it was about" {
   set_time_limit(120s)
-  (asked_about, later) = (ready_to_call(), each(later_saves()))
-  tab = open_save(json.encode(asked_about))
+  (asked_about, later) = (ready_to_call, each(later_saves()))
+  tab = open_game(asked_about)
   (button, ending) =
     each(("Call Pip", Move.call_shy_crab), ("Wait for the storm", Move.wait_for_storm))
   tab.click(button)
-  tab.store(:local, "one-empty-shell", json.encode(later))
+  store_game(tab, later)
   tab.click("End the study")
   is_same_study = (later.level, later.number, later.moves)
     == (asked_about.level, asked_about.number, asked_about.moves)
   expected = if is_same_study { Session { ..later, moves: [ending] } } else { later }
-  expect tab.stored(:local, "one-empty-shell") == json.encode(expected)
+  expect saved_text(tab) == json.encode(expected)
 }
 
 // For each kind of chain, the moves that come before it and the button that starts it. These are a
@@ -220,27 +217,26 @@ fn ways_to_watch() -> List<(List<Move>, Text)> {
 }
 
 fn watch_in(browser: Str, session: Session, button: Str) -> BrowserTab {
-  tab = open_tab("/", browser: browser)
-  tab.store(:local, "one-empty-shell", json.encode(session))
+  tab = open_game(session, browser: browser)
   tab.click(button)
   tab
 }
 
 // A tab that missed the save finds it at its next click.
 fn save_elsewhere(tab: BrowserTab, session: Session, is_heard: Bool = true) {
-  tab.store(:local, "one-empty-shell", json.encode(session), is_heard: is_heard)
+  store_game(tab, session, is_heard: is_heard)
   if not is_heard { tab.click("Cross out what’s ruled out") }
 }
 
 fn saved_in(tab: BrowserTab) -> Session {
-  text = tab.stored(:local, "one-empty-shell") else panic("nothing is saved")
+  text = saved_text(tab) else panic("nothing is saved")
   json.try_decode<Session>(text) else panic("the save can't be read")
 }
 
 test "after another tab's note or switch, any chain plays on as if that had been there all along" {
   set_time_limit(120s)
   (moves, button) = each(ways_to_watch())
-  before = Session { ..ready_to_call(), moves }
+  before = first_pool(moves)
   noted = each(
     Session { ..before, notes: before.notes.reversed() },
     Session { ..before, shows_hints: false },
@@ -260,7 +256,7 @@ test "after another tab's note or switch, any chain plays on as if that had been
 test "any change to the game itself ends any chain, for good" {
   set_time_limit(120s)
   (moves, button) = each(ways_to_watch())
-  tab = watch_in("tab", Session { ..ready_to_call(), moves }, button)
+  tab = watch_in("tab", first_pool(moves), button)
   playing = saved_in(tab)
   changed = each(
     Session { ..playing, moves: playing.moves + [:drop(shape("2 light oval"))] },

@@ -1,7 +1,8 @@
 import test_tabs { BrowserTab, css, open_tab, wait }
+import ./helpers { starting_homes }
 import ./player {
   caption_shown, drop_shell, homes_shown, make, nth, place_of, reach_the_task, shell_drawn,
-  shells_drawn, starting_homes,
+  shells_drawn,
 }
 
 with test_tabs

@@ -1,27 +1,16 @@
 // Choosing the storm, and what it leaves.
-import json
 import test_tabs { BrowserTab, css, open_tab, wait }
-import ./deal { Level, PoolNumber }
-import ./helpers { notes_of }
+import ./helpers { starting_homes }
 import ./player {
-  caption_shown, drop_shell, homes_shown, open_save, open_storm, place_of, shell_drawn,
-  starting_homes, write_note, write_right_notes,
+  caption_shown, drop_shell, homes_shown, place_of, shell_drawn, write_note, write_right_notes,
 }
-import ./session { Session }
+import ./setup { first_storm, noted_alike, open_game }
 
 with test_tabs
 
 fn begin_storm(tab: BrowserTab) {
   tab.click("Wait for the storm")
   tab.click("End the study")
-}
-
-fn open_after_storm(level: Level, number: PoolNumber) -> BrowserTab {
-  notes = notes_of(List.filled(level.crab_count, "5 medium oval"))
-  tab = open_save(json.encode(Session { ..Session(level, number), notes }))
-  begin_storm(tab)
-  tab.click("Skip")
-  tab
 }
 
 test "the storm is offered as the harder ending, on the same terms as calling Pip" {
@@ -86,7 +75,7 @@ test "a reload or another tab during the storm finds the task set" {
 }
 
 test "the shared text says that it was a storm" {
-  tab = open_storm()
+  tab = open_game(first_storm)
   drop_shell(tab, "3 medium slit")
   drop_shell(tab, "4 heavy oval")
   expect tab.texts(css(".earned"))
@@ -98,7 +87,9 @@ test "the shared text says that it was a storm" {
 }
 
 test "where one drop could bring any shell, a storm's try is one drop" {
-  tab = open_after_storm(:shallows, 2)
+  tab = open_game(noted_alike(:shallows, 2, "5 medium oval"))
+  begin_storm(tab)
+  tab.click("Skip")
   expect tab.is_visible("Pip wants Otto’s shell") and tab.has_text(css(".quest"), "With one drop")
   expect tab.texts(css("figcaption")) == ["6 heavy round"]
   expect tab.is_visible("For a star, do it in a chain of 6 moves, counting Pip’s.")
@@ -111,9 +102,14 @@ test "where one drop could bring any shell, a storm's try is one drop" {
 }
 
 test "Pip breaks a tie by the fewest pairs, and then by rank" {
-  nine = open_after_storm(:shallows, 9)
+  nine = open_game(noted_alike(:shallows, 9, "5 medium oval"))
+  tied = open_game(noted_alike(:shallows, 2076, "5 medium oval"), browser: "other")
+  for tab in [nine, tied] {
+    begin_storm(tab)
+    tab.click("Skip")
+  }
+
   expect nine.is_visible("Pip wants Juno’s shell") and nine.has_text(css(".bonus"), " 7 moves")
   expect nine.texts(css("figcaption")) == ["4 heavy round"]
-  tied = open_after_storm(:shallows, 2076)
   expect tied.is_visible("Pip wants Otto’s shell") and tied.has_text(css(".bonus"), " 8 moves")
 }

@@ -1,22 +1,21 @@
 // Shallows #6650 and #9475 happen to start in the same shells, though their crabs want different
 // things. So here the page itself can be compared, by whatever route a taste might reach it.
-import json
-import test_tabs { BrowserTab, css, open_blank_tab, wait }
-import ./deal { Deal, PoolNumber }
+import test_tabs { BrowserTab, css, wait }
+import ./deal { Deal }
 import ./helpers { notes_of, true_ideal }
 import ./note { Note }
 import ./player { caption_shown, count_shown, make }
 import ./session { Session }
+import ./setup { open_game }
 
 with test_tabs
 
 // With less motion, the two pages can't be caught at different points of an animation.
-fn open_twin(number: PoolNumber, notes: [Note]) -> BrowserTab {
-  tab = open_blank_tab(browser: "{number}")
-  tab.set_reduced_motion(true)
-  tab.store(:local, "one-empty-shell", json.encode(Session { ..Session(:shallows, number), notes }))
-  tab.visit("/")
-  tab
+fn twin_tabs(notes: [Note]) -> (BrowserTab, BrowserTab) {
+  tab = open_game(Session { ..Session(:shallows, 6650), notes })
+  twin = open_game(Session { ..Session(:shallows, 9475), notes }, browser: "twin")
+  for page in [tab, twin] { page.set_reduced_motion(true) }
+  (tab, twin)
 }
 
 // This compares the words, the controls, and the place and size of all that's drawn.
@@ -32,7 +31,7 @@ test "two pools that have looked the same show the same page, though one's notes
   ideals = List.filled_by(4, rank => true_ideal(pool, rank).label())
   expect every rank in 0..4 { true_ideal(twin_pool, rank).label() != ideals[rank] }
   notes = notes_of(ideals.map(ideal => ideal[..]))
-  (tab, twin) = (open_twin(6650, notes), open_twin(9475, notes))
+  (tab, twin) = twin_tabs(notes)
   expect_same_page(tab, twin)
 
   // The crabs of both pools do the same about this shell.
@@ -60,7 +59,7 @@ test "two pools that have looked the same show the same page, though one's notes
 test "the count doesn't tell apart two chains that have looked the same, though one is longer" {
   set_time_limit(120s)
   notes = List.filled(4, Note {})
-  (tab, twin) = (open_twin(6650, notes), open_twin(9475, notes))
+  (tab, twin) = twin_tabs(notes)
   for page in [tab, twin] {
     make(page, "3 medium oval")
     page.click("Drop it")

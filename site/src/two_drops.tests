@@ -1,9 +1,10 @@
 // Tries of two drops, as the page plays them.
 import test_tabs { BrowserTab, css, open_tab, wait }
+import ./helpers { starting_homes }
 import ./player {
-  caption_shown, captions_played, drop_next, drop_shell, homes_shown, make, open_storm, place_of,
-  starting_homes,
+  caption_shown, captions_played, drop_next, drop_shell, homes_shown, make, place_of,
 }
+import ./setup { first_storm, open_game }
 
 with test_tabs
 
@@ -13,7 +14,7 @@ const wave = "Pip didn’t get her shell. A wave puts everyone back."
 const study = "Drop 1 · 4 moves, undone by the storm"
 
 test "between the drops, Pip's shell glows on its new keeper, after a reload and in another tab" {
-  tab = open_storm()
+  tab = open_game(first_storm)
   expect caption_shown(tab) == "Pip wants the glowing shell. Try 1 of 3: the first drop is next."
   drop_shell(tab, "4 heavy oval")
   before = tab.texts(css(".desk, .diary, .caption p"))
@@ -30,7 +31,7 @@ test "between the drops, Pip's shell glows on its new keeper, after a reload and
 }
 
 test "a wave undoes both drops, which the diary marks only once it has passed" {
-  tab = open_storm()
+  tab = open_game(first_storm)
   make(tab, "4 heavy oval")
   drop_next(tab)
   expect not captions_played(tab).has(wave)
@@ -63,7 +64,7 @@ test "a wave undoes both drops, which the diary marks only once it has passed" {
 }
 
 test "each drop has its own replay, in the pool that it landed in" {
-  tab = open_storm()
+  tab = open_game(first_storm)
   drop_shell(tab, "4 heavy oval")
   between = homes_shown(tab)
   drop_shell(tab, "5 medium oval")
@@ -78,7 +79,7 @@ test "each drop has its own replay, in the pool that it landed in" {
 }
 
 test "the notes are locked while either drop plays, and open between them" {
-  tab = open_storm()
+  tab = open_game(first_storm)
   for weight in ["light", "heavy"] {
     drop_next(tab)
     expect tab.is_disabled("Otto: {weight}")
@@ -91,7 +92,7 @@ test "the notes are locked while either drop plays, and open between them" {
 test "nothing outside the pool tells how either drop will end until it has been watched" {
   (is_second, label) =
     each((false, "4 heavy oval"), (true, "5 medium oval"), (true, "3 medium slit"))
-  tab = open_storm()
+  tab = open_game(first_storm)
   if is_second { drop_shell(tab, "4 heavy oval") }
   make(tab, label)
   outside =
@@ -108,7 +109,7 @@ test "nothing outside the pool tells how either drop will end until it has been 
 }
 
 test "six idle drops lose the game, and the answer plays both of its chains" {
-  tab = open_storm()
+  tab = open_game(first_storm)
   for _ in 0..6 {
     expect tab.count(css(".outcome")) == 0
     drop_shell(tab, "9 light slit")

@@ -2,8 +2,9 @@ import json
 import test_tabs { css, open_tab }
 import ./game { Move }
 import ./helpers { shape }
-import ./player { caption_shown, open_save, open_storm, plan }
+import ./player { caption_shown, plan }
 import ./session { Session }
+import ./setup { first_storm, open_game, saved_text }
 
 with test_tabs
 
@@ -18,7 +19,7 @@ test "Enter on the size, a weight or an opening does nothing, and on the button 
 }
 
 test "in a storm, Enter on a weight of the second shell drops neither" {
-  tab = open_storm()
+  tab = open_game(first_storm)
   plan(tab, "3 medium slit", "4 heavy oval")
   tab.press_in("light", "enter")
   expect not tab.is_visible("Skip") and tab.is_visible("Drop the first")
@@ -35,14 +36,14 @@ type Press = click | tap | enter | space
 test "no key spends a shell on the way to the drop button, and any press of that spends one" {
   set_time_limit(120s)
   session = Session { ..Session(:shallows, 1), moves: each(before_each_kind_of_drop()) }
-  tab = open_save(json.encode(session))
+  tab = open_game(session)
   button = css(".go button")
   tab.focus(css(".stage"))
   while not tab.is_focused(button) {
     // Three presses of an arrow go round a row of choices.
     for key in ["enter", "shift+enter", "ctrl+enter", "space", "right"].repeat(3) {
       tab.press(key)
-      expect tab.stored(:local, "one-empty-shell") == json.encode(session)
+      expect saved_text(tab) == json.encode(session)
     }
 
     tab.press("tab")
@@ -56,6 +57,6 @@ test "no key spends a shell on the way to the drop button, and any press of that
     :space => tab.press("space")
   }
 
-  expect tab.stored(:local, "one-empty-shell")
+  expect saved_text(tab)
     == json.encode(Session { ..session, moves: session.moves + [:drop(hovering)] })
 }
