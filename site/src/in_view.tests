@@ -1,6 +1,7 @@
 // A chain plays in full view, on any screen.
 import test_tabs { BrowserTab, css, open_blank_tab, open_tab, wait }
 import ./bubbles { expect_clear_bubbles }
+import ./chain_kinds { ChainKind, start_chain }
 import ./deal { PoolNumber }
 import ./game { Move }
 import ./helpers { shape }
@@ -56,6 +57,10 @@ fn reef(number: PoolNumber, moves: [Move]) -> Session {
   noted_alike(:reef, number, crowd_pleaser, moves: moves)
 }
 
+fn moves_before(kind: ChainKind) -> List<Move> {
+  kind.moves_before(lively: crowd_pleaser, miss: "1 heavy round")
+}
+
 // With less motion, nothing is measured while it's still growing or sliding.
 fn open_reef() -> BrowserTab {
   tab = open_blank_tab()
@@ -65,45 +70,24 @@ fn open_reef() -> BrowserTab {
   tab
 }
 
-type Start = drop | drop_by_key | replay | answer | storm
-
-fn start_chain(tab: BrowserTab, start: Start) {
-  match start {
-    :drop => {
-      store_game(tab, reef(13, []))
-      tab.click("Drop it")
-    }
-    // The controls keep the focus as the page is scrolled up, so the pool may be below the screen.
-    :drop_by_key => {
-      store_game(tab, reef(13, []))
-      tab.focus("Drop it")
-      tab.scroll_by(css(".pool"), 0.0, -5000.0)
-      tab.press("enter")
-    }
-    :replay => {
-      store_game(tab, reef(13, [:drop(shape(crowd_pleaser))]))
-      tab.click("Replay Drop 1")
-    }
-    :answer => {
-      miss = Move.drop(shape("1 heavy round"))
-      store_game(tab, reef(13, [:call_shy_crab, miss, miss, miss]))
-      tab.click("Watch the answer")
-    }
-    :storm => {
-      store_game(tab, reef(13, []))
-      tab.click("Wait for the storm")
-      tab.click("End the study")
-    }
-  }
+// The controls keep the focus as the page is scrolled up, so the pool may be below the screen.
+fn start_by_key(tab: BrowserTab, kind: ChainKind) {
+  tab.focus(kind.button)
+  tab.scroll_by(css(".pool"), 0.0, -5000.0)
+  tab.press("enter")
 }
 
 test "however a chain starts, on whatever screen, it's in view, and stays so as its caption grows" {
   set_time_limit(5m)
-  start = each(Start.all)
+
+  // The other kinds start from the same places on the page as these do.
+  kind = each(ChainKind.study_drop, ChainKind.replay, ChainKind.answer, ChainKind.early_storm)
+  is_by_key = kind == :study_drop and each(false, true)
   tab = open_reef()
   for screen in every_screen() {
     tab.resize(screen.width, screen.height)
-    start_chain(tab, start)
+    store_game(tab, reef(13, moves_before(kind)))
+    if is_by_key { start_by_key(tab, kind) } else { start_chain(tab, kind) }
     expect_in_view(tab, screen)
     wait(1s)
     expect_in_view(tab, screen)
@@ -246,10 +230,7 @@ test "a two-figure count fits beside buttons that are sized for a finger" {
   tab.set_reduced_motion(true)
   tab.resize(screen.width, screen.height)
   tab.visit("/")
-  store_game(
-    tab,
-    reef(7, [Move.wait_for_storm] + List.filled(6, Move.drop(shape("1 heavy round")))),
-  )
+  store_game(tab, reef(7, moves_before(:pair_answer)))
   tab.tap("Watch the answer")
   tab.tap("Pause")
   place = tab.bounding_box("Next")
@@ -293,10 +274,7 @@ fn pause_a_long_answer(has_touch: Bool) -> BrowserTab {
   if has_touch { tab.add_touch_screen() }
   tab.set_reduced_motion(true)
   tab.visit("/")
-  store_game(
-    tab,
-    reef(7, [Move.wait_for_storm] + List.filled(6, Move.drop(shape("1 heavy round")))),
-  )
+  store_game(tab, reef(7, moves_before(:pair_answer)))
   for button in ["Watch the answer", "Pause"] { tab.click(button) }
   tab
 }

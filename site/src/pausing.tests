@@ -1,8 +1,7 @@
 // Pausing a chain, and stepping through it.
 import random
 import test_tabs { BrowserTab, css, open_tab, wait }
-import ./game { Move }
-import ./helpers { shape }
+import ./chain_kinds { ChainKind, open_chain }
 import ./player {
   caption_shown, captions_played, count_shown, drop_next, drop_shell, make, reach_the_task,
   write_right_notes,
@@ -218,30 +217,6 @@ test "each drop of a pair counts its own moves, and the answer counts on through
   expect moves[5].0.starts_with("Mabel ") and moves[6].0.starts_with("Pip ")
 }
 
-// For each kind of chain, the moves that come before it and the button that starts it. These are a
-// drop of the study, a replay, the storm, a try that fails, a pair's first drop, a second that
-// wins, one that loses the game, and the answer.
-fn kinds_of_chain() -> List<(List<Move>, Text)> {
-  (miss, storm) = (Move.drop(shape("9 light slit")), Move.wait_for_storm)
-  [
-    ([], "Drop it"),
-    ([:drop(shape("5 medium oval"))], "Replay Drop 1"),
-    ([Move.drop(shape("5 medium oval"))] + List.filled(5, miss), "Wait for the storm"),
-    ([:drop(shape("5 medium oval")), :call_shy_crab], "Drop it"),
-    ([storm], "Drop the first"),
-    ([storm, :drop(shape("3 medium slit"))], "Drop the second"),
-    ([storm] + List.filled(5, miss), "Drop the second"),
-    ([storm] + List.filled(6, miss), "Watch the answer"),
-  ]
-}
-
-fn start_in(browser: Str, moves: [Move], button: Str) -> BrowserTab {
-  tab = open_game(first_pool(moves), browser: browser)
-  if button.starts_with("Drop") { make(tab, "4 heavy oval") }
-  tab.click(button)
-  tab
-}
-
 // Like `captions_played`, but with presses at random. No wait is as long as a caption.
 fn captions_meddled_with(tab: BrowserTab, seed: Int) -> List<Text> {
   var rng = random.stream(seed, 0), captions = List<Text>()
@@ -259,12 +234,13 @@ fn captions_meddled_with(tab: BrowserTab, seed: Int) -> List<Text> {
 
 test "any chain shows the same captions and leaves the same game, watched, stepped or both" {
   set_time_limit(120s)
-  (moves, button) = each(kinds_of_chain())
-  watched = start_in("watched", moves, button)
+  kind = each(ChainKind.all)
+  before = first_pool(kind.moves_before())
+  watched = open_chain(kind, before, browser: "watched")
   captions = captions_played(watched)
-  stepped = start_in("stepped", moves, button)
+  stepped = open_chain(kind, before, browser: "stepped")
   expect step_through(stepped).map(each => each.0) == captions
-  mixed = start_in("mixed", moves, button)
+  mixed = open_chain(kind, before, browser: "mixed")
   expect captions_meddled_with(mixed, captions.size) == captions
   wait(5s)
   for tab in [stepped, mixed] {

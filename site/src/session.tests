@@ -1,6 +1,7 @@
 // These saves are written out as a browser holds them, so that a later version still has to open
 // each as the same game. They run the page's JavaScript, where deal.tests runs native code.
 import test_tabs { BrowserTab, css, open_blank_tab, open_tab, wait }
+import ./chain_kinds { ChainKind, open_chain }
 import ./helpers { shape }
 import ./player { drop_shell, homes_shown, reach_the_task, write_right_notes }
 import ./setup { first_pool, open_game, open_text, saved_text, store_game, store_text }
@@ -201,27 +202,6 @@ test "whatever is saved while the question is open, a yes ends just the study th
   expect saved_text(tab) == json.encode(expected)
 }
 
-// For each kind of chain, the moves that come before it and the button that starts it. These are a
-// drop of the study, a try, a last try, a replay, the answer, the storm and a second drop.
-fn ways_to_watch() -> List<(List<Move>, Text)> {
-  (miss, call) = (Move.drop(shape("9 light slit")), Move.call_shy_crab)
-  [
-    ([], "Drop it"),
-    ([call], "Drop it"),
-    ([call, miss, miss], "Drop it"),
-    ([:drop(shape("4 heavy oval"))], "Replay Drop 1"),
-    ([call, miss, miss, miss], "Watch the answer"),
-    (List.filled(6, miss), "Wait for the storm"),
-    ([:wait_for_storm, miss], "Drop the second"),
-  ]
-}
-
-fn watch_in(browser: Str, session: Session, button: Str) -> BrowserTab {
-  tab = open_game(session, browser: browser)
-  tab.click(button)
-  tab
-}
-
 // A tab that missed the save finds it at its next click.
 fn save_elsewhere(tab: BrowserTab, session: Session, is_heard: Bool = true) {
   store_game(tab, session, is_heard: is_heard)
@@ -235,13 +215,13 @@ fn saved_in(tab: BrowserTab) -> Session {
 
 test "after another tab's note or switch, any chain plays on as if that had been there all along" {
   set_time_limit(120s)
-  (moves, button) = each(ways_to_watch())
-  before = first_pool(moves)
+  kind = each(ChainKind.all)
+  before = first_pool(kind.moves_before())
   noted = each(
     Session { ..before, notes: before.notes.reversed() },
     Session { ..before, shows_hints: false },
   )
-  (tab, undisturbed) = (watch_in("tab", before, button), watch_in("other", noted, button))
+  (tab, undisturbed) = (open_chain(kind, before), open_chain(kind, noted, browser: "other"))
   wait(500ms)
   save_elsewhere(tab, saved_in(undisturbed), is_heard: each(true, false))
   expect undisturbed.is_visible("Skip")
@@ -255,8 +235,8 @@ test "after another tab's note or switch, any chain plays on as if that had been
 
 test "any change to the game itself ends any chain, for good" {
   set_time_limit(120s)
-  (moves, button) = each(ways_to_watch())
-  tab = watch_in("tab", first_pool(moves), button)
+  kind = each(ChainKind.all)
+  tab = open_chain(kind, first_pool(kind.moves_before()))
   playing = saved_in(tab)
   changed = each(
     Session { ..playing, moves: playing.moves + [:drop(shape("2 light oval"))] },
