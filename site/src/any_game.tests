@@ -5,7 +5,7 @@ import test_tabs { BrowserTab, css }
 import ./clue
 import ./deal { Deal, Level, PoolNumber }
 import ./game { Game, Move }
-import ./helpers { homes, true_ideal }
+import ./helpers { homes, play, true_ideal }
 import ./note { Note }
 import ./player { homes_shown, nth, shell_drawn, shells_drawn }
 import ./pool { Chain }
@@ -38,12 +38,6 @@ fn moves_for(dealt: Deal, level: Level, study: [Shape], miss: Shape, ending: End
   }
 
   moves + tries.map(dropped => Move.drop(dropped))
-}
-
-fn play(dealt: Deal, level: Level, moves: [Move]) -> Game {
-  var played = Game(dealt, level.shell_count)
-  for move in moves { played.play(move) }
-  played
 }
 
 fn any_shape(edit rng: Rng) -> Shape { shell.all_shapes[rng.below(81)] }

@@ -1,5 +1,5 @@
 import test_tabs { css, open_tab }
-import ./player { drop_shell, reach_the_task, write_note }
+import ./player { call_pip_early, drop_shell, reach_the_task, write_note }
 import ./setup { first_storm, open_game }
 
 with test_tabs
@@ -22,8 +22,7 @@ test "the largest pool fits a phone, from the first drop to the end" {
     write_note(tab, name, "5 medium oval")
   }
 
-  tab.click("Call Pip")
-  tab.click("End the study")
+  call_pip_early(tab)
   expect not tab.overflows_horizontally(css("html"))
   drop_shell(tab, "5 medium oval")
   expect tab.is_visible("Play another") and not tab.overflows_horizontally(css("html"))

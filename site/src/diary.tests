@@ -1,6 +1,8 @@
 import test_tabs { css, open_tab, wait }
 import ./helpers { starting_homes }
-import ./player { caption_shown, drop_shell, homes_shown, reach_the_task, shells_drawn }
+import ./player {
+  caption_shown, diary_shown, drop_shell, homes_shown, reach_the_task, shells_drawn,
+}
 
 with test_tabs
 
@@ -29,7 +31,7 @@ test "the newest entry is first, and a failed try is marked as undone" {
   reach_the_task(tab)
   drop_shell(tab, "3 medium slit")
   drop_shell(tab, "4 medium round")
-  expect tab.texts(css(".diary h3"))
+  expect diary_shown(tab)
     == ["Try 2 · 2 moves", "Try 1 · 1 move, undone by a wave", "Drop 1 · 4 moves"]
 }
 
@@ -54,6 +56,6 @@ test "a replay that interrupts a new chain doesn't lose it" {
   tab.click("Drop it")
   tab.click("Replay Drop 1")
   wait(10s)
-  expect tab.texts(css(".diary h3")) == ["Drop 2 · 0 moves", "Drop 1 · 0 moves"]
+  expect diary_shown(tab) == ["Drop 2 · 0 moves", "Drop 1 · 0 moves"]
   expect tab.is_visible("4 shells left")
 }

@@ -2,7 +2,7 @@
 import random
 import test_tabs { BrowserTab, css, open_tab }
 import ./deal { PoolNumber }
-import ./player { drop_shell, reach_the_task }
+import ./player { click_if_possible, drop_shell, reach_the_task, start_pool }
 import ./setup { noted_alike, save_key, saved_text, store_game, store_text }
 
 with test_tabs
@@ -21,10 +21,7 @@ test "a tab that couldn't save its win warns before it ends another tab's new ga
   reach_the_task(tab)
   drop_unsaved(tab, "4 medium round")
   expect tab.has_text(css(".outcome h2"), "Pip is home!")
-  other.click("New pool")
-  other.click("Reef")
-  other.type("Pool number", "7")
-  other.click("Wade in")
+  start_pool(other, 7, level: "Reef")
   drop_shell(other, "5 medium oval")
   tab.click("New pool")
   expect tab.is_visible("This ends your game in Reef #7.")
@@ -71,10 +68,6 @@ test "a tab that has given up its unsaved play says so again if its next save fa
 
 type Step = note | switch | drop | skip | call | storm | new_pool | heard_save | missed_save
 
-fn click_if_possible(tab: BrowserTab, target: Str) {
-  if tab.is_visible(target) and tab.is_enabled(target) { tab.click(target) }
-}
-
 // Each step is given a pool's number of its own, so that no two of them save the same game.
 fn perform(tab: BrowserTab, step: Step, number: PoolNumber) {
   match step {
@@ -87,9 +80,7 @@ fn perform(tab: BrowserTab, step: Step, number: PoolNumber) {
       click_if_possible(tab, "End the study")
     }
     :new_pool => {
-      tab.click("New pool")
-      tab.type("Pool number", "{number}")
-      tab.click("Wade in")
+      start_pool(tab, number)
       click_if_possible(tab, "Cancel")
     }
     :heard_save | :missed_save => {

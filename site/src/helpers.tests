@@ -1,4 +1,6 @@
 import ./crab { Crab }
+import ./deal { Deal, Level }
+import ./game { Game, Move }
 import ./note { Note }
 import ./pool { Pool, Resident }
 import ./secret { Secret }
@@ -67,6 +69,12 @@ pub fn notes_of(labels: [Str]) -> List<Note> {
     Shape { size, weight, opening } = shape(label)
     Note { size, weight, opening }
   })
+}
+
+pub fn play(dealt: Deal, level: Level, moves: [Move]) -> Game {
+  var played = Game(dealt, level.shell_count)
+  for move in moves { played.play(move) }
+  played
 }
 
 // Each `graft_` helper gives a value its twin's secrets, and leaves every other field as it is (see

@@ -5,7 +5,7 @@ import ./chain_kinds { ChainKind, start_chain }
 import ./deal { PoolNumber }
 import ./game { Move }
 import ./helpers { shape }
-import ./player { caption_shown, count_shown, drop_next, make, place_of, plan }
+import ./player { caption_shown, count_shown, diary_shown, drop_next, make, place_of, plan }
 import ./session { Session }
 import ./setup { noted_alike, store_game }
 
@@ -160,8 +160,7 @@ test "in a storm on Reef, both chains play in full view, with no bubble over a n
     expect place_of(tab, ".prop:has(.glow)") == place_of(tab, ".crab-{keeper}")
   }
 
-  expect tab.texts(css(".diary h3"))
-    == ["Try 1, second drop · 7 moves", "Try 1, first drop · 7 moves"]
+  expect diary_shown(tab) == ["Try 1, second drop · 7 moves", "Try 1, first drop · 7 moves"]
   expect tab.has_text(css(".outcome h2"), "Pip is home!")
 }
 

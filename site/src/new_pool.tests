@@ -1,13 +1,11 @@
 import json
-import test_tabs { BrowserTab, css, open_tab, role, wait }
+import test_tabs { css, open_tab, role, wait }
 import ./helpers { shape, starting_homes }
-import ./player { drop_shell, homes_shown, reach_the_task }
+import ./player { drop_shell, homes_shown, pool_name, reach_the_task, start_pool }
 import ./session { Session }
 import ./setup { saved_text, store_text }
 
 with test_tabs
-
-fn pool_name(tab: BrowserTab) -> Text { tab.texts(css(".pool-name")).join("") }
 
 test "a new pool starts afresh, even in the middle of a chain" {
   tab = open_tab("/")
@@ -57,9 +55,7 @@ test "a finished game can be shared, and played again" {
 test "a link opens its pool, and a reload doesn't follow it again" {
   tab = open_tab("/?pool=cove-7")
   expect pool_name(tab) == "Cove #7" and tab.count(css(".crab")) == 7
-  tab.click("New pool")
-  tab.type("Pool number", "8")
-  tab.click("Wade in")
+  start_pool(tab, 8)
   tab.reload()
   expect pool_name(tab) == "Cove #8"
 }
@@ -93,10 +89,7 @@ test "another tab can swap a large pool for a small one while a chain is playing
   first = open_tab("/?pool=reef-3")
   first.click("Drop it")
   second = open_tab("/")
-  second.click("New pool")
-  second.click("Shallows")
-  second.type("Pool number", "1")
-  second.click("Wade in")
+  start_pool(second, 1, level: "Shallows")
   wait(1s)
   expect homes_shown(first) == starting_homes and first.count(css(".crab-card")) == 4
   expect first.is_visible("6 shells left")

@@ -1,6 +1,7 @@
 import test_tabs { BrowserTab, css, open_tab, wait }
 import ./player {
-  caption_shown, drop_shell, homes_shown, make, reach_the_task, shell_drawn, write_right_notes,
+  call_pip_early, caption_shown, click_if_possible, drop_shell, homes_shown, make, reach_the_task,
+  shell_drawn, write_right_notes,
 }
 import ./setup { saved_text }
 
@@ -24,8 +25,7 @@ test "a wrong note, a second try and a short chain each cost a star" {
   tab = open_tab("/")
   write_right_notes(tab)
   tab.click("Juno: oval")
-  tab.click("Call Pip")
-  tab.click("End the study")
+  call_pip_early(tab)
   drop_shell(tab, "9 light slit")
   drop_shell(tab, "8 heavy round")
   expect tab.texts(css(".outcome h2")) == ["Pip is home! 0 of 3 stars"]
@@ -59,10 +59,6 @@ test "after three misses, the answer can be watched, and the game stays lost" {
   expect tab.texts(css(".outcome h2")) == ["Pip is still waiting 1 of 3 stars"]
 }
 
-fn click_if_enabled(tab: BrowserTab, target: Str) {
-  if tab.is_enabled(target) { tab.click(target) }
-}
-
 test "the answers in a second tab can't be copied into the notes while the last try plays" {
   tab = open_tab("/")
   reach_the_task(tab)
@@ -70,7 +66,8 @@ test "the answers in a second tab can't be copied into the notes while the last 
   make(tab, "4 medium round")
   tab.click("Drop it")
   expect open_tab("/").is_visible("Not quite. The answer was 6 heavy round")
-  click_if_enabled(tab, "Juno: round")
+  expect tab.is_visible("Juno: round")
+  click_if_possible(tab, "Juno: round")
   tab.click("Skip")
   expect tab.texts(css(".outcome h2")) == ["Pip is home! 2 of 3 stars"]
 }
@@ -99,7 +96,11 @@ test "once any tab can show the answers, no control changes the game that was sa
   // These are tried while the last chain plays, during a replay, and with the pool at rest.
   tab.press_in("Drop it", "enter")
   for next in ["Replay Drop 1", "Skip", "How to play"] {
-    for note in ["Mabel: size 9", "Otto: light", "Juno: slit"] { click_if_enabled(tab, note) }
+    for note in ["Mabel: size 9", "Otto: light", "Juno: slit"] {
+      expect tab.is_visible(note)
+      click_if_possible(tab, note)
+    }
+
     expect saved_text(tab) == ended
     tab.click(next)
   }

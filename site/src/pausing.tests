@@ -3,8 +3,8 @@ import random
 import test_tabs { BrowserTab, css, open_tab, wait }
 import ./chain_kinds { ChainKind, open_chain }
 import ./player {
-  caption_shown, captions_played, count_shown, drop_next, drop_shell, make, reach_the_task,
-  write_right_notes,
+  begin_storm_early, call_pip_early, caption_shown, captions_played, count_shown, drop_next,
+  drop_shell, make, reach_the_task, wave_caption, write_right_notes,
 }
 import ./setup { first_pool, first_storm, open_game, saved_text }
 
@@ -118,7 +118,8 @@ test "a pause belongs to its tab, lasts through another's note, and ends with an
 test "the storm can be paused and stepped through" {
   tab = open_tab("/")
   write_right_notes(tab)
-  for button in ["Wait for the storm", "End the study", "Pause"] { tab.click(button) }
+  begin_storm_early(tab)
+  tab.click("Pause")
   wait(1m)
   expect caption_shown(tab) == "The sky darkens. Here comes the storm!" and count_shown(tab) == ""
   tab.click("Next")
@@ -172,7 +173,7 @@ test "a new drop's count has no total until the tide comes, and its replay's alw
 test "nor has a try's count a total, even once Pip has moved in" {
   tab = open_tab("/")
   write_right_notes(tab)
-  for button in ["Call Pip", "End the study"] { tab.click(button) }
+  call_pip_early(tab)
   make(tab, "6 heavy round")
   drop_next(tab)
   shown = step_through(tab)
@@ -183,8 +184,6 @@ test "nor has a try's count a total, even once Pip has moved in" {
   expect tab.texts(css(".outcome h2")) == ["Pip is home! 3 of 3 stars"]
 }
 
-const wave = "Pip didn’t get her shell. A wave puts everyone back."
-
 test "the count goes when the wave comes" {
   tab = open_tab("/")
   reach_the_task(tab)
@@ -194,7 +193,7 @@ test "the count goes when the wave comes" {
   tab.click("Replay Try 1")
   for shown in [new, step_through(tab)] {
     expect shown[shown.size - 2..].list()
-      == [("Nobody wants it, so the tide takes it.", "Move 1 of 1"), (wave, "")]
+      == [("Nobody wants it, so the tide takes it.", "Move 1 of 1"), (wave_caption, "")]
   }
 }
 
@@ -206,7 +205,7 @@ test "each drop of a pair counts its own moves, and the answer counts on through
   expect counts_stepped(tab).last() == "Move 4 of 4"
   tab.click("Replay Try 1, second drop")
   second = step_through(tab)
-  expect second.map(each => each.1) == ["", "", "", ""] and second[3].0 == wave
+  expect second.map(each => each.1) == ["", "", "", ""] and second[3].0 == wave_caption
 
   for _ in 0..4 { drop_shell(tab, "9 light slit") }
   tab.click("Watch the answer")

@@ -2,6 +2,10 @@
 import test_tabs { BrowserTab, css, wait }
 import ./helpers { first_ideals, shape }
 
+pub fn click_if_possible(tab: BrowserTab, target: Str) {
+  if tab.is_visible(target) and tab.is_enabled(target) { tab.click(target) }
+}
+
 pub fn make(tab: BrowserTab, label: Str) {
   wanted = shape(label)
   tab.type("Size", "{wanted.size}")
@@ -29,7 +33,13 @@ pub fn drop_shell(tab: BrowserTab, label: Str) {
 
 pub fn homes_shown(tab: BrowserTab) -> List<Text> { tab.texts(css(".crab .home")) }
 
+pub const wave_caption = "Pip didn’t get her shell. A wave puts everyone back."
+
 pub fn caption_shown(tab: BrowserTab) -> Text { tab.texts(css(".caption p")).join("") }
+
+pub fn diary_shown(tab: BrowserTab) -> List<Text> { tab.texts(css(".diary h3")) }
+
+pub fn pool_name(tab: BrowserTab) -> Text { tab.texts(css(".pool-name")).join("") }
 
 // This is empty while there's no count.
 pub fn count_shown(tab: BrowserTab) -> Text { tab.texts(css(".tally")).join("") }
@@ -56,14 +66,32 @@ pub fn write_right_notes(tab: BrowserTab) {
   for rank, name in ["Mabel", "Otto", "Juno", "Bruno"] { write_note(tab, name, first_ideals[rank]) }
 }
 
+// With shells to spare, the page asks before it ends the study.
+pub fn call_pip_early(tab: BrowserTab) {
+  tab.click("Call Pip")
+  tab.click("End the study")
+}
+
+pub fn begin_storm_early(tab: BrowserTab) {
+  tab.click("Wait for the storm")
+  tab.click("End the study")
+}
+
+// The dialog opens on the level that's being played.
+pub fn start_pool(tab: BrowserTab, number: Int, level: Str? = none) {
+  tab.click("New pool")
+  if level is some(title) { tab.click(title) }
+  tab.type("Pool number", "{number}")
+  tab.click("Wade in")
+}
+
 // Studies the first pool with one shell, and calls Pip. The homes are then these, with their steps
 // from ideal: Mabel 5 medium oval (2), Otto 3 light round (2), Juno 6 medium slit (3) and Bruno
 // 2 heavy slit (2). Pip asks for Otto's.
 pub fn reach_the_task(tab: BrowserTab) {
   drop_shell(tab, "5 medium oval")
   write_right_notes(tab)
-  tab.click("Call Pip")
-  tab.click("End the study")
+  call_pip_early(tab)
 }
 
 // Reads the one picture of a shell inside `selector` back into a label, such as "5 light oval".

@@ -1,8 +1,8 @@
 import test_tabs { BrowserTab, css, open_tab, wait }
 import ./helpers { first_ideals }
 import ./player {
-  caption_shown, drop_shell, homes_shown, make, place_of, reach_the_task, shell_drawn, write_note,
-  write_right_notes,
+  begin_storm_early, call_pip_early, caption_shown, diary_shown, drop_shell, homes_shown, make,
+  place_of, reach_the_task, shell_drawn, wave_caption, write_note, write_right_notes,
 }
 
 with test_tabs
@@ -71,7 +71,7 @@ test "a failed try plays out, and then a wave puts everyone back" {
   wait(8s)
   expect homes_shown(tab)[3] == "3 medium slit"
   wait(1s)
-  expect caption_shown(tab) == "Pip didn’t get her shell. A wave puts everyone back."
+  expect caption_shown(tab) == wave_caption
   expect tab.count(css(".wave")) == 1 and homes_shown(tab) == before
   wait(2s)
   expect homes_shown(tab) == before and tab.is_visible("2 tries left")
@@ -99,12 +99,11 @@ test "a pool with nothing left to want is wound back, and the page says so" {
   tab = open_tab("/")
   for ideal in first_ideals { drop_shell(tab, ideal) }
   write_right_notes(tab)
-  tab.click("Call Pip")
-  tab.click("End the study")
+  call_pip_early(tab)
   expect tab.texts(css(".rewound"))
     == ["No drop could free a shell in the pool that you left, so a wave undid your last drop."]
   expect tab.is_visible("Pip wants Bruno’s shell")
-  expect tab.texts(css(".diary h3")).map(title => title.ends_with("undone by a wave"))
+  expect diary_shown(tab).map(title => title.ends_with("undone by a wave"))
     == [true, false, false, false]
 }
 
@@ -113,12 +112,11 @@ test "if several drops have to be undone, the page counts them and the diary mar
   for ideal in first_ideals { drop_shell(tab, ideal) }
   drop_shell(tab, "9 light slit")
   write_right_notes(tab)
-  tab.click("Call Pip")
-  tab.click("End the study")
+  call_pip_early(tab)
   expect tab.has_text(css(".rewound"), "so a wave undid your last 2 drops.")
 
   // Nobody moved in the last drop, so there was nothing in it for the wave to undo.
-  expect tab.texts(css(".diary h3")).map(title => title.ends_with("undone by a wave"))
+  expect diary_shown(tab).map(title => title.ends_with("undone by a wave"))
     == [false, true, false, false, false]
 }
 
@@ -148,7 +146,7 @@ fn instruction(owner: Str) -> Text {
 test "Pip's instruction allows for a win in which another crab has her shell first" {
   tab = open_tab("/?pool=shallows-2")
   write_right_notes(tab)
-  for button in ["Call Pip", "End the study"] { tab.click(button) }
+  call_pip_early(tab)
   expect tab.texts(css(".request p"))
     == [instruction("Otto"), "For a star, do it in a chain of 6 moves, counting Pip’s."]
   drop_shell(tab, "5 medium oval")
@@ -160,7 +158,8 @@ test "Pip's instruction allows for a win in which another crab has her shell fir
 test "a storm whose try is one drop has the same instruction" {
   tab = open_tab("/?pool=shallows-3897")
   write_right_notes(tab)
-  for button in ["Wait for the storm", "End the study", "Skip"] { tab.click(button) }
+  begin_storm_early(tab)
+  tab.click("Skip")
   expect tab.texts(css(".request p")).first() == instruction("Otto")
 }
 
@@ -168,8 +167,7 @@ test "a storm whose try is one drop has the same instruction" {
 fn task_after(tab: BrowserTab, dropped: Str) -> List<Text> {
   drop_shell(tab, dropped)
   write_right_notes(tab)
-  tab.click("Call Pip")
-  tab.click("End the study")
+  call_pip_early(tab)
   tab.texts(css(".quest"))
 }
 

@@ -3,7 +3,9 @@
 import test_tabs { BrowserTab, css, open_blank_tab, open_tab, wait }
 import ./chain_kinds { ChainKind, open_chain }
 import ./helpers { shape }
-import ./player { drop_shell, homes_shown, reach_the_task, write_right_notes }
+import ./player {
+  drop_shell, homes_shown, pool_name, reach_the_task, start_pool, write_right_notes,
+}
 import ./setup { first_pool, open_game, open_text, saved_text, store_game, store_text }
 
 with test_tabs
@@ -112,13 +114,11 @@ test "a tab that missed the start of a game warns before a new pool ends it" {
   (tab, other) = (open_tab("/"), open_tab("/", browser: "other"))
   reach_the_task(other)
   miss_save(tab, other)
-  tab.click("New pool")
-  tab.type("Pool number", "2")
-  tab.click("Wade in")
-  expect tab.texts(css(".pool-name")) == ["Shallows #1"]
+  start_pool(tab, 2)
+  expect pool_name(tab) == "Shallows #1"
   expect tab.is_visible("This ends your game in Shallows #1.")
   tab.click("Wade in")
-  expect tab.texts(css(".pool-name")) == ["Shallows #2"]
+  expect pool_name(tab) == "Shallows #2"
 }
 
 // A game in which every control can be used.
@@ -166,9 +166,7 @@ test "a save that failed isn't taken for a missed one" {
   tab.click("Otto: size 4")
   tab.click("Cross out what’s ruled out")
   expect tab.is_checked("Otto: size 4") and tab.is_checked("Cross out what’s ruled out")
-  tab.click("New pool")
-  tab.type("Pool number", "8")
-  tab.click("Wade in")
+  start_pool(tab, 8)
   tab.set_storage_full(false)
   drop_shell(tab, "5 medium oval")
   tab.reload()
@@ -179,9 +177,7 @@ test "a yes to ending one study doesn't end another that has taken its place" {
   (tab, other) = (open_tab("/"), open_tab("/"))
   write_right_notes(tab)
   tab.click("Call Pip")
-  other.click("New pool")
-  other.type("Pool number", "2")
-  other.click("Wade in")
+  start_pool(other, 2)
   write_right_notes(other)
   tab.click("End the study")
   expect other.is_visible("Pip is hiding") and other.is_visible("6 shells left")

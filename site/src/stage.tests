@@ -2,7 +2,7 @@ import test_tabs { BrowserTab, css, open_tab, wait }
 import ./helpers { starting_homes }
 import ./player {
   caption_shown, drop_shell, homes_shown, make, nth, place_of, reach_the_task, shell_drawn,
-  shells_drawn,
+  shells_drawn, start_pool,
 }
 
 with test_tabs
@@ -161,9 +161,7 @@ test "a new pool in another tab ends the chain" {
   (watching, other) = (open_tab("/"), open_tab("/"))
   watching.click("Drop it")
   wait(3s)
-  other.click("New pool")
-  other.type("Pool number", "2")
-  other.click("Wade in")
+  start_pool(other, 2)
   expect not watching.is_visible("Skip")
   expect watching.is_visible("Shallows #2") and watching.is_visible("6 shells left")
 }

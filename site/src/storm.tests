@@ -1,17 +1,13 @@
 // Choosing the storm, and what it leaves.
-import test_tabs { BrowserTab, css, open_tab, wait }
+import test_tabs { css, open_tab, wait }
 import ./helpers { starting_homes }
 import ./player {
-  caption_shown, drop_shell, homes_shown, place_of, shell_drawn, write_note, write_right_notes,
+  begin_storm_early, caption_shown, diary_shown, drop_shell, homes_shown, place_of, shell_drawn,
+  write_note, write_right_notes,
 }
 import ./setup { first_storm, noted_alike, open_game }
 
 with test_tabs
-
-fn begin_storm(tab: BrowserTab) {
-  tab.click("Wait for the storm")
-  tab.click("End the study")
-}
 
 test "the storm is offered as the harder ending, on the same terms as calling Pip" {
   tab = open_tab("/")
@@ -43,7 +39,7 @@ test "the storm sweeps the pool, keeps the notes and clues, and then Pip picks h
   drop_shell(tab, "5 medium oval")
   write_right_notes(tab)
   (studied, clues) = (homes_shown(tab), tab.texts(css("summary")))
-  begin_storm(tab)
+  begin_storm_early(tab)
   expect tab.is_visible(css(".storm")) and homes_shown(tab) == studied
   wait(2s)
   expect caption_shown(tab) == "The storm puts every crab back in the shell that it was dealt."
@@ -51,7 +47,7 @@ test "the storm sweeps the pool, keeps the notes and clues, and then Pip picks h
   expect tab.is_visible("Pip is hiding") and tab.is_disabled("Call Pip")
   wait(3s)
   expect tab.count(css(".storm")) == 0 and homes_shown(tab) == starting_homes
-  expect tab.texts(css(".diary h3")) == ["Drop 1 · 4 moves, undone by the storm"]
+  expect diary_shown(tab) == ["Drop 1 · 4 moves, undone by the storm"]
   expect tab.texts(css("summary")) == clues and clues == List.filled(4, "4 clues")
   expect tab.count(css(".guess input:checked")) == 12 and tab.is_checked("Juno: size 6")
   expect tab.texts(css(".quest")) == [
@@ -68,7 +64,7 @@ test "the storm sweeps the pool, keeps the notes and clues, and then Pip picks h
 test "a reload or another tab during the storm finds the task set" {
   tab = open_tab("/")
   write_right_notes(tab)
-  begin_storm(tab)
+  begin_storm_early(tab)
   expect open_tab("/").is_visible("Pip wants Mabel’s shell") and tab.is_visible("Pip is hiding")
   tab.reload()
   expect tab.is_visible("Pip wants Mabel’s shell") and tab.is_visible("3 tries left")
@@ -88,7 +84,7 @@ test "the shared text says that it was a storm" {
 
 test "where one drop could bring any shell, a storm's try is one drop" {
   tab = open_game(noted_alike(:shallows, 2, "5 medium oval"))
-  begin_storm(tab)
+  begin_storm_early(tab)
   tab.click("Skip")
   expect tab.is_visible("Pip wants Otto’s shell") and tab.has_text(css(".quest"), "With one drop")
   expect tab.texts(css("figcaption")) == ["6 heavy round"]
@@ -105,7 +101,7 @@ test "Pip breaks a tie by the fewest pairs, and then by rank" {
   nine = open_game(noted_alike(:shallows, 9, "5 medium oval"))
   tied = open_game(noted_alike(:shallows, 2076, "5 medium oval"), browser: "other")
   for tab in [nine, tied] {
-    begin_storm(tab)
+    begin_storm_early(tab)
     tab.click("Skip")
   }
 

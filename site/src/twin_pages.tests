@@ -4,7 +4,7 @@ import test_tabs { BrowserTab, css, wait }
 import ./deal { Deal }
 import ./helpers { notes_of, true_ideal }
 import ./note { Note }
-import ./player { caption_shown, count_shown, make }
+import ./player { caption_shown, count_shown, diary_shown, make }
 import ./session { Session }
 import ./setup { open_game }
 
@@ -72,6 +72,6 @@ test "the count doesn't tell apart two chains that have looked the same, though 
 
   expect caption_shown(tab).starts_with("Mabel moves in") and count_shown(tab) == "Move 1"
   for page in [tab, twin] { page.click("Skip") }
-  expect tab.texts(css(".diary h3")) == ["Drop 1 · 4 moves"]
-  expect twin.texts(css(".diary h3")) == ["Drop 1 · 3 moves"]
+  expect diary_shown(tab) == ["Drop 1 · 4 moves"]
+  expect diary_shown(twin) == ["Drop 1 · 3 moves"]
 }

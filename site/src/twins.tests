@@ -8,7 +8,7 @@ import ./attempt { Plan }
 import ./clue { Clue }
 import ./deal { Deal, Level }
 import ./game { Game, Move, graft_game }
-import ./helpers { homes, true_ideal }
+import ./helpers { homes, play, true_ideal }
 import ./pool { Pool, Resident }
 import ./shell { Shape, all_shapes }
 
@@ -23,12 +23,6 @@ fn look_of(played: Game) -> Look {
       quest => (quest.owner, Int(quest.drop_count), quest.longest_chain(), played.undone)
     ),
   }
-}
-
-fn play(dealt: Deal, level: Level, moves: [Move]) -> Game {
-  var played = Game(dealt, level.shell_count)
-  for move in moves { played.play(move) }
-  played
 }
 
 // The same homes, with another ideal for one crab.

@@ -1,16 +1,14 @@
 // Tries of two drops, as the page plays them.
-import test_tabs { BrowserTab, css, open_tab, wait }
+import test_tabs { css, open_tab, wait }
 import ./helpers { starting_homes }
 import ./player {
-  caption_shown, captions_played, drop_next, drop_shell, homes_shown, make, place_of,
+  caption_shown, captions_played, diary_shown, drop_next, drop_shell, homes_shown, make, place_of,
+  wave_caption,
 }
 import ./setup { first_storm, open_game }
 
 with test_tabs
 
-fn diary_of(tab: BrowserTab) -> List<Text> { tab.texts(css(".diary h3")) }
-
-const wave = "Pip didn’t get her shell. A wave puts everyone back."
 const study = "Drop 1 · 4 moves, undone by the storm"
 
 test "between the drops, Pip's shell glows on its new keeper, after a reload and in another tab" {
@@ -26,7 +24,7 @@ test "between the drops, Pip's shell glows on its new keeper, after a reload and
     expect page.is_visible("Pip wants Bruno’s shell")
     expect page.has_text(css(".quest"), "Bruno lives in it now")
     expect place_of(page, ".prop:has(.glow)") == place_of(page, ".crab-bruno")
-    expect diary_of(page) == ["Try 1, first drop · 4 moves", study]
+    expect diary_shown(page) == ["Try 1, first drop · 4 moves", study]
   }
 }
 
@@ -34,14 +32,14 @@ test "a wave undoes both drops, which the diary marks only once it has passed" {
   tab = open_game(first_storm)
   make(tab, "4 heavy oval")
   drop_next(tab)
-  expect not captions_played(tab).has(wave)
+  expect not captions_played(tab).has(wave_caption)
   make(tab, "5 medium oval")
   drop_next(tab)
   wait(5s)
-  expect caption_shown(tab) == wave and homes_shown(tab) == starting_homes
-  expect diary_of(tab) == ["Try 1, first drop · 4 moves", study]
+  expect caption_shown(tab) == wave_caption and homes_shown(tab) == starting_homes
+  expect diary_shown(tab) == ["Try 1, first drop · 4 moves", study]
   wait(2s)
-  expect diary_of(tab) == [
+  expect diary_shown(tab) == [
     "Try 1, second drop · 0 moves, undone by a wave",
     "Try 1, first drop · 4 moves, undone by a wave",
     study,
@@ -71,11 +69,11 @@ test "each drop has its own replay, in the pool that it landed in" {
   tab.click("Replay Try 1, first drop")
   expect homes_shown(tab) == starting_homes
   first = captions_played(tab)
-  expect first[0] == "A new shell lands: 4 heavy oval." and not first.has(wave)
+  expect first[0] == "A new shell lands: 4 heavy oval." and not first.has(wave_caption)
   tab.click("Replay Try 1, second drop")
   expect homes_shown(tab) == between
   second = captions_played(tab)
-  expect second[0] == "A new shell lands: 5 medium oval." and second.last() == wave
+  expect second[0] == "A new shell lands: 5 medium oval." and second.last() == wave_caption
 }
 
 test "the notes are locked while either drop plays, and open between them" {
