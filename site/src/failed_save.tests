@@ -1,8 +1,10 @@
-// A tab whose save failed goes on following the others.
+// A tab whose save failed goes on with its game, and goes on following the other tabs.
 import random
-import test_tabs { BrowserTab, css, open_tab }
+import test_tabs { BrowserTab, css, open_blank_tab, open_tab, wait }
 import ./deal { PoolNumber }
-import ./player { click_if_possible, drop_shell, reach_the_task, start_pool }
+import ./player {
+  caption_shown, click_if_possible, drop_shell, homes_shown, make, reach_the_task, start_pool,
+}
 import ./setup { noted_alike, save_key, saved_text, store_game, store_text }
 
 with test_tabs
@@ -14,6 +16,34 @@ fn drop_unsaved(tab: BrowserTab, label: Str) {
   drop_shell(tab, label)
   tab.set_storage_full(false)
   tab.click("Dismiss")
+}
+
+test "the game goes on when the browser can't save it" {
+  tab = open_tab("/")
+  drop_shell(tab, "9 light slit")
+  tab.set_storage_full(true)
+  make(tab, "5 medium oval")
+  tab.click("Drop it")
+  expect caption_shown(tab) == "A new shell lands: 5 medium oval."
+  wait(30s)
+  drop_shell(tab, "4 heavy oval")
+  expect homes_shown(tab)[0] == "4 heavy oval" and tab.is_visible("3 shells left")
+  tab.click("Otto: size 4")
+  expect tab.is_checked("Otto: size 4") and tab.is_visible("3 shells left")
+}
+
+test "a save that failed isn't taken for a missed one" {
+  tab = open_blank_tab()
+  tab.set_storage_full(true)
+  tab.visit("/?pool=cove-7")
+  tab.click("Otto: size 4")
+  tab.click("Cross out what’s ruled out")
+  expect tab.is_checked("Otto: size 4") and tab.is_checked("Cross out what’s ruled out")
+  start_pool(tab, 8)
+  tab.set_storage_full(false)
+  drop_shell(tab, "5 medium oval")
+  tab.reload()
+  expect tab.is_visible("Cove #8") and tab.is_visible("5 shells left")
 }
 
 test "a tab that couldn't save its win warns before it ends another tab's new game" {

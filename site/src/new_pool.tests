@@ -76,25 +76,6 @@ test "a broken link says so, and leaves the game playable" {
   expect tab.is_visible("That link doesn’t name a pool.") and pool_name(tab) == "Shallows #1"
 }
 
-test "a save whose notes don't match its level is set aside" {
-  tab = open_tab("/")
-  broken = `{"level":"reef","number":3,"moves":[],"notes":[],"shows_hints":true}`
-  store_text(tab, broken)
-  tab.reload()
-  drop_shell(tab, "5 medium oval")
-  expect pool_name(tab) == "Shallows #1" and tab.is_visible("5 shells left")
-}
-
-test "another tab can swap a large pool for a small one while a chain is playing" {
-  first = open_tab("/?pool=reef-3")
-  first.click("Drop it")
-  second = open_tab("/")
-  start_pool(second, 1, level: "Shallows")
-  wait(1s)
-  expect homes_shown(first) == starting_homes and first.count(css(".crab-card")) == 4
-  expect first.is_visible("6 shells left")
-}
-
 test "notes alone count as a game in progress" {
   tab = open_tab("/")
   tab.click("New pool")

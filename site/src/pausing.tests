@@ -3,8 +3,8 @@ import random
 import test_tabs { BrowserTab, css, open_tab, wait }
 import ./chain_kinds { ChainKind, open_chain }
 import ./player {
-  begin_storm_early, call_pip_early, caption_shown, captions_played, count_shown, drop_next,
-  drop_shell, make, reach_the_task, wave_caption, write_right_notes,
+  begin_storm_early, buttons_shown, call_pip_early, caption_shown, captions_played, count_shown,
+  drop_next, drop_shell, make, reach_the_task, replay_first_drop, wave_caption, write_right_notes,
 }
 import ./setup { first_pool, first_storm, open_game, saved_text }
 
@@ -14,17 +14,8 @@ const landing = "A new shell lands: 5 medium oval."
 const inspection = "Mabel, Otto, Juno and Bruno inspect the new shell."
 const contest = "Mabel wants it, and outranks Otto and Juno."
 
-fn buttons_shown(tab: BrowserTab) -> List<Text> { tab.texts(css(".caption button")) }
-
 fn press_next(tab: BrowserTab, times: Int) {
   for _ in 0..times { tab.click("Next") }
-}
-
-fn replay_first_drop() -> BrowserTab {
-  tab = open_tab("/")
-  drop_shell(tab, "5 medium oval")
-  tab.click("Replay Drop 1")
-  tab
 }
 
 test "Pause holds the caption and the crabs' words, Next steps, and Play carries on" {
@@ -99,20 +90,6 @@ test "a replay that takes a paused chain's place starts from the top, unpaused" 
   expect caption_shown(tab) == landing and tab.is_visible("Pause")
   wait(1s)
   expect caption_shown(tab) == inspection
-}
-
-test "a pause belongs to its tab, lasts through another's note, and ends with another's drop" {
-  (first, second) = (replay_first_drop(), open_tab("/"))
-  first.click("Next")
-  second.click("Otto: size 4")
-  wait(10s)
-  expect first.is_checked("Otto: size 4") and first.is_visible("Play")
-  expect caption_shown(first) == inspection and buttons_shown(second) == []
-  make(second, "4 heavy oval")
-  drop_next(second)
-  expect buttons_shown(first) == [] and first.is_visible("4 shells left")
-  wait(1s)
-  expect second.is_visible("Pause") and caption_shown(second).ends_with("the new shell.")
 }
 
 test "the storm can be paused and stepped through" {

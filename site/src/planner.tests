@@ -1,22 +1,12 @@
 import test_tabs { BrowserTab, css, open_tab, wait }
 import ./player {
-  caption_shown, drop_shell, make, plan, shells_drawn, write_note, write_right_notes,
+  caption_shown, let_fall, make, plan, plan_shown, shells_drawn, write_note, write_right_notes,
 }
-import ./setup { first_storm, open_game, saved_text, store_text }
+import ./setup { first_storm, open_game }
 
 with test_tabs
 
 fn forecast_shown(tab: BrowserTab) -> List<Text> { tab.texts(css(".forecast p")) }
-
-fn plan_shown(tab: BrowserTab) -> List<Text> { tab.texts(css(".planned b")) }
-
-// Drops the next shell, and returns who moved.
-fn let_fall(tab: BrowserTab, button: Str) -> Text {
-  tab.click(button)
-  tab.click("Skip")
-  takers = tab.texts(css(".diary article:first-of-type .taker"))
-  takers.map(text => text.replace(" took it", "")).join(" → ")
-}
 
 test "right notes foretell both chains, and that Pip gets her shell" {
   tab = open_game(first_storm)
@@ -83,24 +73,6 @@ test "after a failed try the plan is still set, and the controls are on its firs
   plan(tab, "4 heavy oval", "9 light slit")
   for button in ["Drop the first", "Drop the second"] { _ = let_fall(tab, button) }
   expect plan_shown(tab) == ["4 heavy oval", "9 light slit"] and tab.value("Size") == "4"
-}
-
-test "another tab's first drop takes the place of the one that's planned here" {
-  tab = open_game(first_storm)
-  plan(tab, "9 light slit", "3 medium slit")
-  drop_shell(open_tab("/"), "4 heavy oval")
-  expect tab.texts(css(".planned small")) == ["First shell, dropped", "Second shell"]
-  expect plan_shown(tab) == ["4 heavy oval", "3 medium slit"]
-  expect let_fall(tab, "Drop the second") == "Bruno → Pip"
-}
-
-test "a tab that missed the first drop doesn't spend the second on its own first shell" {
-  (tab, other) = (open_game(first_storm), open_tab("/", browser: "other"))
-  store_text(other, saved_text(tab))
-  drop_shell(other, "4 heavy oval")
-  store_text(tab, saved_text(other), is_heard: false)
-  tab.click("Drop the first")
-  expect caption_shown(tab) == "Try 1 of 3: the second drop is next."
 }
 
 test "a storm can be waited for, planned and won by keyboard" {

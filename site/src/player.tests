@@ -1,5 +1,5 @@
 // The steps that the page tests take, and how they read the page back.
-import test_tabs { BrowserTab, css, wait }
+import test_tabs { BrowserTab, css, open_tab, wait }
 import ./helpers { first_ideals, shape }
 
 pub fn click_if_possible(tab: BrowserTab, target: Str) {
@@ -31,6 +31,14 @@ pub fn drop_shell(tab: BrowserTab, label: Str) {
   tab.click("Skip")
 }
 
+// Drops the next shell, and returns who moved.
+pub fn let_fall(tab: BrowserTab, button: Str) -> Text {
+  tab.click(button)
+  tab.click("Skip")
+  takers = tab.texts(css(".diary article:first-of-type .taker"))
+  takers.map(text => text.replace(" took it", "")).join(" → ")
+}
+
 pub fn homes_shown(tab: BrowserTab) -> List<Text> { tab.texts(css(".crab .home")) }
 
 pub const wave_caption = "Pip didn’t get her shell. A wave puts everyone back."
@@ -40,6 +48,10 @@ pub fn caption_shown(tab: BrowserTab) -> Text { tab.texts(css(".caption p")).joi
 pub fn diary_shown(tab: BrowserTab) -> List<Text> { tab.texts(css(".diary h3")) }
 
 pub fn pool_name(tab: BrowserTab) -> Text { tab.texts(css(".pool-name")).join("") }
+
+pub fn buttons_shown(tab: BrowserTab) -> List<Text> { tab.texts(css(".caption button")) }
+
+pub fn plan_shown(tab: BrowserTab) -> List<Text> { tab.texts(css(".planned b")) }
 
 // This is empty while there's no count.
 pub fn count_shown(tab: BrowserTab) -> Text { tab.texts(css(".tally")).join("") }
@@ -83,6 +95,13 @@ pub fn start_pool(tab: BrowserTab, number: Int, level: Str? = none) {
   if level is some(title) { tab.click(title) }
   tab.type("Pool number", "{number}")
   tab.click("Wade in")
+}
+
+pub fn replay_first_drop() -> BrowserTab {
+  tab = open_tab("/")
+  drop_shell(tab, "5 medium oval")
+  tab.click("Replay Drop 1")
+  tab
 }
 
 // Studies the first pool with one shell, and calls Pip. The homes are then these, with their steps

@@ -44,3 +44,17 @@ pub const first_storm = first_pool([:drop(shape("5 medium oval")), :wait_for_sto
 pub fn noted_alike(level: Level, number: PoolNumber, label: Str, moves: [Move] = []) -> Session {
   Session { ..Session(level, number), moves, notes: notes_of(List.filled(level.crab_count, label)) }
 }
+
+// The first pool before any move, with each part of its save changed in turn.
+pub fn later_saves() -> List<Session> {
+  base = first_pool([])
+  [
+    Session(:cove, 1),
+    Session { ..base, number: 2 },
+    Session { ..base, moves: [:drop(shape("5 medium oval"))] },
+    Session { ..base, moves: [:call_shy_crab] },
+    Session { ..base, moves: [:wait_for_storm] },
+    Session { ..base, notes: base.notes.reversed() },
+    Session { ..base, shows_hints: false },
+  ]
+}

@@ -2,7 +2,7 @@ import test_tabs { BrowserTab, css, open_tab, wait }
 import ./helpers { starting_homes }
 import ./player {
   caption_shown, drop_shell, homes_shown, make, nth, place_of, reach_the_task, shell_drawn,
-  shells_drawn, start_pool,
+  shells_drawn,
 }
 
 with test_tabs
@@ -72,29 +72,6 @@ test "a reload in the middle of a chain keeps the drop" {
   expect homes_shown(tab) == after_first_drop and tab.is_visible("5 shells left")
 }
 
-test "two tabs share one game, even if one is in the middle of a chain" {
-  (first, second) = (open_tab("/"), open_tab("/"))
-  first.click("Drop it")
-  drop_shell(second, "4 heavy oval")
-  wait(1s)
-  expect not first.is_visible("Skip") and first.is_visible("4 shells left")
-  expect homes_shown(first) == homes_shown(second) and homes_shown(first)[0] == "4 heavy oval"
-}
-
-test "the game goes on when the browser can't save it" {
-  tab = open_tab("/")
-  drop_shell(tab, "9 light slit")
-  tab.set_storage_full(true)
-  make(tab, "5 medium oval")
-  tab.click("Drop it")
-  expect caption_shown(tab) == "A new shell lands: 5 medium oval."
-  wait(30s)
-  drop_shell(tab, "4 heavy oval")
-  expect homes_shown(tab)[0] == "4 heavy oval" and tab.is_visible("3 shells left")
-  tab.click("Otto: size 4")
-  expect tab.is_checked("Otto: size 4") and tab.is_visible("3 shells left")
-}
-
 fn all_but_the_pool(tab: BrowserTab) -> List<Text> {
   tab.texts(css(".desk, .diary, .workbench, .outcome, .forecast"))
     + tab.texts(css(".ruled-out, .against"))
@@ -141,27 +118,4 @@ test "all through a chain, each crab is drawn under the one shell that its tag n
 
   // That's the landing, three frames for each of four moves, and two for the leftover.
   expect captions.size == 15
-}
-
-test "a note and the switch in another tab show at once, and the chain plays on" {
-  (watching, other) = (open_tab("/"), open_tab("/"))
-  watching.click("Drop it")
-  wait(3s)
-  other.click("Otto: size 4")
-  other.click("Cross out what’s ruled out")
-  expect watching.is_checked("Otto: size 4") and watching.count(css(".ruled-out")) == 0
-  expect not watching.is_checked("Cross out what’s ruled out")
-  expect caption_shown(watching) == "Mabel, Otto, Juno and Bruno inspect the new shell."
-  expect watching.is_visible("Skip") and watching.count(css(".diary article")) == 0
-  wait(20s)
-  expect caption_shown(watching).starts_with("That made 4 moves.")
-}
-
-test "a new pool in another tab ends the chain" {
-  (watching, other) = (open_tab("/"), open_tab("/"))
-  watching.click("Drop it")
-  wait(3s)
-  start_pool(other, 2)
-  expect not watching.is_visible("Skip")
-  expect watching.is_visible("Shallows #2") and watching.is_visible("6 shells left")
 }

@@ -1,5 +1,6 @@
+// A save that can't be read gives way to a new game, with a notice.
 import test_tabs { BrowserTab, css, open_blank_tab, open_tab, wait }
-import ./player { drop_shell }
+import ./player { drop_shell, pool_name }
 import ./setup { open_text, save_key, store_text }
 
 with test_tabs
@@ -23,6 +24,15 @@ test "the notice stays when a link starts a pool, and a reload then has none" {
   expect tab.is_visible("Cove #7") and tab.is_visible(notice)
   tab.reload()
   expect tab.is_visible("Cove #7") and not tab.is_visible(notice)
+}
+
+test "a save whose notes don't match its level is set aside" {
+  tab = open_tab("/")
+  broken = `{"level":"reef","number":3,"moves":[],"notes":[],"shows_hints":true}`
+  store_text(tab, broken)
+  tab.reload()
+  drop_shell(tab, "5 medium oval")
+  expect pool_name(tab) == "Shallows #1" and tab.is_visible("5 shells left")
 }
 
 test "a first visit has no notice" {
