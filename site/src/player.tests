@@ -67,6 +67,17 @@ pub fn captions_played(tab: BrowserTab) -> List<Text> {
   captions
 }
 
+// Each caption in turn with its count, until the chain ends.
+pub fn step_through(tab: BrowserTab) -> List<(Text, Text)> {
+  var shown = List<(Text, Text)>()
+  while tab.is_visible("Next") {
+    shown.push((caption_shown(tab), count_shown(tab)))
+    tab.click("Next")
+  }
+
+  shown
+}
+
 pub fn write_note(tab: BrowserTab, name: Str, label: Str) {
   guess = shape(label)
   tab.click("{name}: size {guess.size}")

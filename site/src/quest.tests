@@ -82,8 +82,9 @@ test "a tie between two such shells goes to the fewest pairs, and then to the hi
   expect Quest.build(tied, drop_count: 2)?.owner == 1
 }
 
-// The ticket's rule, on bare numbers, sharing nothing with the code but the shapes' fields. A shell
-// is known by the rank of the crab that was dealt it, and any other by -1.
+// Pip's pick after a storm, as README.md gives it, on bare numbers. This shares nothing with the
+// code but the shapes' fields. A shell is known by the rank of the crab that was dealt it, and any
+// other by -1.
 data Model { ideals: List<Shape>, homes: List<(Int, Shape)>, is_pip_home: Bool = false }
 
 fn model_misfit(ideal: Shape, offered: Shape) -> Int {

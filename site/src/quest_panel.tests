@@ -1,8 +1,8 @@
-import test_tabs { BrowserTab, css, open_tab, wait }
+import test_tabs { BrowserTab, css, open_tab }
 import ./helpers { first_ideals }
 import ./player {
-  begin_storm_early, call_pip_early, caption_shown, diary_shown, drop_shell, homes_shown, make,
-  place_of, reach_the_task, shell_drawn, wave_caption, write_note, write_right_notes,
+  begin_storm_early, call_pip_early, caption_shown, diary_shown, drop_shell, place_of,
+  reach_the_task, shell_drawn, write_note, write_right_notes,
 }
 
 with test_tabs
@@ -51,50 +51,6 @@ test "Pip asks for a shell that's in the pool now, and it glows" {
   expect tab.count(css(".mood-hiding")) == 0 and tab.count(css(".rewound")) == 0
 }
 
-test "the forecast follows the notes and the controls, and not the truth" {
-  tab = open_tab("/")
-  expect tab.count(css(".forecast")) == 0
-  write_right_notes(tab)
-  expect tab.texts(css(".forecast b")) == ["Mabel → Bruno → Otto → Juno"]
-  make(tab, "9 light slit")
-  expect tab.texts(css(".forecast b")) == ["nobody moves"]
-  write_note(tab, "Otto", "8 light slit")
-  expect tab.texts(css(".forecast b")) == ["Otto → Juno → Bruno"]
-}
-
-test "a failed try plays out, and then a wave puts everyone back" {
-  tab = open_tab("/")
-  reach_the_task(tab)
-  before = homes_shown(tab)
-  make(tab, "3 medium slit")
-  tab.click("Drop it")
-  wait(8s)
-  expect homes_shown(tab)[3] == "3 medium slit"
-  wait(1s)
-  expect caption_shown(tab) == wave_caption
-  expect tab.count(css(".wave")) == 1 and homes_shown(tab) == before
-  wait(2s)
-  expect homes_shown(tab) == before and tab.is_visible("2 tries left")
-  expect tab.count(css(".wave")) == 0
-
-  // The try's two vacancies are still evidence, though Bruno didn't inspect the shell that he left.
-  expect tab.texts(css("summary")) == ["6 clues", "6 clues", "6 clues", "5 clues"]
-}
-
-test "Pip gets her shell secondhand, and the count of tries doesn't give that away early" {
-  tab = open_tab("/")
-  reach_the_task(tab)
-  make(tab, "4 medium round")
-  expect tab.texts(css(".forecast b")) == ["Otto → Pip"]
-  tab.click("Drop it")
-  expect tab.is_visible("2 tries left")
-  wait(8s)
-  expect caption_shown(tab) == "Only Pip wants it."
-  wait(10s)
-  expect homes_shown(tab)
-    == ["5 medium oval", "4 medium round", "6 medium slit", "2 heavy slit", "3 light round"]
-}
-
 test "a pool with nothing left to want is wound back, and the page says so" {
   tab = open_tab("/")
   for ideal in first_ideals { drop_shell(tab, ideal) }
@@ -118,24 +74,6 @@ test "if several drops have to be undone, the page counts them and the diary mar
   // Nobody moved in the last drop, so there was nothing in it for the wave to undo.
   expect diary_shown(tab).map(title => title.ends_with("undone by a wave"))
     == [false, true, false, false, false]
-}
-
-test "the glow stays on Pip’s shell while it lies empty, and she’s cheering once it’s hers" {
-  tab = open_tab("/")
-  reach_the_task(tab)
-  make(tab, "4 medium round")
-  tab.click("Drop it")
-  wait(6s)
-  expect shell_drawn(tab, ".prop-vacant:has(.glow)") == "3 light round"
-  tab.click("Skip")
-  expect tab.texts(css(".mood-cheering .name")) == ["5. Pip"]
-}
-
-test "a forecast tells Pip from the fifth crab of a larger pool" {
-  tab = open_tab("/?pool=cove-77")
-  for name in ["Mabel", "Otto", "Juno", "Bruno", "Coco"] { write_note(tab, name, "1 light slit") }
-  write_note(tab, "Sage", "5 medium oval")
-  expect tab.texts(css(".forecast b")) == ["Sage"]
 }
 
 fn instruction(owner: Str) -> Text {

@@ -2,7 +2,6 @@ import test_tabs { BrowserTab, css, open_tab, wait }
 import ./helpers { starting_homes }
 import ./player {
   caption_shown, drop_shell, homes_shown, make, nth, place_of, reach_the_task, shell_drawn,
-  shells_drawn,
 }
 
 with test_tabs
@@ -12,20 +11,6 @@ with test_tabs
 const after_first_drop: List<Text> = [
   "5 medium oval", "3 light round", "6 medium slit", "2 heavy slit", "1 light round",
 ]
-
-test "the shell over the pool follows the controls" {
-  tab = open_tab("/")
-  make(tab, "8 heavy slit")
-  expect tab.texts(css(".preview text")) == ["8 heavy slit"]
-  expect tab.count(css(".preview .weight-heavy")) == 1
-  expect tab.attribute(css(".preview .mouth"), "rx") == "4"
-  expect shell_drawn(tab, ".preview") == "8 heavy slit"
-  expect shells_drawn(tab, "fieldset:first-of-type .choice")
-    == ["9 light slit", "9 medium slit", "9 heavy slit"]
-  expect shells_drawn(tab, "fieldset:last-of-type .choice")
-    == ["9 heavy slit", "9 heavy oval", "9 heavy round"]
-  expect tab.is_checked("heavy") and not tab.is_checked("medium")
-}
 
 test "a drop plays out: who inspects, who takes it, and who inherits" {
   tab = open_tab("/")
@@ -53,15 +38,6 @@ test "skipping ends where watching would, and the old chain doesn't come back" {
   expect homes_shown(tab) == after_first_drop
   wait(5s)
   expect homes_shown(tab) == after_first_drop and tab.count(css(".prop")) == 5
-}
-
-test "a second press during a chain doesn't spend another shell" {
-  tab = open_tab("/")
-  expect tab.is_visible("6 shells left")
-  tab.double_click("Drop it")
-  tab.press_in("Drop it", "enter")
-  wait(30s)
-  expect tab.is_visible("5 shells left")
 }
 
 test "a reload in the middle of a chain keeps the drop" {

@@ -1,12 +1,35 @@
 import json
-import test_tabs { css, open_tab }
+import test_tabs { css, open_tab, wait }
 import ./game { Move }
 import ./helpers { shape }
-import ./player { caption_shown, plan }
+import ./player { caption_shown, make, plan, shell_drawn, shells_drawn }
 import ./session { Session }
 import ./setup { first_storm, open_game, saved_text }
 
 with test_tabs
+
+test "the shell over the pool follows the controls" {
+  tab = open_tab("/")
+  make(tab, "8 heavy slit")
+  expect tab.texts(css(".preview text")) == ["8 heavy slit"]
+  expect tab.count(css(".preview .weight-heavy")) == 1
+  expect tab.attribute(css(".preview .mouth"), "rx") == "4"
+  expect shell_drawn(tab, ".preview") == "8 heavy slit"
+  expect shells_drawn(tab, "fieldset:first-of-type .choice")
+    == ["9 light slit", "9 medium slit", "9 heavy slit"]
+  expect shells_drawn(tab, "fieldset:last-of-type .choice")
+    == ["9 heavy slit", "9 heavy oval", "9 heavy round"]
+  expect tab.is_checked("heavy") and not tab.is_checked("medium")
+}
+
+test "a second press during a chain doesn't spend another shell" {
+  tab = open_tab("/")
+  expect tab.is_visible("6 shells left")
+  tab.double_click("Drop it")
+  tab.press_in("Drop it", "enter")
+  wait(30s)
+  expect tab.is_visible("5 shells left")
+}
 
 test "Enter on the size, a weight or an opening does nothing, and on the button it drops" {
   tab = open_tab("/")
