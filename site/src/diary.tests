@@ -1,7 +1,8 @@
 import test_tabs { css, open_tab, wait }
-import ./helpers { starting_homes }
+import ./helpers { first_ideals, starting_homes }
 import ./player {
-  caption_shown, diary_shown, drop_shell, homes_shown, reach_the_task, shells_drawn,
+  caption_shown, captions_played, diary_shown, drop_shell, homes_shown, make, reach_the_task,
+  shells_drawn,
 }
 
 with test_tabs
@@ -58,4 +59,15 @@ test "a replay that interrupts a new chain doesn't lose it" {
   wait(10s)
   expect diary_shown(tab) == ["Drop 2 · 0 moves", "Drop 1 · 0 moves"]
   expect tab.is_visible("4 shells left")
+}
+
+test "a replay that interrupts a paused winning try shows the ending at once, and plays unpaused" {
+  tab = open_tab("/")
+  reach_the_task(tab)
+  make(tab, "4 medium round")
+  for button in ["Drop it", "Pause", "Replay Drop 1"] { tab.click(button) }
+  expect tab.texts(css(".outcome h2")) == ["Pip is home! 3 of 3 stars"]
+  expect tab.texts(css(".truth b")) == first_ideals.map(ideal => "{ideal}")
+  expect tab.is_visible("Pause") and captions_played(tab).size == 15
+  expect caption_shown(tab) == "Pip settles in. The notebook shows what everyone really wanted."
 }

@@ -78,6 +78,18 @@ test "an unsaved drop gives way to another tab's note, and what's played next is
   expect tab.is_checked("Otto: size 4") and tab.is_checked("Mabel: size 4")
 }
 
+test "an unsaved drop that's still playing ends at once when another tab saves a note" {
+  (tab, other) = (open_tab("/"), open_tab("/"))
+  tab.set_storage_full(true)
+  tab.click("Drop it")
+  wait(1s)
+  expect tab.is_visible("Skip") and tab.is_visible("5 shells left")
+  tab.set_storage_full(false)
+  other.click("Otto: size 4")
+  expect not tab.is_visible("Skip")
+  expect tab.is_checked("Otto: size 4") and tab.is_visible("6 shells left")
+}
+
 test "if no other tab saves, an unsaved drop is saved once there's room" {
   (tab, other) = (open_tab("/"), open_tab("/"))
   drop_unsaved(tab, "5 medium oval")

@@ -1,6 +1,8 @@
 // What the page foretells from the notes, for one drop and for a pair.
-import test_tabs { BrowserTab, css, open_tab }
-import ./player { caption_shown, let_fall, make, plan, plan_shown, write_note, write_right_notes }
+import test_tabs { css, open_tab }
+import ./player {
+  caption_shown, forecast_shown, let_fall, make, plan, plan_shown, write_note, write_right_notes,
+}
 import ./setup { first_storm, open_game }
 
 with test_tabs
@@ -22,8 +24,6 @@ test "a forecast tells Pip from the fifth crab of a larger pool" {
   write_note(tab, "Sage", "5 medium oval")
   expect tab.texts(css(".forecast b")) == ["Sage"]
 }
-
-fn forecast_shown(tab: BrowserTab) -> List<Text> { tab.texts(css(".forecast p")) }
 
 test "right notes foretell both chains, and that Pip gets her shell" {
   tab = open_game(first_storm)

@@ -1,7 +1,7 @@
 import json
 import test_tabs { css, open_tab, role, wait }
 import ./helpers { shape, starting_homes }
-import ./player { drop_shell, homes_shown, pool_name, reach_the_task, start_pool }
+import ./player { caption_shown, drop_shell, homes_shown, pool_name, reach_the_task, start_pool }
 import ./session { Session }
 import ./setup { saved_text, store_text }
 
@@ -69,6 +69,34 @@ test "a link asks before it ends a game in progress, and leaves its own game be"
   expect pool_name(tab) == "Shallows #1" and tab.count(role(:dialog)) == 1
   tab.click("Wade in")
   expect pool_name(tab) == "Reef #9"
+}
+
+test "a link needn't ask if only the switch was touched, and each level sets that afresh" {
+  switch = "Cross out what’s ruled out"
+  tab = open_tab("/")
+  expect caption_shown(tab)
+    == "Every crab here is in the wrong shell. Make a new one, and drop it in."
+  tab.click(switch)
+  for (slug, name, is_on) in [
+    ("cove-7", "Cove #7", false),
+    ("reef-7", "Reef #7", false),
+    ("shallows-2", "Shallows #2", true),
+  ] {
+    tab.visit("/?pool={slug}")
+    expect pool_name(tab) == name and tab.count(role(:dialog)) == 0
+    expect tab.is_checked(switch) == is_on
+  }
+}
+
+test "a link leaves its own finished game be, and replaces another without asking" {
+  tab = open_tab("/")
+  reach_the_task(tab)
+  drop_shell(tab, "4 medium round")
+  tab.visit("/?pool=shallows-1")
+  expect tab.texts(css(".outcome h2")) == ["Pip is home! 3 of 3 stars"]
+  tab.visit("/?pool=cove-7")
+  expect pool_name(tab) == "Cove #7" and tab.count(role(:dialog)) == 0
+  expect tab.is_visible("6 shells left")
 }
 
 test "a broken link says so, and leaves the game playable" {

@@ -1,6 +1,10 @@
 // Tries of one drop, as the page plays them.
-import test_tabs { css, open_tab, wait }
-import ./player { caption_shown, homes_shown, make, reach_the_task, shell_drawn, wave_caption }
+import test_tabs { css, open_tab, role, wait }
+import ./player {
+  begin_storm_early, caption_shown, captions_played, diary_shown, drop_next, drop_shell,
+  homes_shown, make, reach_the_task, shell_drawn, wave_caption,
+}
+import ./setup { noted_alike, open_game }
 
 with test_tabs
 
@@ -46,4 +50,30 @@ test "the glow stays on Pip’s shell while it lies empty, and she’s cheering 
   expect shell_drawn(tab, ".prop-vacant:has(.glow)") == "3 light round"
   tab.click("Skip")
   expect tab.texts(css(".mood-cheering .name")) == ["5. Pip"]
+}
+
+test "a failed try that moved nobody has no wave, and the third loses the game" {
+  tab = open_tab("/")
+  reach_the_task(tab)
+  expect caption_shown(tab) == "Pip is out! Bring her the glowing shell."
+  make(tab, "9 light slit")
+  drop_next(tab)
+  captions = captions_played(tab)
+  expect captions.size == 3 and not captions.has(wave_caption)
+  expect diary_shown(tab) == ["Try 1 · 0 moves", "Drop 1 · 4 moves"]
+  expect caption_shown(tab)
+    == "That didn’t work. Check your notes against the new clues, and try again."
+  for _ in 0..2 { drop_shell(tab, "9 light slit") }
+  expect caption_shown(tab) == "That was the last try. Pip will wait for another tide."
+}
+
+test "a storm whose try is one drop has no pair to plan, and no wave if nobody moved" {
+  tab = open_game(noted_alike(:shallows, 3897, "5 medium oval"))
+  begin_storm_early(tab)
+  tab.click("Skip")
+  expect tab.is_visible("Drop it") and tab.count(role(:tab)) == 0
+  make(tab, "9 light slit")
+  expect tab.texts(css(".caption .forecast b")) == ["nobody moves"]
+  drop_next(tab)
+  expect not captions_played(tab).has(wave_caption) and tab.is_visible("2 tries left")
 }

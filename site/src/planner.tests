@@ -1,5 +1,7 @@
 import test_tabs { BrowserTab, css, open_tab, wait }
-import ./player { let_fall, plan, plan_shown, shells_drawn, write_right_notes }
+import ./player {
+  begin_storm_early, forecast_shown, let_fall, plan, plan_shown, shells_drawn, write_right_notes,
+}
 import ./setup { first_storm, open_game }
 
 with test_tabs
@@ -20,6 +22,21 @@ test "after a failed try the plan is still set, and the controls are on its firs
   plan(tab, "4 heavy oval", "9 light slit")
   for button in ["Drop the first", "Drop the second"] { _ = let_fall(tab, button) }
   expect plan_shown(tab) == ["4 heavy oval", "9 light slit"] and tab.value("Size") == "4"
+}
+
+test "a reload between the drops keeps the shell that fell, and forgets the one that was planned" {
+  tab = open_tab("/")
+  write_right_notes(tab)
+  begin_storm_early(tab)
+  tab.click("Skip")
+  plan(tab, "4 heavy oval", "3 medium slit")
+  _ = let_fall(tab, "Drop the first")
+  expect forecast_shown(tab)[0] == "Second: Bruno → Pip"
+  tab.reload()
+  expect tab.texts(css(".planned small")) == ["First shell, dropped", "Second shell"]
+  expect plan_shown(tab) == ["4 heavy oval", "5 medium oval"]
+  expect forecast_shown(tab)
+    == ["Second: nobody moves", "If your notes are right, Bruno ends up in Pip’s shell."]
 }
 
 test "a storm can be waited for, planned and won by keyboard" {

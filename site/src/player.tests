@@ -53,6 +53,8 @@ pub fn buttons_shown(tab: BrowserTab) -> List<Text> { tab.texts(css(".caption bu
 
 pub fn plan_shown(tab: BrowserTab) -> List<Text> { tab.texts(css(".planned b")) }
 
+pub fn forecast_shown(tab: BrowserTab) -> List<Text> { tab.texts(css(".forecast p")) }
+
 // This is empty while there's no count.
 pub fn count_shown(tab: BrowserTab) -> Text { tab.texts(css(".tally")).join("") }
 

@@ -2,7 +2,7 @@ import json
 import test_tabs { css, open_tab, wait }
 import ./game { Move }
 import ./helpers { shape }
-import ./player { caption_shown, make, plan, shell_drawn, shells_drawn }
+import ./player { caption_shown, make, plan, pool_name, shell_drawn, shells_drawn, start_pool }
 import ./session { Session }
 import ./setup { first_storm, open_game, saved_text }
 
@@ -20,6 +20,15 @@ test "the shell over the pool follows the controls" {
   expect shells_drawn(tab, "fieldset:last-of-type .choice")
     == ["9 heavy slit", "9 heavy oval", "9 heavy round"]
   expect tab.is_checked("heavy") and not tab.is_checked("medium")
+}
+
+test "the shell that's been made outlasts a new pool, but not a reload" {
+  tab = open_tab("/")
+  make(tab, "8 heavy slit")
+  start_pool(tab, 2)
+  expect pool_name(tab) == "Shallows #2" and tab.texts(css(".preview text")) == ["8 heavy slit"]
+  tab.reload()
+  expect tab.texts(css(".preview text")) == ["5 medium oval"]
 }
 
 test "a second press during a chain doesn't spend another shell" {
