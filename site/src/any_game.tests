@@ -85,7 +85,7 @@ test "the page shows a game as the rules have it, at any level and stage" {
     expect tab.is_visible("Pip wants {names[keeper]}’s shell")
     expect shell_drawn(tab, ".quest figure") == homes(played.pool())[keeper]
     in_what = if quest.drop_count == 1 { "a chain of" } else { "do it in" }
-    expect tab.has_text(css(".bonus"), "{in_what} {quest.longest_chain()} moves")
+    expect tab.has_text(css(".bonus"), "{in_what} {quest.most_moves()} moves")
   }
 
   ideals = List.filled_by(level.crab_count, rank => true_ideal(dealt.pool, rank).label())
@@ -111,7 +111,7 @@ fn expect_card(tab: BrowserTab, played: Game, rank: Size, guess: Shape) {
   expect shell_drawn(tab, "{card} .portrait") == home.label()
 
   // A try that was undone, or a drop, still counts as evidence.
-  clues = clue.gather(played.experiments + played.tries.flat_map(tried => tried.chains()), rank)
+  clues = clue.gather(played.study + played.tries.flat_map(tried => tried.chains()), rank)
   suspects = clue.suspects(home, clues)
   expect tab.texts(css("{card} .choice:not(.ruled-out)")) == choices_left(suspects)
   is_warned = tab.count(css("{card} .conflict")) == 1

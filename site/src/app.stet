@@ -21,14 +21,14 @@ import ./state
 // the task that was set. This covers every view, live value, handler and task, so a new entry in
 // the list is a new way to give the game away.
 claim never uses Secret.open except [
-  deal.Deal.new,              // Its pool's tastes and its task are secrets again.
-  state.replay_study,         // Who took each shell of the study, and the shell that Pip wants.
-  state.replay,               // The same, and who took each shell of the tries.
-  clue.at_step,               // What a crab did about one of those shells.
-  quest.Quest.longest_chain,  // The task says how many moves earn a star.
-  game.Game.solution,         // This is proved to be none until the game ends.
-  note.outlook,               // This is proved not to depend on the crabs' tastes.
-  crab.imagined_reaction,     // This is given no secret.
+  deal.Deal.new,           // Its pool's tastes and its task are secrets again.
+  state.replay_study,      // Who took each shell of the study, and the shell that Pip wants.
+  state.replay,            // The same, and who took each shell of the tries.
+  clue.at_step,            // What a crab did about one of those shells.
+  quest.Quest.most_moves,  // The task says how many moves earn a star.
+  game.Game.solution,      // This is proved to be none until the game ends.
+  note.outlook,            // This is proved not to depend on the crabs' tastes.
+  crab.imagined_reaction,  // This is given no secret.
 ]
 
 // Nor may it wrap a guess, or give one crab's wish to another, and see what comes of that.

@@ -88,7 +88,7 @@ test "an ideal is crossed out just when the game would have looked different wit
   var game = Game(dealt, level.shell_count), drops = List<(Pool, Shape)>()
   for turn, dropped in study + tries {
     if turn == study.size { game.play(:call_shy_crab) }
-    if game.shells_left() > 0 { drops.push((game.pool(), dropped)) }
+    if game.chances_left() > 0 { drops.push((game.pool(), dropped)) }
     game.play(:drop(dropped))
   }
 

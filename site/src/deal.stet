@@ -7,7 +7,7 @@ import ./quest { Quest }
 import ./secret { Secret }
 import ./shell { all_shapes }
 
-// The count of crabs leaves out the shy one.
+// `crab_count` leaves out the shy one, as in "4 crabs and Pip".
 pub table Level | title: Str | crab_count: Size | shell_count: Size {
   shallows      | "Shallows" | 4                | 6
   cove          | "Cove"     | 6                | 6

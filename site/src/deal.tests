@@ -46,7 +46,7 @@ fn fingerprint(level: Level) -> u32 {
     }
 
     quest = dealt.quest.open()
-    sum = crc32(sum, "{quest.owner} in {quest.longest_chain()} moves. ")
+    sum = crc32(sum, "{quest.owner} in {quest.most_moves()} moves. ")
   }
 
   sum

@@ -21,7 +21,7 @@ pub view Diary() {
         <Try title="Try {index + 1}" quest={quest} tried={tried}/>
       }
     }
-    for index, chain in reverse state.seen.experiments key index {
+    for index, chain in reverse state.seen.study key index {
       <Entry
         title="Drop {index + 1}"
         chain={chain}
@@ -34,8 +34,8 @@ pub view Diary() {
 
 fn what_undid(turn: Size) -> Str? {
   if state.seen.had_storm { return "the storm" }
-  is_undone = turn >= state.seen.experiments.size - state.seen.undone
-  if is_undone and state.seen.experiments[turn].move_count() > 0 { "a wave" } else { none }
+  is_undone = turn >= state.seen.study.size - state.seen.undone
+  if is_undone and state.seen.study[turn].move_count() > 0 { "a wave" } else { none }
 }
 
 view Try(title: Str, quest: Quest, tried: Attempt) {

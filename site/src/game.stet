@@ -22,24 +22,23 @@ pub type Stage = studying | rehousing | won | lost
 pub type Game {
   deal: Deal,
   pub readonly shell_count: Size,
-  pub readonly experiments: List<Chain> = [],
+  // The chain that each drop of the study made.
+  pub readonly study: List<Chain> = [],
   pub readonly quest: Quest? = none,
   pub readonly had_storm: Bool = false,
-  // How many experiments were undone, by the storm or by a wave, before the task was set.
+  // How many of the study's drops were undone, by the storm or by a wave, before the task was set.
   pub readonly undone: Size = 0,
   pub readonly tries: List<Attempt> = [],
 }
-  claim @experiments.size <= @shell_count and @tries.size <= max_tries
-  // The task is set in the pool as the experiments left it, apart from any that were undone.
-  claim @undone <= @experiments.size
-  claim if @quest is some(quest) { quest.is_set_in(@pool_after(@experiments.size - @undone)) }
+  claim @study.size <= @shell_count and @tries.size <= max_tries
+  // The task is set in the pool as the study left it, apart from any drops that were undone.
+  claim @undone <= @study.size
+  claim if @quest is some(quest) { quest.is_set_in(@pool_after(@study.size - @undone)) }
   // The storm undoes every drop. Otherwise one is undone only if it left a pool with no task in it.
   claim if @had_storm {
-    @undone == @experiments.size
+    @undone == @study.size
   } else {
-    every turn in @experiments.size - @undone..@experiments.size {
-      not has_a_task(@experiments[turn].after, 1)
-    }
+    every turn in @study.size - @undone..@study.size { not has_a_task(@study[turn].after, 1) }
   }
   // A try has two drops just if there was a storm, and some shell takes two.
   claim if @quest is some(quest) {
@@ -47,8 +46,8 @@ pub type Game {
   }
   // The first drop of the study lands in the pool as dealt, and each other in the pool that the one
   // before left.
-  claim every turn, chain in @experiments {
-    chain.starts_in(if turn == 0 { @deal.pool } else { @experiments[turn - 1].after })
+  claim every turn, chain in @study {
+    chain.starts_in(if turn == 0 { @deal.pool } else { @study[turn - 1].after })
   }
   // Every try starts in the task's own pool, and has no more drops than the task allows. None comes
   // before the task, or before the last has failed.
@@ -71,8 +70,8 @@ pub type Game {
   }
 
 pub fn Game.new(take deal: Deal, shell_count: Size) -> Game {
-  claim result.stage() == :studying and result.experiments.is_empty()
-  claim result.pool() == deal.pool and result.shells_left() == shell_count
+  claim result.stage() == :studying and result.study.is_empty()
+  claim result.pool() == deal.pool and result.chances_left() == shell_count
 
   Game { deal, shell_count }
 }
@@ -106,21 +105,21 @@ pub fn Game.finished_tries(self) -> Size {
 
 pub fn Game.is_over(self) -> Bool {
   // Once the study is over, the game is over just when nothing more can be dropped.
-  claim result == (@quest is not none and @shells_left() == 0)
+  claim result == (@quest is not none and @chances_left() == 0)
 
   @stage() is :won | :lost
 }
 
-// Once the task is set this counts tries, including one that's between its drops.
-pub fn Game.shells_left(self) -> Size {
-  claim if @quest is none { result + @experiments.size == @shell_count }
+// These are shells during the study, and then tries, including one that's between its drops.
+pub fn Game.chances_left(self) -> Size {
+  claim if @quest is none { result + @study.size == @shell_count }
   claim if @quest is not none {
     under_way = if @is_between_drops() { 1 } else { 0 }
     result == (if @stage() == :won { 0 } else { 3 - @tries.size + under_way })
   }
 
   match @stage() {
-    :studying => @shell_count - @experiments.size
+    :studying => @shell_count - @study.size
     :rehousing => max_tries - @finished_tries()
     :won | :lost => 0
   }
@@ -130,7 +129,7 @@ pub fn Game.shells_left(self) -> Size {
 pub fn Game.pool(self) -> Pool {
   // Some crab always lives in the shell that the shy one wants.
   claim if @quest is not none { result.keeper() is not none }
-  claim if @quest is none { result == (@experiments.last()?.after else @deal.pool) }
+  claim if @quest is none { result == (@study.last()?.after else @deal.pool) }
   claim if @quest is some(quest) {
     result
       == if @tries.last() is some(latest) and (quest.is_done_by(latest) or @is_between_drops()) {
@@ -140,7 +139,7 @@ pub fn Game.pool(self) -> Pool {
       }
   }
 
-  quest = @quest else return @pool_after(@experiments.size)
+  quest = @quest else return @pool_after(@study.size)
   if @tries.last() is some(latest) and not quest.is_missed_by(latest) {
     latest.after()
   } else {
@@ -153,11 +152,11 @@ pub fn Game.winning_try(self) -> read Attempt? {
   @tries.first_where(tried => quest.is_done_by(tried))
 }
 
-fn Game.pool_after(self, experiment_count: Size) -> Pool {
-  if experiment_count == 0 { @deal.pool } else { @experiments[experiment_count - 1].after }
+fn Game.pool_after(self, study_count: Size) -> Pool {
+  if study_count == 0 { @deal.pool } else { @study[study_count - 1].after }
 }
 
-pub fn Game.chains(self) -> List<Chain> { @experiments + @tries.flat_map(tried => tried.chains()) }
+pub fn Game.chains(self) -> List<Chain> { @study + @tries.flat_map(tried => tried.chains()) }
 
 // A move that isn't allowed does nothing.
 pub fn Game.play(edit self, move: Move) {
@@ -165,8 +164,8 @@ pub fn Game.play(edit self, move: Move) {
 
   // A drop is played while there's a shell or a try left, and nothing else changes.
   claim if move is :drop(shape) {
-    if before.quest is none and before.experiments.size < before.shell_count {
-      @experiments == before.experiments + [before.pool().offer(shape)] and @quest is none
+    if before.quest is none and before.study.size < before.shell_count {
+      @study == before.study + [before.pool().offer(shape)] and @quest is none
     } else if before.stage() == :rehousing {
       @tries.size == before.finished_tries() + 1
         and @tries[..@tries.size - 1] == before.tries[..before.finished_tries()]
@@ -174,7 +173,7 @@ pub fn Game.play(edit self, move: Move) {
         and @tries[@tries.size - 1].drop_count() == (if before.is_between_drops() { 2 } else { 1 })
         and (not before.is_between_drops() or @tries.last()?.first == before.tries.last()?.first)
         and @quest == before.quest
-        and @experiments == before.experiments
+        and @study == before.study
         and @undone == before.undone
         and @had_storm == before.had_storm
     } else {
@@ -187,8 +186,8 @@ pub fn Game.play(edit self, move: Move) {
   claim if move is :call_shy_crab | :wait_for_storm {
     if before.quest is none {
       @stage() == :rehousing
-        and @shells_left() == 3
-        and @experiments == before.experiments
+        and @chances_left() == 3
+        and @study == before.study
         and @had_storm == (move == :wait_for_storm)
     } else {
       self == before
@@ -220,8 +219,8 @@ pub fn Game.play(edit self, move: Move) {
   }
 
   match move {
-    :drop(_) if @shells_left() == 0 => return
-    :drop(shape) if @quest is none => @experiments.push(@pool().offer(shape))
+    :drop(_) if @chances_left() == 0 => return
+    :drop(shape) if @quest is none => @study.push(@pool().offer(shape))
     :drop(shape) if @is_between_drops() => @tries[@tries.size - 1].drop_second(shape)
     :drop(shape) => @tries.push(Attempt(@pool(), Plan { first: shape }))
     :call_shy_crab if @quest is none => @set_quest()
@@ -235,16 +234,11 @@ pub fn Game.play(edit self, move: Move) {
 fn Game.set_storm_quest(edit self) {
   proved require @quest is none
   claim @quest == (Quest.build(@deal.pool, drop_count: 2) else @deal.quest.open())
-  claim identical(self, Game {
-    ..old self,
-    quest: @quest,
-    had_storm: true,
-    undone: @experiments.size,
-  })
+  claim identical(self, Game { ..old self, quest: @quest, had_storm: true, undone: @study.size })
 
   @quest = Quest.build(@deal.pool, drop_count: 2) else @deal.quest.open()
   @had_storm = true
-  @undone = @experiments.size
+  @undone = @study.size
 }
 
 // A player can house the crabs so well that no drop frees a shell. Then the latest drops are
@@ -254,18 +248,18 @@ fn Game.set_quest(edit self) {
   claim @quest is not none
   claim identical(self, Game { ..old self, quest: @quest, undone: @undone })
 
-  for last in reverse 0..@experiments.size {
+  for last in reverse 0..@study.size {
     // Every later drop left a pool with no task in it.
-    invariant every turn in last..@experiments.size { not has_a_task(@experiments[turn].after, 1) }
+    invariant every turn in last..@study.size { not has_a_task(@study[turn].after, 1) }
 
-    quest = Quest.build(@experiments[last].after) else continue
+    quest = Quest.build(@study[last].after) else continue
     @quest = quest
-    @undone = @experiments.size - 1 - last
+    @undone = @study.size - 1 - last
     return
   }
 
   @quest = @deal.quest.open()
-  @undone = @experiments.size
+  @undone = @study.size
 }
 
 // Each crab's ideal, by rank, and the try that does the task in the most moves.
@@ -277,7 +271,7 @@ pub fn Game.solution(self) -> Solution? {
   claim if result is some(solution) and @quest is some(quest) {
     solution.answer.first.starts_in(quest.pool)
       and quest.is_done_by(solution.answer)
-      and solution.answer.move_count() == quest.longest_chain()
+      and solution.answer.move_count() == quest.most_moves()
       and solution.ideals.size == @deal.pool.shy_rank()
       and every rank, ideal in solution.ideals {
         @deal.pool.crabs[rank].wish is :ideal(secret) and secret.open() == ideal
@@ -295,7 +289,7 @@ fn Game.ideal_of(self, rank: Size) -> Shape {
   ideal.open()
 }
 
-pub data Score { right_notes: Size, knew_everyone: Bool, first_try: Bool, longest_chain: Bool }
+pub data Score { right_notes: Size, knew_everyone: Bool, first_try: Bool, made_most_moves: Bool }
 
 // A score tells which notes are right, so there's none until the game has ended.
 pub fn Game.score(self, notes: [Note]) -> Score? {
@@ -305,7 +299,7 @@ pub fn Game.score(self, notes: [Note]) -> Score? {
       and score.right_notes == range_list(0, solution.ideals.size)
         .count(rank => notes[rank].guess() == solution.ideals[rank])
       and score.first_try == (@stage() == :won and @tries.size == 1)
-      and score.longest_chain == (@winning_try()?.move_count() == solution.answer.move_count())
+      and score.made_most_moves == (@winning_try()?.move_count() == solution.answer.move_count())
   }
 
   solution = try @solution()
@@ -323,10 +317,10 @@ pub fn Game.score(self, notes: [Note]) -> Score? {
     right_notes,
     knew_everyone: right_notes == solution.ideals.size,
     first_try: is_won and @tries.size == 1,
-    longest_chain: is_won and @tries.last()?.move_count() == solution.answer.move_count(),
+    made_most_moves: is_won and @tries.last()?.move_count() == solution.answer.move_count(),
   }
 }
 
 pub fn Score.stars(self) -> Size {
-  [@knew_everyone, @first_try, @longest_chain].count(is_earned => is_earned)
+  [@knew_everyone, @first_try, @made_most_moves].count(is_earned => is_earned)
 }

@@ -23,26 +23,26 @@ fn right_notes() -> List<Note> {
 
 test "the study stops when the shells run out" {
   game = ladder_game([idle, idle, "8 heavy round"], shell_count: 2)
-  expect game.stage() == :studying and game.shells_left() == 0
+  expect game.stage() == :studying and game.chances_left() == 0
   expect homes(game.pool()) == homes(ladder())
 }
 
 test "the task is set in the pool as the study left it" {
   game = ladder_game(["8 heavy round", "call"])
-  expect game.stage() == :rehousing and game.shells_left() == 3 and game.undone == 0
+  expect game.stage() == :rehousing and game.chances_left() == 3 and game.undone == 0
   expect homes(game.pool()) == ["8 heavy round", "6 medium round", "3 light oval", "1 light round"]
   expect game.quest?.wanted().shape == shape("6 medium round")
 }
 
 test "a failed try is undone, and three of them lose the game" {
   tried = ladder_game(["8 heavy round", "call", "2 light oval"])
-  expect tried.tries[0].first.movers() == [2] and tried.shells_left() == 2
+  expect tried.tries[0].first.movers() == [2] and tried.chances_left() == 2
   expect homes(tried.pool())[2] == "3 light oval"
 
   lost = ladder_game(["call", idle, idle, idle, "8 heavy round"])
   expect lost.stage() == :lost and lost.tries.size == 3
   expect lost.score(right_notes())
-    == Score { right_notes: 3, knew_everyone: true, first_try: false, longest_chain: false }
+    == Score { right_notes: 3, knew_everyone: true, first_try: false, made_most_moves: false }
 }
 
 test "a win leaves the shy crab in its new home, and nothing more can be played" {
@@ -55,9 +55,9 @@ test "a win leaves the shy crab in its new home, and nothing more can be played"
 test "each star is earned by itself" {
   wrong = notes_of(["8 heavy round", "5 medium oval", "2 light oval"])
   expect ladder_game(["call", "2 light oval"]).score(wrong)
-    == Score { right_notes: 2, knew_everyone: false, first_try: true, longest_chain: false }
+    == Score { right_notes: 2, knew_everyone: false, first_try: true, made_most_moves: false }
   expect ladder_game(["call", idle, idle, "8 heavy round"]).score(wrong)
-    == Score { right_notes: 2, knew_everyone: false, first_try: false, longest_chain: true }
+    == Score { right_notes: 2, knew_everyone: false, first_try: false, made_most_moves: true }
 }
 
 test "there's no solution and no score until the game has ended" {
@@ -105,7 +105,7 @@ test "the storm undoes the study and keeps its chains, and there's no calling Pi
   var game = storm_game(1, [])
   game.play(:call_shy_crab)
   expect homes(game.pool()) == starting_homes and game.undone == 1 and game.chains().size == 1
-  expect game.quest?.drop_count == 2 and game.shells_left() == 3
+  expect game.quest?.drop_count == 2 and game.chances_left() == 3
 }
 
 test "there's no storm once Pip has been called" {
@@ -116,11 +116,11 @@ test "there's no storm once Pip has been called" {
 
 test "a try's first drop stands until its second has failed, and then both are undone" {
   between = storm_game(1, ["4 heavy oval"])
-  expect between.is_between_drops() and between.shells_left() == 3
+  expect between.is_between_drops() and between.chances_left() == 3
   expect homes(between.pool())[3] == "2 heavy slit"
 
   failed = storm_game(1, ["4 heavy oval", "5 medium oval"])
-  expect not failed.is_between_drops() and failed.shells_left() == 2
+  expect not failed.is_between_drops() and failed.chances_left() == 2
   expect homes(failed.pool()) == starting_homes and failed.chains().size == 3
 }
 
@@ -137,14 +137,14 @@ test "in a storm the stars go by tries, and by the moves of both chains" {
   notes = notes_of(first_ideals)
   expect storm_game(1, ["3 medium slit", "4 heavy oval"]).score(notes)?.stars() == 3
   expect storm_game(1, ["4 heavy oval", "3 medium slit"]).score(notes)
-    == Score { right_notes: 4, knew_everyone: true, first_try: true, longest_chain: false }
+    == Score { right_notes: 4, knew_everyone: true, first_try: true, made_most_moves: false }
   expect storm_game(1, [idle, idle, "3 medium slit", "4 heavy oval"]).score(notes)
-    == Score { right_notes: 4, knew_everyone: true, first_try: false, longest_chain: true }
+    == Score { right_notes: 4, knew_everyone: true, first_try: false, made_most_moves: true }
 }
 
 test "if no shell takes two drops, the storm's task is the pool's own, and a try is one drop" {
   game = storm_game(2, [idle, "6 medium oval"])
-  expect game.had_storm and game.quest?.drop_count == 1 and game.quest?.longest_chain() == 6
+  expect game.had_storm and game.quest?.drop_count == 1 and game.quest?.most_moves() == 6
   expect game.stage() == :won and game.tries.size == 2
 }
 
@@ -193,7 +193,7 @@ test "a study leads to the task that it always has" {
 
       game.play(:call_shy_crab)
       quest = game.quest else panic("the shy crab was called")
-      sum = crc32(sum, "{homes(game.pool()).join(", ")}: {quest.owner} {quest.longest_chain()}. ")
+      sum = crc32(sum, "{homes(game.pool()).join(", ")}: {quest.owner} {quest.most_moves()}. ")
       if game.undone > 0 { rewound += 1 }
     }
   }
@@ -210,7 +210,7 @@ test "a storm sets the task that it always has" {
       var game = Game(Deal(level, number), level.shell_count)
       game.play(:wait_for_storm)
       quest = game.quest else panic("the storm has come")
-      sum = crc32(sum, "{quest.owner} {quest.drop_count} {quest.longest_chain()}. ")
+      sum = crc32(sum, "{quest.owner} {quest.drop_count} {quest.most_moves()}. ")
       if quest.drop_count == 2 { pairs += 1 }
     }
   }
@@ -222,7 +222,7 @@ pub fn graft_game(game: Game, twin: Game) -> Game {
   Game {
     ..game,
     deal: graft_deal(game.deal, twin.deal),
-    experiments: graft_chains(game.experiments, twin.experiments),
+    study: graft_chains(game.study, twin.study),
     quest: game.quest.map(
       quest => graft_quest(quest, twin.quest else panic("its twin has no task"))
     ),

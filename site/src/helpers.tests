@@ -2,7 +2,7 @@ import ./crab { Crab }
 import ./deal { Deal, Level }
 import ./game { Game, Move }
 import ./note { Note }
-import ./pool { Pool, Resident }
+import ./pool { Chain, Pool, Resident }
 import ./secret { Secret }
 import ./shell { Shape, Shell }
 
@@ -41,6 +41,9 @@ pub fn ladder() -> Pool {
 }
 
 pub fn homes(pool: Pool) -> List<Text> { pool.crabs.map(crab => crab.home.shape.label()) }
+
+// The shell that nobody wanted, which the tide takes away.
+pub fn leftover_of(chain: Chain) -> Shell { chain.vacancies[chain.vacancies.size - 1].shell }
 
 pub fn true_ideal(pool: Pool, rank: Size) -> Shape {
   :ideal(ideal) = pool.crabs[rank].wish else panic("the shy crab has no ideal")

@@ -16,8 +16,8 @@ pub view Notebook() {
         <input
           type="checkbox"
           role="switch"
-          checked={state.shows_hints}
-          on.change={state.set_hints(checked)}
+          checked={state.crosses_out}
+          on.change={state.set_crossing_out(checked)}
         />
         "Cross out what’s ruled out"
       </label>
@@ -29,10 +29,10 @@ pub view Notebook() {
 }
 
 view Card(rank: Size, note: Note) {
-  live who = cast.at(rank, state.level.crab_count)
+  live who = cast.at(rank, state.shy_rank)
   live home = state.seen.pool().crabs[rank].home.shape
   live clues = clue.gather(state.seen.chains(), rank)
-  live suspects = if state.shows_hints { clue.suspects(@home, @clues) } else { shell.all_shapes }
+  live suspects = if state.crosses_out { clue.suspects(@home, @clues) } else { shell.all_shapes }
 
   <article class="crab-card card-{@who.name}" aria-label={@who.title}>
     <Portrait who={@who} home={@home}/>

@@ -27,7 +27,7 @@ test "a crab's clues are listed in order, each with the home that it had then" {
     == ["I want it!", "Too heavy", "I want it!", "Opening too narrow"]
 }
 
-test "hints cross out what the clues rule out, and can be switched off" {
+test "the notebook crosses out what the clues rule out, and that can be switched off" {
   tab = open_tab("/")
   expect still_possible(tab, "otto") == "4 5 6 7 8 light medium heavy slit oval round"
   drop_shell(tab, "5 medium oval")

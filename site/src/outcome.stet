@@ -28,12 +28,12 @@ pub view Outcome(answer: Attempt, score: Score) {
           "Not rehoused"
         }
       </Star>
-      <Star is_earned={score.longest_chain}>{chain_verdict(answer)}</Star>
+      <Star is_earned={score.made_most_moves}>{chain_verdict(answer)}</Star>
     </ul>
     <div class="next">
       <button class="primary" on.click={new_pool.propose()}>"Play another"</button>
       <button on.click={new_pool.share(score.stars())}>"Share"</button>
-      if not score.longest_chain {
+      if not score.made_most_moves {
         <button on.click={state.watch(answer.chains().flat_map(storyboard.shots))}>
           "Watch the answer"
         </button>

@@ -25,7 +25,7 @@ pub fn chain_of(movers: [Size]) -> Text {
   if movers.is_empty() { "nobody moves" } else { movers.map(rank => name_of(rank)).join(" → ") }
 }
 
-fn name_of(rank: Size) -> Text { cast.at(rank, state.level.crab_count).title }
+fn name_of(rank: Size) -> Text { cast.at(rank, state.shy_rank).title }
 
 table title_of(turn: Turn) -> Str {
   :first  => "First"
@@ -81,7 +81,7 @@ view Forecast(outlook: Outlook) {
   }
   <p class="verdict">
     "If your notes are right, "
-    if @keeper == state.level.crab_count {
+    if @keeper == state.shy_rank {
       "Pip ends up in her shell."
     } else {
       "{name_of(@keeper)} ends up in Pip’s shell."

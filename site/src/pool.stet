@@ -121,9 +121,6 @@ pub spec fn Chain.starts_in(self, pool: Pool) -> Bool {
 
 pub fn Chain.dropped(self) -> Shell { @vacancies[0].shell }
 
-// The shell that nobody wanted, which the tide takes away.
-pub fn Chain.leftover(self) -> Shell { @vacancies[@vacancies.size - 1].shell }
-
 pub fn Chain.move_count(self) -> Size {
   claim @vacancies[result].taker is none
   claim every step in 0..result { @vacancies[step].taker is not none }

@@ -1,17 +1,17 @@
-import ./helpers { graft_crabs, homes, ladder, pool_of, shape }
+import ./helpers { graft_crabs, homes, ladder, leftover_of, pool_of, shape }
 import ./vacancy { graft_vacancy }
 
 test "each crab inherits the shell of the one before it" {
   chain = ladder().offer(shape("8 heavy round"))
   expect chain.movers() == [0, 1, 2] and chain.move_count() == 3
   expect homes(chain.after) == ["8 heavy round", "6 medium round", "3 light oval", "1 light round"]
-  expect chain.leftover().shape == shape("1 heavy slit")
+  expect leftover_of(chain).shape == shape("1 heavy slit")
   expect chain.left_by(0) is none and chain.left_by(2) == 1
 }
 
 test "a shell that nobody wants changes nothing" {
   chain = ladder().offer(shape("9 light slit"))
-  expect chain.move_count() == 0 and chain.leftover() == chain.dropped()
+  expect chain.move_count() == 0 and leftover_of(chain) == chain.dropped()
   expect homes(chain.after) == homes(ladder())
 }
 
@@ -24,7 +24,7 @@ test "a crab can move twice in one chain, and give up the dropped shell" {
   pool = pool_of([("5 light oval", "7 heavy oval"), ("7 heavy oval", "5 light oval")])
   chain = pool.offer(shape("4 light oval"))
   expect chain.movers() == [0, 1, 0]
-  expect chain.leftover() == chain.dropped()
+  expect leftover_of(chain) == chain.dropped()
 }
 
 test "a swap changes what the same drop does next" {

@@ -1,4 +1,5 @@
-// The final task: the shy crab wants a shell that another crab is living in.
+// The final task: the shy crab wants a shell that another crab is living in. The code calls it a
+// quest, since `task` is one of Stet's own words.
 import ./attempt { Attempt, DropCount, Plan }
 import ./pool { Pool }
 import ./secret { Secret }
@@ -6,7 +7,8 @@ import ./shell { Shape, Shell, all_shapes }
 
 pub type Quest {
   pub readonly pool: Pool,
-  // The rank of the crab whose shell is wanted.
+  // The rank of the crab that has the wanted shell as each try starts. A first drop may give it
+  // another keeper.
   pub readonly owner: Size,
   // How many drops a try has.
   pub readonly drop_count: DropCount,
@@ -67,7 +69,7 @@ spec fn is_unbeaten(best: Quest?, pool: Pool, drop_count: DropCount, count: Int)
     every plan: Plan {
       if solves(pool, owner, drop_count, plan) {
         best is some(quest)
-          and Attempt(wishing_for(pool, owner), plan).move_count() <= quest.longest_chain()
+          and Attempt(wishing_for(pool, owner), plan).move_count() <= quest.most_moves()
       }
     }
   }
@@ -94,7 +96,7 @@ pub fn Quest.build(pool: Pool, drop_count: DropCount = 1) -> Quest? {
   best
 }
 
-fn Quest.difficulty(self) -> (Int, Int) { (@longest_chain(), -Int(@answer_count.open())) }
+fn Quest.difficulty(self) -> (Int, Int) { (@most_moves(), -Int(@answer_count.open())) }
 
 fn for_shell_of(pool: Pool, owner: Size, drop_count: DropCount) -> Quest? {
   require owner < pool.shy_rank()
@@ -191,7 +193,7 @@ pub fn Quest.wanted(self) -> Shell {
 }
 
 // The most moves in which a try can do the task, counting both chains if it has two.
-pub fn Quest.longest_chain(self) -> Int { Attempt(@pool, @answer.open()).move_count() }
+pub fn Quest.most_moves(self) -> Int { Attempt(@pool, @answer.open()).move_count() }
 
 pub fn Quest.is_done_by(self, tried: Attempt) -> Bool {
   claim result == (tried.after().crabs.last()?.home == @wanted())

@@ -1,11 +1,11 @@
 import ./deal { Deal, Level, PoolNumber }
-import ./helpers { ladder, pool_of, shape, true_ideal }
+import ./helpers { ladder, leftover_of, pool_of, shape, true_ideal }
 import ./pool { Resident, graft_pool }
 
 test "the shy crab asks for the shell at the end of the longest chain" {
   quest = Quest.build(ladder()) else panic("the ladder has a chain")
   expect quest.owner == 2 and quest.wanted().shape == shape("1 heavy slit")
-  expect quest.longest_chain() == 4
+  expect quest.most_moves() == 4
   expect quest.pool.offer(quest.answer.open().first).movers() == [0, 1, 2, 3]
 }
 
@@ -44,26 +44,25 @@ test "there's a task whenever a drop frees a shell, and no drop beats its chain"
 ) {
   pool = Pool([a, b, c])
   chain = pool.offer(dropped)
-  if chain.leftover() == chain.dropped() { return }
+  if leftover_of(chain) == chain.dropped() { return }
   quest = Quest.build(pool) else panic("a task was missed")
-  expect quest.longest_chain() > chain.move_count()
+  expect quest.most_moves() > chain.move_count()
   tried = Attempt(quest.pool, Plan { first: dropped })
-  if quest.is_done_by(tried) { expect tried.move_count() <= quest.longest_chain() }
+  if quest.is_done_by(tried) { expect tried.move_count() <= quest.most_moves() }
 }
 
 // The owner's rank and shell, the moves for a star, and how many pairs work.
 fn summary(quest: Quest?) -> (Size, Text, Int, Size)? {
   quest.map(set => {
-    (set.owner, set.wanted().shape.label(), set.longest_chain(), set.answer_count.open())
+    (set.owner, set.wanted().shape.label(), set.most_moves(), set.answer_count.open())
   })
 }
 
 test "a task of two drops is for a shell that no single drop could bring" {
   first = Quest.build(Deal(:shallows, 1).pool, drop_count: 2) else panic("it has such a shell")
-  expect (first.owner, first.wanted().shape.label(), first.longest_chain())
-    == (0, "2 heavy slit", 7)
+  expect (first.owner, first.wanted().shape.label(), first.most_moves()) == (0, "2 heavy slit", 7)
   reef = Quest.build(Deal(:reef, 7).pool, drop_count: 2) else panic("it has such a shell")
-  expect (reef.owner, reef.wanted().shape.label(), reef.longest_chain()) == (0, "4 light oval", 14)
+  expect (reef.owner, reef.wanted().shape.label(), reef.most_moves()) == (0, "4 light oval", 14)
 
   // Here one drop could bring any of them.
   expect Quest.build(Deal(:shallows, 2).pool, drop_count: 2) is none

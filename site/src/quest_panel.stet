@@ -66,7 +66,7 @@ fn wait_for_storm() {
 
 // Asks the player, if there are shells to spare.
 fn is_study_finished() -> Bool {
-  spare = state.shells_left
+  spare = state.chances_left
   if spare == 0 { return true }
   detail = "You still have {spare.with_noun("shell", "shells")} to study the crabs with."
   asked_about = copy state.progress
@@ -78,17 +78,17 @@ fn is_study_finished() -> Bool {
 
 view Asking(quest: Quest) {
   // The first of two drops can move the shell on to another crab.
-  live keeper = state.seen.pool().keeper() else panic("Pip’s shell has left the pool")
-  live owner = cast.at(@keeper, quest.pool.shy_rank()).title
+  live keeper_rank = state.seen.pool().keeper() else panic("Pip’s shell has left the pool")
+  live keeper = cast.at(@keeper_rank, quest.pool.shy_rank()).title
 
   <div class="request">
-    <h2>"Pip wants {@owner}’s shell"</h2>
+    <h2>"Pip wants {@keeper}’s shell"</h2>
     <p>
       "She won’t touch any other. "
       if quest.drop_count == 2 {
-        "It takes two drops in a row to bring it to her, and {@owner} lives in it now."
+        "It takes two drops in a row to bring it to her, and {@keeper} lives in it now."
       } else {
-        "With one drop, get {@owner} to move out of it. Others may move in and out, and she takes "
+        "With one drop, get {@keeper} to move out of it. Others may move in and out, and she takes "
         "it once nobody else wants it."
       }
     </p>
@@ -102,9 +102,9 @@ view Asking(quest: Quest) {
     }
     <p class="bonus">
       if quest.drop_count == 2 {
-        "For a star, do it in {quest.longest_chain()} moves, counting both chains and Pip’s move."
+        "For a star, do it in {quest.most_moves()} moves, counting both chains and Pip’s move."
       } else {
-        "For a star, do it in a chain of {quest.longest_chain()} moves, counting Pip’s."
+        "For a star, do it in a chain of {quest.most_moves()} moves, counting Pip’s."
       }
     </p>
   </div>

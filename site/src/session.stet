@@ -10,6 +10,7 @@ pub data Session {
   number: PoolNumber,
   moves: List<Move>,
   notes: List<Note>,
+  // Whether the notebook crosses out what's ruled out. Saves have it under this name.
   shows_hints: Bool,
 } where notes.size == level.crab_count
 

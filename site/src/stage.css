@@ -2,8 +2,8 @@
 
 /* A short window has a smaller pool, which leaves room for the caption at its tallest. Scrolling to
    the pool brings that room into view too. */
-.shore { --caption-room: 4.5rem; scroll-margin-block: 0.25rem var(--caption-room); background: var(--sea) }
-.shore > :global(svg) { max-width: calc((100svh - 0.25rem - var(--caption-room)) * 1.6); margin-inline: auto }
+.pool-frame { --caption-room: 4.5rem; scroll-margin-block: 0.25rem var(--caption-room); background: var(--sea) }
+.pool-frame > :global(svg) { max-width: calc((100svh - 0.25rem - var(--caption-room)) * 1.6); margin-inline: auto }
 
 .caption {
   display: flex;
@@ -33,7 +33,7 @@
 
 /* An upright phone has no room for the buttons beside the caption, so they go under it. */
 @media (max-width: 34rem) {
-  .shore { --caption-room: 6.5rem }
+  .pool-frame { --caption-room: 6.5rem }
   .caption { flex-wrap: wrap; gap: 0 0.75rem; min-height: 5.25rem }
   .controls { flex-basis: 100%; align-self: end; margin-bottom: 0.25rem }
 }
@@ -45,7 +45,7 @@
 
 /* Then the count takes a line of its own. There's room for it before it shows, so no button moves. */
 @container (width < 17.9rem) {
-  .shore { --caption-room: 9.25rem }
+  .pool-frame { --caption-room: 9.25rem }
   .caption { min-height: 9rem; align-content: space-between }
   .controls { display: grid; grid-template: 1.4rem auto / repeat(3, minmax(0, 3.5rem)); row-gap: 0 }
   .controls button { grid-row: 2; width: auto }

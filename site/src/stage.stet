@@ -39,20 +39,20 @@ fn pair_prompt() -> Text {
 }
 
 fn study_prompt() -> Text {
-  latest = state.seen.experiments.last()
+  latest = state.seen.study.last()
     else return "Every crab here is in the wrong shell. Make a new one, and drop it in."
   outcome = match latest.move_count() {
     0 => "Nobody moved."
     moves => "That made {moves.with_noun("move", "moves")}."
   }
 
-  if state.shells_left == 0 { return "{outcome} Finish your notes, and then call Pip." }
+  if state.chances_left == 0 { return "{outcome} Finish your notes, and then call Pip." }
   "{outcome} Note what you’ve learned, or try another shell."
 }
 
 pub view Stage() {
   <section id="stage" class="stage" aria-label="Pool" tabindex="-1">
-    <div id="pool" class="shore">
+    <div id="pool" class="pool-frame">
       <PoolView scene={@scene} preview={if state.can_drop { workbench.next_shell } else { none }}/>
     </div>
     <div class="caption">

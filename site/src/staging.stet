@@ -47,8 +47,8 @@ pub data Scene {
 }
 
 // The crabs go clockwise by rank, with the shy one at the lower right.
-fn place_on(ring: Ring, rank: Size, crab_count: Size) -> Spot {
-  angle = tau * (0.125 + F64(rank + 1) / F64(crab_count))
+fn place_on(ring: Ring, rank: Size, actor_count: Size) -> Spot {
+  angle = tau * (0.125 + F64(rank + 1) / F64(actor_count))
   x = (F64(middle.x) + ring.across * angle.cos()).to_int_clamped(0, 960)
   y = (F64(middle.y) + ring.down * angle.sin()).to_int_clamped(0, 600)
   Spot { x, y, faces_left: x > middle.x }
@@ -56,9 +56,9 @@ fn place_on(ring: Ring, rank: Size, crab_count: Size) -> Spot {
 
 // In a crowded pool the crabs stay farther apart, so that no bubble covers a neighbor. Each comes
 // the same way up or down from its perch, which keeps the room for a bubble between two rows.
-fn inspecting_spot(rank: Size, crab_count: Size) -> Spot {
-  if crab_count <= most_on_the_ring { return place_on(inspecting_ring, rank, crab_count) }
-  var spot = place_on(Ring { ..perches, across: 302.0 }, rank, crab_count)
+fn inspecting_spot(rank: Size, actor_count: Size) -> Spot {
+  if actor_count <= most_on_the_ring { return place_on(inspecting_ring, rank, actor_count) }
+  var spot = place_on(Ring { ..perches, across: 302.0 }, rank, actor_count)
   spot.y += (middle.y - spot.y).clamp(-20, 20)
   spot
 }

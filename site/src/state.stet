@@ -43,9 +43,10 @@ pub live level = @session.level
 live number = @session.number
 pub live pool_address = Address { level: @level, number: @number }
 pub live notes = @session.notes
-pub live shows_hints = @session.shows_hints
+pub live crosses_out = @session.shows_hints
 
 live dealt = Deal(@level, @number)
+pub live shy_rank = @dealt.pool.shy_rank()
 live moves = @session.moves
 
 // The study's drops and the move that ended it. The storm's task takes a search to set, so these
@@ -74,8 +75,8 @@ pub live is_before_pair = @has_pairs and not @seen.is_between_drops()
 
 // A shell of the study is spent as it's dropped, and a try as its last shell is.
 live is_spending = @is_in_suspense and @moves.last() is some(:drop(_)) and not @is_before_pair
-pub live shells_left = @seen.shells_left() - (if @is_spending { 1 } else { 0 })
-pub live can_drop = @shells_left > 0 and @playback is none
+pub live chances_left = @seen.chances_left() - (if @is_spending { 1 } else { 0 })
+pub live can_drop = @chances_left > 0 and @playback is none
 
 // The try that's playing may have ended the game, and then another tab can show the answers. The
 // notes wait for every try, since locking them for just that one would give its outcome away.
@@ -148,7 +149,7 @@ pub fn set_note(rank: Size, note: Note) {
   save(next)
 }
 
-pub fn set_hints(is_on: Bool) {
+pub fn set_crossing_out(is_on: Bool) {
   if catch_up() { return }
   save(Session { ..@session, shows_hints: is_on })
 }
@@ -159,7 +160,7 @@ pub fn drop_shell(shape: Shape) {
   shots = if @played.quest is some(quest) {
     storyboard.latest_shots(quest, @played.tries.last() else return)
   } else {
-    storyboard.shots(@played.experiments.last() else return)
+    storyboard.shots(@played.study.last() else return)
   }
 
   @is_in_suspense = true

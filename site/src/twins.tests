@@ -20,7 +20,7 @@ fn look_of(played: Game) -> Look {
     homes: homes(played.pool()),
     clues: List.filled_by(played.pool().crabs.size, rank => clue.gather(played.chains(), rank)),
     task: played.quest.map(
-      quest => (quest.owner, Int(quest.drop_count), quest.longest_chain(), played.undone)
+      quest => (quest.owner, Int(quest.drop_count), quest.most_moves(), played.undone)
     ),
   }
 }

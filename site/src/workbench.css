@@ -19,7 +19,7 @@ legend, .size span { margin-bottom: 0.25rem; padding: 0; color: var(--pencil); f
 .go button[aria-disabled="true"] { opacity: 0.45; cursor: not-allowed }
 /* A pair's longer labels go on two lines, to leave the other controls their room. */
 .go button.of-pair { width: 6.2rem; padding-inline: 0.3rem; line-height: 1.1; white-space: normal }
-.shells-left { color: var(--pencil) }
+.chances-left { color: var(--pencil) }
 
 @media (max-width: 40rem) {
   .workbench { grid-template-columns: 1fr 1fr; gap: 0.4rem 0.7rem; padding-inline: 0.7rem }

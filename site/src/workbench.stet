@@ -25,9 +25,9 @@ task begin_each_try_at_its_first_shell {
 }
 
 live supply = if state.seen.stage() == :studying {
-  state.shells_left.with_noun("shell", "shells")
+  state.chances_left.with_noun("shell", "shells")
 } else {
-  state.shells_left.with_noun("try", "tries")
+  state.chances_left.with_noun("try", "tries")
 }
 
 pub view Workbench() {
@@ -75,7 +75,7 @@ pub view Workbench() {
       >
         if state.has_pairs { "Drop the {@next.name}" } else { "Drop it" }
       </button>
-      <small class="shells-left">"{@supply} left"</small>
+      <small class="chances-left">"{@supply} left"</small>
     </div>
   </div>
 }

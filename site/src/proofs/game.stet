@@ -11,7 +11,7 @@ pub proof fn truth_is_never_crossed_out(played: Game, rank: Size, ideal: Shape) 
   claim clue.suspects(home, clues).has(ideal)
 
   // Every pool and every vacancy of the game has this crab, with its tastes, in a home that fits.
-  prove every count in 0..=played.experiments.size {
+  prove every count in 0..=played.study.size {
     lives_by(played.pool_after(count).crabs, rank, ideal)
   } by {
     study_keeps_tastes(played, count, rank, ideal)
@@ -52,11 +52,11 @@ proof fn chain_keeps_tastes(chain: Chain, rank: Size, ideal: Shape) {
 }
 
 proof fn study_keeps_tastes(played: Game, count: Size, rank: Size, ideal: Shape) {
-  require count <= played.experiments.size and lives_by(played.deal.pool.crabs, rank, ideal)
+  require count <= played.study.size and lives_by(played.deal.pool.crabs, rank, ideal)
   claim lives_by(played.pool_after(count).crabs, rank, ideal)
 
   if count > 0 {
     study_keeps_tastes(played, count - 1, rank, ideal)
-    chain_keeps_tastes(played.experiments[count - 1], rank, ideal)
+    chain_keeps_tastes(played.study[count - 1], rank, ideal)
   }
 }
