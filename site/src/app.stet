@@ -13,6 +13,7 @@ import ./notebook { Notebook }
 import ./pool
 import ./quest
 import ./quest_panel { QuestPanel }
+import ./saving
 import ./secret { Secret }
 import ./stage { Stage }
 import ./state
@@ -48,7 +49,7 @@ claim never uses pool.Pool.with_wish except [
 ]
 
 // Nothing is saved until this tab has looked for a save that it missed, and found none.
-claim before Storage.set { state.catch_up returned false }
+claim before Storage.set { saving.catch_up returned false }
 
 view Page() {
   var is_help_open = false
@@ -59,13 +60,13 @@ view Page() {
         <h1>"One Empty Shell"</h1>
         <p>"Drop a shell. Watch who moves. Work out why."</p>
       </hgroup>
-      <p class="pool-name">{state.pool_address.title()}</p>
+      <p class="pool-name">{saving.pool_address.title()}</p>
       <button on.click={@is_help_open = true}>"How to play"</button>
       <button on.click={new_pool.propose()}>"New pool"</button>
     </header>
-    if state.shows_lost_save { <LostSaveNotice/> }
+    if saving.notice == :showing { <LostSaveNotice/> }
     <main>
-      <Stage key={state.pool_address.slug()}/>
+      <Stage key={saving.pool_address.slug()}/>
       <div class="desk">
         if not state.seen.is_over() { <QuestPanel/> }
         <Notebook/>
@@ -83,6 +84,6 @@ view Page() {
 view LostSaveNotice() {
   <div class="alert warning lost-save" role="alert">
     <p>"Your saved game couldn’t be read, so this is a new one."</p>
-    <button class="small" on.click={state.dismiss_lost_save()}>"Dismiss"</button>
+    <button class="small" on.click={saving.dismiss_notice()}>"Dismiss"</button>
   </div>
 }

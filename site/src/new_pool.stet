@@ -5,6 +5,7 @@ import widgets/dialog
 import widgets/toasts
 import ./address { Address }
 import ./deal { Level, PoolNumber }
+import ./saving
 import ./state
 
 // The pool that the dialog opens with. It's none while the dialog is closed.
@@ -22,7 +23,7 @@ task follow_link {
   router.replace("?")
   match Address.parse(slug) {
     none => toasts.show("That link doesn’t name a pool.", kind: :warning)
-    some(linked) if linked == state.pool_address => return
+    some(linked) if linked == saving.pool_address => return
     some(linked) => if state.is_under_way or not state.start(linked) { @proposed = linked }
   }
 }
@@ -30,9 +31,9 @@ task follow_link {
 pub action share(stars: Size) {
   skip if running
 
-  link = "{window.origin}{window.location.pathname}?pool={state.pool_address.slug()}"
+  link = "{window.origin}{window.location.pathname}?pool={saving.pool_address.slug()}"
   weather = if state.seen.had_storm { " in a storm" } else { "" }
-  text = "One Empty Shell, {state.pool_address.title()}{weather}: {stars} of 3 stars. {link}"
+  text = "One Empty Shell, {saving.pool_address.title()}{weather}: {stars} of 3 stars. {link}"
   if await Clipboard.write(text) {
     toasts.show("Copied your result, with a link to this pool.", kind: :success)
   } else {
@@ -82,8 +83,8 @@ view Chooser(first: Address) {
     </label>
     if state.is_under_way {
       // Each new warning takes the focus, so that one key too many can't start a pool.
-      <p class="alert warning" key={state.pool_address.slug()} tabindex="-1" autofocus>
-        "This ends your game in {state.pool_address.title()}."
+      <p class="alert warning" key={saving.pool_address.slug()} tabindex="-1" autofocus>
+        "This ends your game in {saving.pool_address.title()}."
       </p>
     }
     <footer>

@@ -4,6 +4,7 @@ import widgets/dialog
 import ./art { Portrait, ShellIcon }
 import ./cast
 import ./quest { Quest }
+import ./saving
 import ./state
 
 pub view QuestPanel() {
@@ -69,11 +70,11 @@ fn is_study_finished() -> Bool {
   spare = state.chances_left
   if spare == 0 { return true }
   detail = "You still have {spare.with_noun("shell", "shells")} to study the crabs with."
-  asked_about = copy state.progress
+  asked_about = copy saving.progress
   is_sure = await dialog.confirm("End the study now?", detail, accept: "End the study")
 
   // Another tab may have played on, or started another pool, while the question was open.
-  is_sure and state.progress == asked_about
+  is_sure and saving.progress == asked_about
 }
 
 view Asking(quest: Quest) {

@@ -1,33 +1,14 @@
 // The game in progress, and the chain that's being played back.
-import storage
 import ./address { Address }
 import ./deal { Deal }
 import ./game { Game, Move }
 import ./note { Note }
 import ./playback { Playback }
+import ./saving { catch_up, save }
 import ./secret { Secret }
 import ./session { Session }
 import ./shell { Shape }
 import ./storyboard { Shot }
-
-const save_key = "one-empty-shell"
-
-// A slot stops hearing other tabs once a save of its own has failed. So `saved` is only read, and
-// `writer` only written.
-live saved = storage.slot(save_key, Session(:shallows, 1), on.outside_change: follow_other_tab())
-live writer = storage.slot(save_key, Session(:shallows, 1))
-
-// This tab's game, for as long as it's ahead of the saved one.
-var unsaved: Session? = none
-live session = @unsaved else @saved.value
-
-// A tab that already has a game keeps it, so only one that doesn't loses anything to bad text.
-live is_save_lost = @saved.is_unreadable and @saved.found is none and @unsaved is none
-
-// The next save replaces that text, and the notice has to outlast it.
-var was_save_lost = @is_save_lost
-var is_notice_dismissed = false
-pub live shows_lost_save = @was_save_lost and not @is_notice_dismissed
 
 pub var playback: Playback? = none
 pub live is_paused = @playback is not none and not play_on.running
@@ -39,15 +20,14 @@ var began_at: (Address, List<Move>)? = none
 // watched.
 pub var is_in_suspense = false
 
-pub live level = @session.level
-live number = @session.number
-pub live pool_address = Address { level: @level, number: @number }
-pub live notes = @session.notes
-pub live crosses_out = @session.shows_hints
+pub live level = saving.session.level
+live number = saving.session.number
+pub live notes = saving.session.notes
+pub live crosses_out = saving.session.shows_hints
 
 live dealt = Deal(@level, @number)
 pub live shy_rank = @dealt.pool.shy_rank()
-live moves = @session.moves
+live moves = saving.session.moves
 
 // The study's drops and the move that ended it. The storm's task takes a search to set, so these
 // aren't played again for each drop of a try.
@@ -57,9 +37,6 @@ live study_moves = @moves[
 
 live studied = replay_study(@study_moves.size)
 live played = replay(@moves.size)
-
-// This changes whenever the game moves on or is replaced, but not when a note does.
-pub live progress = (@pool_address, @moves)
 
 // The game as far as the player has seen it.
 pub live seen = if @is_in_suspense { replay(max(@moves.size - 1, 0)) } else { @played }
@@ -113,36 +90,16 @@ pub fn start(chosen: Address) -> Bool {
   true
 }
 
-// A tab that was frozen misses what the others save. This catches up, and returns true if anything
-// had changed, in which case the player's click was meant for a page that was out of date.
-fn catch_up() -> Bool {
-  shown = copy @session
-  @saved.read_again()
-  if @is_save_lost { @was_save_lost = true }
-  shown != @session
+fn save_move(move: Move) { save(Session { ..saving.session, moves: @moves + [move] }) }
+
+// A chain plays on through another tab's notes, and ends only if the game itself has changed.
+pub fn end_chain_if_game_changed() {
+  if @playback is not none and @began_at != saving.progress { skip_playback() }
 }
-
-fn save(next: Session) {
-  @writer.set(next)
-  @saved.read_again()
-  @unsaved = if @writer.has_failed { next } else { none }
-}
-
-fn save_move(move: Move) { save(Session { ..@session, moves: @moves + [move] }) }
-
-fn follow_other_tab() {
-  // Another tab's game wins over unsaved play, but storage that was cleared has none.
-  if @saved.found is not none { @unsaved = none }
-
-  // A chain plays on through another tab's notes, and ends only if the game itself has changed.
-  if @playback is not none and @began_at != @progress { skip_playback() }
-}
-
-pub fn dismiss_lost_save() { @is_notice_dismissed = true }
 
 pub fn set_note(rank: Size, note: Note) {
   if catch_up() or not @can_note { return }
-  var next = copy @session
+  var next = copy saving.session
 
   // Another tab may just have started a pool with fewer crabs.
   if rank < next.notes.size { next.notes[rank] = note }
@@ -151,7 +108,7 @@ pub fn set_note(rank: Size, note: Note) {
 
 pub fn set_crossing_out(is_on: Bool) {
   if catch_up() { return }
-  save(Session { ..@session, shows_hints: is_on })
+  save(Session { ..saving.session, shows_hints: is_on })
 }
 
 pub fn drop_shell(shape: Shape) {
@@ -192,7 +149,7 @@ fn show_pool() { Window.scroll_into_view("pool") }
 fn play_back(shots: List<Shot>) {
   show_pool()
   @playback = Playback(shots)
-  @began_at = @progress
+  @began_at = saving.progress
   play_on()
 }
 
