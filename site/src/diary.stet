@@ -4,6 +4,7 @@ import ./art { ShellIcon }
 import ./attempt { Attempt }
 import ./cast
 import ./pool { Chain }
+import ./projector
 import ./quest { Quest }
 import ./state
 import ./storyboard
@@ -26,7 +27,7 @@ pub view Diary() {
         title="Drop {index + 1}"
         chain={chain}
         undone_by={what_undid(index)}
-        on.replay={state.watch(storyboard.shots(chain))}
+        on.replay={projector.replay(storyboard.shots(chain))}
       />
     }
   </section>
@@ -46,14 +47,14 @@ view Try(title: Str, quest: Quest, tried: Attempt) {
       title="{title}, second drop"
       chain={second}
       undone_by={@undone_by}
-      on.replay={state.watch(storyboard.latest_shots(quest, tried))}
+      on.replay={projector.replay(storyboard.latest_shots(quest, tried))}
     />
   }
   <Entry
     title={if quest.drop_count == 2 { "{title}, first drop" } else { title }}
     chain={tried.first}
     undone_by={@undone_by}
-    on.replay={state.watch(
+    on.replay={projector.replay(
       if tried.second is none {
         storyboard.latest_shots(quest, tried)
       } else {

@@ -4,6 +4,7 @@ import ./attempt { Attempt }
 import ./art { Portrait }
 import ./game { Score }
 import ./new_pool
+import ./projector
 import ./state
 import ./storyboard
 
@@ -34,7 +35,7 @@ pub view Outcome(answer: Attempt, score: Score) {
       <button class="primary" on.click={new_pool.propose()}>"Play another"</button>
       <button on.click={new_pool.share(score.stars())}>"Share"</button>
       if not score.made_most_moves {
-        <button on.click={state.watch(answer.chains().flat_map(storyboard.shots))}>
+        <button on.click={projector.replay(answer.chains().flat_map(storyboard.shots))}>
           "Watch the answer"
         </button>
       }

@@ -1,8 +1,8 @@
 // Keeps the game in the browser's storage, and follows what other tabs save there.
 import storage
 import ./address { Address }
+import ./projector
 import ./session { Session }
-import ./state
 
 const save_key = "one-empty-shell"
 
@@ -38,7 +38,7 @@ pub fn save(next: Session) {
 fn follow_other_tab() {
   // Another tab's game wins over unsaved play, but storage that was cleared has none.
   if @saved.found is not none { @unsaved = none }
-  state.end_chain_if_game_changed()
+  projector.skip_if_game_changed()
 }
 
 // The notice of a lost save. It's a var, since it has to outlast the text that couldn't be read,

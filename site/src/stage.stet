@@ -3,17 +3,18 @@ import ./game
 import ./outcome { Outcome }
 import ./planner { Planner }
 import ./pool_view { PoolView }
+import ./projector
 import ./staging
 import ./state
 import ./workbench { Workbench }
 
-live scene = if state.playback is some(now) {
-  staging.scene_of(now.shot())
+live scene = if projector.shot is some(shot) {
+  staging.scene_of(shot)
 } else {
   staging.at_rest(state.seen.pool().crabs)
 }
 
-live caption = if state.playback is some(now) { now.shot().caption() } else { prompt() }
+live caption = if projector.shot is some(shot) { shot.caption() } else { prompt() }
 
 fn prompt() -> Text {
   match state.seen.stage() {
@@ -63,7 +64,7 @@ pub view Stage() {
           <b>{planner.chain_of(outlook.first)}</b>
         </div>
       }
-      if state.playback is not none { <PlaybackControls/> }
+      if projector.is_playing { <PlaybackControls/> }
     </div>
     if state.solution is some(solution) and state.seen.score(state.notes) is some(score) {
       <Outcome answer={solution.answer} score={score}/>
@@ -77,14 +78,14 @@ pub view Stage() {
 
 view PlaybackControls() {
   <div class="controls">
-    if state.playback?.tally(is_new: state.is_in_suspense) is some(tally) {
+    if projector.tally is some(tally) {
       <small class="tally">{tally.label()}</small>
     }
     // Pause and Play are one button, so that it keeps the focus.
-    <button class="small" on.click={state.toggle_pause()}>
-      if state.is_paused { "Play" } else { "Pause" }
+    <button class="small" on.click={projector.toggle_pause()}>
+      if projector.is_paused { "Play" } else { "Pause" }
     </button>
-    <button class="small" on.click={state.step_playback()}>"Next"</button>
-    <button class="small" on.click={state.skip_playback()}>"Skip"</button>
+    <button class="small" on.click={projector.step()}>"Next"</button>
+    <button class="small" on.click={projector.skip()}>"Skip"</button>
   </div>
 }

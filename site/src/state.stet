@@ -3,22 +3,12 @@ import ./address { Address }
 import ./deal { Deal }
 import ./game { Game, Move }
 import ./note { Note }
-import ./playback { Playback }
+import ./projector
 import ./saving { catch_up, save }
 import ./secret { Secret }
 import ./session { Session }
 import ./shell { Shape }
 import ./storyboard { Shot }
-
-pub var playback: Playback? = none
-pub live is_paused = @playback is not none and not play_on.running
-
-// The game's progress when the latest chain started to play.
-var began_at: (Address, List<Move>)? = none
-
-// A drop or a storm is saved at once, but its outcome is kept off the page until it has been
-// watched.
-pub var is_in_suspense = false
 
 pub live level = saving.session.level
 live number = saving.session.number
@@ -39,7 +29,7 @@ live studied = replay_study(@study_moves.size)
 live played = replay(@moves.size)
 
 // The game as far as the player has seen it.
-pub live seen = if @is_in_suspense { replay(max(@moves.size - 1, 0)) } else { @played }
+pub live seen = if projector.is_in_suspense { replay(max(@moves.size - 1, 0)) } else { @played }
 pub live solution = @seen.solution()
 
 // Whether starting another pool would throw some of the player's work away.
@@ -51,18 +41,20 @@ pub live has_pairs = @seen.quest?.drop_count == 2
 pub live is_before_pair = @has_pairs and not @seen.is_between_drops()
 
 // A shell of the study is spent as it's dropped, and a try as its last shell is.
-live is_spending = @is_in_suspense and @moves.last() is some(:drop(_)) and not @is_before_pair
+live is_spending =
+  projector.is_in_suspense and @moves.last() is some(:drop(_)) and not @is_before_pair
+
 pub live chances_left = @seen.chances_left() - (if @is_spending { 1 } else { 0 })
-pub live can_drop = @chances_left > 0 and @playback is none
+pub live can_drop = @chances_left > 0 and not projector.is_playing
 
 // The try that's playing may have ended the game, and then another tab can show the answers. The
 // notes wait for every try, since locking them for just that one would give its outcome away.
-pub live is_trying = @is_in_suspense and @seen.stage() == :rehousing
+pub live is_trying = projector.is_in_suspense and @seen.stage() == :rehousing
 pub live can_note = not @is_trying and not @seen.is_over()
 
 pub live full_note_count = @notes.count(note => note.guess() is not none)
 pub live has_all_notes = @full_note_count == @notes.size
-pub live can_call = @played.stage() == :studying and @has_all_notes and @playback is none
+pub live can_call = @played.stage() == :studying and @has_all_notes and not projector.is_playing
 
 // These two play only moves that the player has made, so they can't be asked what another would do.
 fn replay_study(move_count: Size) -> Game {
@@ -85,17 +77,12 @@ fn replay(move_count: Size) -> Game {
 // Returns false if this tab had missed a save, which the player should see before it's replaced.
 pub fn start(chosen: Address) -> Bool {
   if catch_up() { return false }
-  skip_playback()
+  projector.skip()
   save(Session(chosen.level, chosen.number))
   true
 }
 
 fn save_move(move: Move) { save(Session { ..saving.session, moves: @moves + [move] }) }
-
-// A chain plays on through another tab's notes, and ends only if the game itself has changed.
-pub fn end_chain_if_game_changed() {
-  if @playback is not none and @began_at != saving.progress { skip_playback() }
-}
 
 pub fn set_note(rank: Size, note: Note) {
   if catch_up() or not @can_note { return }
@@ -120,8 +107,7 @@ pub fn drop_shell(shape: Shape) {
     storyboard.shots(@played.study.last() else return)
   }
 
-  @is_in_suspense = true
-  play_back(shots)
+  projector.show_new(shots)
 }
 
 pub fn call_shy_crab() {
@@ -133,59 +119,5 @@ pub fn wait_for_storm() {
   if catch_up() or not @can_call { return }
   shots: List<Shot> = [:storm_gathers(@played.pool()), :storm_breaks(@dealt.pool)]
   save_move(:wait_for_storm)
-  @is_in_suspense = true
-  play_back(shots)
-}
-
-// Shows a chain without playing it, so the game is left as it is.
-pub fn watch(shots: List<Shot>) {
-  @is_in_suspense = false
-  play_back(shots)
-}
-
-// The way to a chain's buttons, above all by keyboard, may have scrolled the pool away.
-fn show_pool() { Window.scroll_into_view("pool") }
-
-fn play_back(shots: List<Shot>) {
-  show_pool()
-  @playback = Playback(shots)
-  @began_at = saving.progress
-  play_on()
-}
-
-// A chain is paused whenever this isn't running.
-action play_on() {
-  restart if running
-
-  loop {
-    duration = @playback?.shot().duration() else return
-    await sleep(duration)
-    advance()
-  }
-}
-
-pub fn toggle_pause() {
-  show_pool()
-  if @is_paused { play_on() } else { play_on.stop() }
-}
-
-pub fn step_playback() {
-  show_pool()
-  play_on.stop()
-  advance()
-}
-
-pub fn skip_playback() {
-  play_on.stop()
-  end_playback()
-}
-
-fn advance() {
-  if edit @playback is some(now) and now.advance() { return }
-  end_playback()
-}
-
-fn end_playback() {
-  @playback = none
-  @is_in_suspense = false
+  projector.show_new(shots)
 }
