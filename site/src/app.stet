@@ -7,6 +7,7 @@ import ./deal
 import ./diary { Diary }
 import ./game
 import ./help { Help }
+import ./history
 import ./new_pool { NewPoolDialog }
 import ./note
 import ./notebook { Notebook }
@@ -23,8 +24,8 @@ import ./state
 // the list is a new way to give the game away.
 claim never uses Secret.open except [
   deal.Deal.new,           // Its pool's tastes and its task are secrets again.
-  state.replay_study,      // Who took each shell of the study, and the shell that Pip wants.
-  state.replay,            // The same, and who took each shell of the tries.
+  history.rebuild_study,   // Who took each shell of the study, and the shell that Pip wants.
+  history.rebuild,         // The same, and who took each shell of the tries.
   clue.at_step,            // What a crab did about one of those shells.
   quest.Quest.most_moves,  // The task says how many moves earn a star.
   game.Game.solution,      // This is proved to be none until the game ends.
@@ -35,16 +36,16 @@ claim never uses Secret.open except [
 // Nor may it wrap a guess, or give one crab's wish to another, and see what comes of that.
 claim never uses Secret.new except [
   deal.Deal.new,
-  state.replay_study,
-  state.replay,
+  history.rebuild_study,
+  history.rebuild,
   note.outlook,
   crab.imagined_reaction,
 ]
 
 claim never uses pool.Pool.with_wish except [
   deal.Deal.new,
-  state.replay_study,
-  state.replay,
+  history.rebuild_study,
+  history.rebuild,
   note.outlook,
 ]
 

@@ -12,7 +12,10 @@ import ./state
 var proposed: Address? = none
 
 pub fn propose() {
-  @proposed = Address { level: state.level, number: 1 + Random.below(deal.last_number) }
+  @proposed = Address {
+    level: saving.pool_address.level,
+    number: 1 + Random.below(deal.last_number),
+  }
 }
 
 // A link starts its pool at once, unless that would throw away a game in progress.
