@@ -29,7 +29,7 @@ claim never uses Secret.open except [
   clue.at_step,            // What a crab did about one of those shells.
   quest.Quest.most_moves,  // The task says how many moves earn a star.
   game.Game.solution,      // This is proved to be none until the game ends.
-  note.outlook,            // This is proved not to depend on the crabs' tastes.
+  note.forecast,           // This is proved not to depend on the crabs' tastes.
   crab.imagined_reaction,  // This is given no secret.
 ]
 
@@ -38,7 +38,7 @@ claim never uses Secret.new except [
   deal.Deal.new,
   history.rebuild_study,
   history.rebuild,
-  note.outlook,
+  note.forecast,
   crab.imagined_reaction,
 ]
 
@@ -46,7 +46,7 @@ claim never uses pool.Pool.with_wish except [
   deal.Deal.new,
   history.rebuild_study,
   history.rebuild,
-  note.outlook,
+  note.forecast,
 ]
 
 // Nothing is saved until this tab has looked for a save that it missed, and found none.

@@ -20,27 +20,25 @@ pub fn Note.guess(self) -> Shape? {
   Shape { size: try @size, weight: try @weight, opening: try @opening }
 }
 
-// What a plan would do if the notes were right. Every crab but the shy one needs a full note, or
-// else its real tastes would leak into the answer.
-fn forecast(pool: Pool, notes: [Note], plan: Plan) -> Attempt? {
-  Attempt(try imagine(pool, notes), plan)
-}
+// Who would move when a plan's next shell falls, and when any after that does, and who would end up
+// in the shell that the shy crab wants.
+pub data Forecast { next: List<Size>, after_that: List<Size>?, keeper: Size? }
 
-// Who would move in each chain, and who would end up in the shell that the shy crab wants.
-pub data Outlook { first: List<Size>, second: List<Size>?, keeper: Size? }
-
-fn outlook_of(tried: Attempt) -> Outlook {
-  Outlook {
-    first: tried.first.movers(),
-    second: tried.second?.movers(),
+// The page gets only this much of an imagined try, since comparing its crabs with the real ones
+// would tell whether the notes are right.
+pub fn forecast(pool: Pool, notes: [Note], plan: Plan) -> Forecast? {
+  tried = try imagine_try(pool, notes, plan)
+  Forecast {
+    next: tried.first.movers(),
+    after_that: tried.second?.movers(),
     keeper: tried.after().keeper(),
   }
 }
 
-// The page gets only this much of a forecast, since comparing its imagined crabs with the real ones
-// would tell whether the notes are right.
-pub fn outlook(pool: Pool, notes: [Note], plan: Plan) -> Outlook? {
-  outlook_of(try forecast(pool, notes, plan))
+// What a plan would do if the notes were right. Every crab but the shy one needs a full note, or
+// else its real tastes would leak into the answer.
+fn imagine_try(pool: Pool, notes: [Note], plan: Plan) -> Attempt? {
+  Attempt(try imagine(pool, notes), plan)
 }
 
 // The pool as the notes describe it.
@@ -78,7 +76,7 @@ spec fn is_imagined(imagined: Pool, pool: Pool, notes: [Note], count: Int) -> Bo
 pub proof fn forecast_keeps_secrets(a: Pool, b: Pool, notes: [Note], plan: Plan) {
   require a.crabs.size == b.crabs.size and a.next_id == b.next_id and a.shy_crab() == b.shy_crab()
   require every rank, crab in a.crabs { crab.home == b.crabs[rank].home }
-  claim outlook(a, notes, plan) == outlook(b, notes, plan)
+  claim forecast(a, notes, plan) == forecast(b, notes, plan)
 }
 
 // A player whose notes are right is shown the chains that the plan will really make.
@@ -89,11 +87,11 @@ pub proof fn right_notes_foretell_the_chain(pool: Pool, notes: [Note], plan: Pla
   }
 
   spec first = pool.offer(plan.first)
-  claim outlook(pool, notes, plan)
+  claim forecast(pool, notes, plan)
     == if plan.second is some(shape) {
       second = first.after.offer(shape)
-      Outlook { first: first.movers(), second: second.movers(), keeper: second.after.keeper() }
+      Forecast { next: first.movers(), after_that: second.movers(), keeper: second.after.keeper() }
     } else {
-      Outlook { first: first.movers(), second: none, keeper: first.after.keeper() }
+      Forecast { next: first.movers(), after_that: none, keeper: first.after.keeper() }
     }
 }

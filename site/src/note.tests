@@ -16,23 +16,23 @@ fn expect_same_chain(a: Chain, b: Chain) {
 test "right notes foretell the real chain" {
   notes = notes_of(["8 heavy round", "5 medium round", "2 light oval"])
   plan = Plan { first: shape("8 heavy round"), second: each(none, some(shape("5 medium round"))) }
-  expect_same(forecast(ladder(), notes, plan), Attempt(ladder(), plan))
+  expect_same(imagine_try(ladder(), notes, plan), Attempt(ladder(), plan))
 }
 
 test "wrong notes foretell the wrong chain" {
   notes = notes_of(["8 heavy round", "1 light oval", "2 light oval"])
-  expect outlook(ladder(), notes, Plan { first: shape("8 heavy round") })?.first == some([0])
+  expect forecast(ladder(), notes, Plan { first: shape("8 heavy round") })?.next == some([0])
 }
 
 test "there's no forecast until every note is full" {
   var notes = notes_of(["8 heavy round", "5 medium round"])
-  expect forecast(ladder(), notes, Plan { first: shape("8 heavy round") }) is none
+  expect imagine_try(ladder(), notes, Plan { first: shape("8 heavy round") }) is none
   notes.push(Note { size: 2, weight: :light })
-  expect forecast(ladder(), notes, Plan { first: shape("8 heavy round") }) is none
+  expect imagine_try(ladder(), notes, Plan { first: shape("8 heavy round") }) is none
 }
 
 test "a forecast gives nothing away about real tastes" (a: Resident, b: Resident, plan: Plan) {
   notes = notes_of(["4 heavy round", "6 light oval"])
   other_tastes = Pool([Resident { ..a, ideal: b.home }, Resident { ..b, ideal: plan.first }])
-  expect_same(forecast(Pool([a, b]), notes, plan), forecast(other_tastes, notes, plan))
+  expect_same(imagine_try(Pool([a, b]), notes, plan), imagine_try(other_tastes, notes, plan))
 }

@@ -6,21 +6,15 @@
 .planner :global([role="tabpanel"]) { grid-column: 1 / -1; margin: 0; padding: 0 }
 
 .planned { display: grid; line-height: 1.2; text-align: left; white-space: nowrap }
-small, .verdict { color: var(--pencil) }
+small { color: var(--pencil) }
 
-/* The forecast has room for a chain that wraps, and keeps it while one plays, so nothing jumps. */
-.forecast { display: grid; align-content: center; min-height: 4.6rem; padding: 0 1rem 0.3rem; font-size: 0.85rem; line-height: 1.25 }
-.forecast p { margin: 0 }
-.forecast b { color: var(--primary-text) }
-
-/* In a wide stage it goes beside the tabs, so that the pool needn't shrink to keep it in view. */
+/* In a wide stage the forecast goes beside the tabs, so that the pool needn't shrink to keep it in view. */
 @container (min-width: 50rem) {
   .planner { grid-template-columns: 22rem minmax(0, 1fr) }
-  .forecast { grid-area: 1 / 2; padding-bottom: 0; border-bottom: 1px solid var(--paper-edge) }
+  .planner > :global(.forecast) { grid-area: 1 / 2; padding-bottom: 0; border-bottom: 1px solid var(--paper-edge) }
 }
 
 @media (max-width: 40rem) {
   .planned { font-size: 0.8rem }
   .planner :global([role="tab"] svg) { width: 2rem }
-  .forecast { padding-inline: 0.7rem }
 }

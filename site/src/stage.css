@@ -21,14 +21,10 @@
 .controls button { flex: none; width: 3.5rem; padding-inline: 0 }
 .tally { margin-inline-end: auto; padding-inline-end: 0.3rem; color: var(--primary-text); font-weight: 700; white-space: nowrap }
 
-.forecast { display: grid; max-width: 50%; color: var(--primary-text); line-height: 1.25; text-align: right }
-.forecast small { color: var(--pencil) }
-
 /* The height is fixed for the longest caption, so that the controls don't jump as a chain plays. */
 @media (max-width: 40rem) {
   .caption { min-height: 4.4rem; padding-inline: 0.7rem }
   .caption p { font-size: 1rem }
-  .forecast { font-size: 0.8rem }
 }
 
 /* An upright phone has no room for the buttons beside the caption, so they go under it. */

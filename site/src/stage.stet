@@ -1,4 +1,5 @@
 // The pool, the line that says what's happening in it, and the controls.
+import ./forecast { DropForecast }
 import ./game
 import ./outcome { Outcome }
 import ./planner { Planner }
@@ -54,16 +55,11 @@ fn study_prompt() -> Text {
 pub view Stage() {
   <section id="stage" class="stage" aria-label="Pool" tabindex="-1">
     <div id="pool" class="pool-frame">
-      <PoolView scene={@scene} preview={if state.can_drop { workbench.next_shell } else { none }}/>
+      <PoolView scene={@scene} preview={if state.can_drop { workbench.plan.first } else { none }}/>
     </div>
     <div class="caption">
       <p role="status">{@caption}</p>
-      if not state.has_pairs and planner.outlook is some(outlook) {
-        <div class="forecast">
-          <small>"If your notes are right"</small>
-          <b>{planner.chain_of(outlook.first)}</b>
-        </div>
-      }
+      if not state.has_pairs { <DropForecast/> }
       if projector.is_playing { <PlaybackControls/> }
     </div>
     if state.solution is some(solution) and state.seen.score(state.notes) is some(score) {

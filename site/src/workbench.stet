@@ -1,20 +1,40 @@
 // The controls with which the player makes a shell and drops it.
 import ./art { ShellIcon }
+import ./attempt { Plan }
 import ./shell { Opening, Shape, Weight }
 import ./state
 
 // A try of two drops has a draft for each. Any other drop uses the first.
 pub type Turn = first | second
 
-pub var drafts = [Shape { size: 5, weight: :medium, opening: :oval }; 2]
+const middling = Shape { size: 5, weight: :medium, opening: :oval }
+
+data Drafts { first: Shape = middling, second: Shape = middling }
+
+fn Drafts.at(self, turn: Turn) -> edit Shape {
+  match turn {
+    :first => @first
+    :second => @second
+  }
+}
+
+var drafts = Drafts {}
 var chosen = Turn.first
 
 live next: Turn = if state.seen.is_between_drops() { :second } else { :first }
 
 // The controls adjust this one, which needn't be the next to fall.
 pub live editing = if state.is_before_pair { @chosen } else { @next }
-live draft = @drafts[Int(@editing)]
-pub live next_shell = @drafts[Int(@next)]
+live draft = draft_for(@editing)
+
+// The shells that are still to fall before this drop or try is over. So between a try's two drops,
+// the plan's first shell is the second draft.
+pub live plan = Plan {
+  first: draft_for(@next),
+  second: if state.is_before_pair { @drafts.second } else { none },
+}
+
+pub fn draft_for(turn: Turn) -> Shape { @drafts.at(turn) }
 
 pub fn choose(turn: Turn) { @chosen = turn }
 
@@ -40,7 +60,7 @@ pub view Workbench() {
         aria-label="Size"
         min="1"
         max={shell.largest_size}
-        value={edit @drafts[Int(@editing)].size}
+        value={edit @drafts.at(@editing).size}
       />
     </label>
     <fieldset>
@@ -50,7 +70,7 @@ pub view Workbench() {
           group="weight"
           word={choice.name}
           shape={Shape { ..@draft, weight: choice }}
-          on.choose={@drafts[Int(@editing)].weight = choice}
+          on.choose={@drafts.at(@editing).weight = choice}
         />
       }
     </fieldset>
@@ -61,7 +81,7 @@ pub view Workbench() {
           group="opening"
           word={choice.name}
           shape={Shape { ..@draft, opening: choice }}
-          on.choose={@drafts[Int(@editing)].opening = choice}
+          on.choose={@drafts.at(@editing).opening = choice}
         />
       }
     </fieldset>
@@ -71,7 +91,7 @@ pub view Workbench() {
         class="primary"
         class.of-pair={state.has_pairs}
         aria-disabled={not state.can_drop}
-        on.click={state.drop_shell(@next_shell)}
+        on.click={state.drop_shell(@plan.first)}
       >
         if state.has_pairs { "Drop the {@next.name}" } else { "Drop it" }
       </button>
