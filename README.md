@@ -1,20 +1,29 @@
 # One Empty Shell
 
-A game of deduction in a rock pool. Drop a shell among hermit crabs, and read the chain of house swaps to learn each crab's hidden size and tastes. Then use what you know to rehouse Pip, a shy crab who takes a shell only secondhand.
+This is a game of deduction, played in a web page. You drop a shell among hermit crabs, and read the chain of house swaps to learn what each crab secretly wants. Then you use what you know to rehouse Pip, a shy crab who takes a shell only secondhand.
 
-1. **Drop a shell** of any size, weight and opening. Watch who inspects it, who takes it and who inherits the leftovers. You can pause a chain or step through it, and the diary keeps each one to replay.
-2. **Note what each crab wants.** The notebook lists each crab's clues, and can cross out what they rule out. Once every crab has a note, the page shows what your notes predict for a drop.
-3. **Call Pip.** She picks a shell that another crab lives in, and you have three tries to pass it down to her with one drop.
-4. **Or wait for the storm,** which is the harder ending. It puts every crab back in the shell that it was dealt, and Pip picks a shell that takes two drops in a row.
+## Running it
 
-There are three levels, with 9,999 numbered pools in each. A game is saved in the browser, and a finished one can be shared as a link to its pool.
-
-It's written in Stet, whose pages are experimental. It has been tried only in Chromium. Running it needs Node 22.15 or later.
+It's written in Stet, whose pages are experimental, and has been tried only in Chromium. It needs Node 22.15 or later.
 
     stet run --watch    # serves it at http://127.0.0.1:8080
     stet test           # checks the code and runs its tests
     stet prove          # proves the claims
     stet release        # writes the site to site/dist
+
+## A short game
+
+A first visit opens Shallows #1, with six shells to study the crabs with. You make a shell by choosing its size, weight and opening, under the pool.
+
+1. **Drop 5 medium oval,** which is already made. Mabel, Otto and Juno all want it, and Mabel takes it because she ranks highest. Her old shell goes to Bruno, his to Otto, and Otto's to Juno.
+2. **Look at the notebook,** which crosses out what the clues rule out. All that's left for Otto is 4 medium round.
+3. **Drop 4 heavy oval, and then 4 heavy round.** Mabel takes the first and Otto the second. Now each crab has just one size, weight and opening left.
+4. **Click those to note them.** Mabel wants 4 heavy oval, Otto 4 medium round, Juno 6 heavy round and Bruno 3 medium slit.
+5. **Press "Call Pip", and then "End the study".** Pip wants Juno's shell, a 6 medium slit, and a chain of 3 moves earns a star. You have three tries.
+6. **Make 4 medium round,** which is Otto's ideal. The forecast from your notes is "Otto → Juno → Pip".
+7. **Drop it.** Otto moves in, Juno takes his 4 heavy round, and Pip takes hers. The page says "Pip is home! 3 of 3 stars".
+
+For the harder ending, press "Wait for the storm" at step 5. There are three levels, with 9,999 numbered pools in each, and a finished game can be shared as a link to its pool.
 
 ## Rules and limits
 

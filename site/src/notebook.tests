@@ -1,11 +1,7 @@
-import test_tabs { BrowserTab, css, open_blank_tab, open_tab, wait }
-import ./player { drop_shell, shell_drawn, shells_drawn, write_note }
+import test_tabs { css, open_blank_tab, open_tab, wait }
+import ./player { drop_shell, shell_drawn, shells_drawn, still_possible, write_note }
 
 with test_tabs
-
-fn still_possible(tab: BrowserTab, name: Str) -> Text {
-  tab.texts(css(".card-{name} .choice:not(.ruled-out)")).join(" ")
-}
 
 test "a crab's clues are listed in order, each with the home that it had then" {
   tab = open_tab("/")

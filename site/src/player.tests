@@ -55,6 +55,11 @@ pub fn plan_shown(tab: BrowserTab) -> List<Text> { tab.texts(css(".planned b")) 
 
 pub fn forecast_shown(tab: BrowserTab) -> List<Text> { tab.texts(css(".forecast p")) }
 
+// What the notebook hasn't crossed out for this crab.
+pub fn still_possible(tab: BrowserTab, name: Str) -> Text {
+  tab.texts(css(".card-{name} .choice:not(.ruled-out)")).join(" ")
+}
+
 // This is empty while there's no count.
 pub fn count_shown(tab: BrowserTab) -> Text { tab.texts(css(".tally")).join("") }
 
