@@ -61,7 +61,7 @@ For the harder ending, press "Wait for the storm" at step 5. There are three lev
 ### Watching a chain
 
 - Pause and Next are offered wherever Skip is. Pause holds the caption and the crabs' words, and becomes Play, which gives that caption its whole time again and carries on. Next goes on one caption and leaves it paused, or ends the chain from the last.
-- Pausing and stepping change neither the game nor the captions, and miss or repeat none.
+- Pausing and stepping never change the game. They show the same captions as watching, in the same order, with none missed or repeated.
 - A paused chain still counts as playing, and can be skipped. Every drop, replay, answer or storm starts unpaused. A pause belongs to its own tab, and isn't saved.
 - A count such as "Move 2 of 4" is beside the caption from the first move until the chain ends. A new drop's count has no total until the tide, since that would tell what hasn't been seen yet. The diary's replay counts just its own chain, and the answer counts on through both of a pair. The wave and the storm have no count.
 
