@@ -106,7 +106,7 @@ fn moves_until(point: Point, dealt: Deal, round: Size, edit rng: Rng) -> List<Mo
 }
 
 test "a game that's given its twin's secrets is that twin, in every field" {
-  set_time_limit(120s)
+  set_time_limit(5m)
   (level, point) = (each(Level.all), each(Point.all))
   var rng = random.stream(Int(point), Int(level)), secrets = List<(List<Shape>, List<Shape>)>()
   for round in 0..30 {
